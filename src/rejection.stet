@@ -1,0 +1,12 @@
+// Why a request was refused. The client gets "ERR", the case's name and its message.
+pub table Rejection | message: Str {
+  unknown           | "that isn't a command"
+  arguments         | "that command takes other arguments"
+  bad_name          | "a name has 1 to 40 of a-z, 0-9 and -"
+  bad_number        | "a number is malformed or out of range"
+  denied            | "that token isn't for this circuit"
+  try_later         | "nothing was done, so try again later"
+  no_session        | "choose a circuit with USE first"
+  not_official      | "only this circuit's officials may do that"
+  no_circuit        | "that circuit has no settings yet"
+}
