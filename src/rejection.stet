@@ -9,4 +9,10 @@ pub table Rejection | message: Str {
   no_session        | "choose a circuit with USE first"
   not_official      | "only this circuit's officials may do that"
   no_circuit        | "that circuit has no settings yet"
+  no_entry          | "that pair isn't entered"
+  no_finish         | "that pair has no finish there"
+  same_player       | "a pair is two different players"
+  taken             | "one of them has another partner at that tournament"
+  exists            | "that has been recorded already"
+  full              | "there's no room for another"
 }
