@@ -1,0 +1,94 @@
+// An entry list: a tournament's pairs in order of points, with the results behind those points.
+import server/store
+import ./names { Name }
+import ./roster { are_four_players, max_pairs, Pair, Roster }
+import ./scoring { Standing }
+
+pub type DrawSize = Int where 0 <= it <= max_pairs
+
+// How many pairs go straight to the main draw, and how many to the qualifying round.
+pub data Draw { main: DrawSize, qualifying: DrawSize }
+
+pub type Section = main | qualifying | reserve
+
+// Positions count from 0.
+pub fn Draw.section_at(self, position: Size) -> Section {
+  if position < @main {
+    :main
+  } else if position < @main + @qualifying {
+    :qualifying
+  } else {
+    :reserve
+  }
+}
+
+pub data Entrant { pair: Pair, first: Standing, second: Standing }
+
+pub fn Entrant.points(self) -> Int {
+  claim result == (@first.counted + @second.counted).sum(counted => counted.points)
+
+  @first.points() + @second.points()
+}
+
+pub fn Entrant.new(pair: Pair, standing_of: fn(Name) -> Standing) -> Entrant {
+  Entrant { pair, first: standing_of(pair.first), second: standing_of(pair.second) }
+}
+
+pub type EntryList { pub readonly draw: Draw, pub readonly entrants: List<Entrant> }
+  where entrants.size <= max_pairs
+  // Nobody is listed twice.
+  claim every i in 0..@entrants.size {
+    every j in 0..i { are_four_players(@entrants[i].pair, @entrants[j].pair) }
+  }
+
+pub EntryList is store.Row
+
+// Pairs with the same points stay in the order that they entered.
+pub fn EntryList.new(roster: Roster, draw: Draw, standing_of: fn(Name) -> Standing) -> EntryList {
+  // It has the entered pairs and no others, and none is below a pair with fewer points.
+  claim result.entrants.size == roster.entries.size
+  claim every pair in roster.entries { result.entrants.any(entrant => entrant.pair == pair) }
+  claim every lower in 0..result.entrants.size {
+    every higher in 0..lower {
+      result.entrants[higher].points() >= result.entrants[lower].points()
+    }
+  }
+
+  var entrants = roster.entries.map(pair => Entrant(pair, standing_of))
+  entrants.sort_by(entrant => -entrant.points())
+  EntryList { draw, entrants }
+}
+
+pub fn EntryList.position_of(self, pair: Pair) -> Size? {
+  @entrants.find_where(entrant => entrant.pair == pair)
+}
+
+// Returns none if the pair isn't on the list.
+pub fn EntryList.section_of(self, pair: Pair) -> Section? {
+  @draw.section_at(try @position_of(pair))
+}
+
+// A pair that's in another section after a change. A section is none where it isn't listed.
+pub data Crossing { pair: Pair, before: Section?, after: Section? }
+
+// Those on the new list come first, in its order.
+pub fn crossings(before: EntryList, after: EntryList) -> List<Crossing> {
+  // It has every pair whose section differs, and says truly where each was and will be.
+  claim every entrant in before.entrants + after.entrants {
+    if before.section_of(entrant.pair) != after.section_of(entrant.pair) {
+      result.any(crossing => crossing.pair == entrant.pair)
+    }
+  }
+
+  claim every crossing in result {
+    crossing.before == before.section_of(crossing.pair)
+      and crossing.after == after.section_of(crossing.pair)
+      and crossing.before != crossing.after
+  }
+
+  staying = after.entrants.map(entrant => entrant.pair)
+  leaving = before.entrants.map(entrant => entrant.pair).filter(pair => not staying.has(pair))
+  (staying + leaving)
+    .map(pair => Crossing { pair, before: before.section_of(pair), after: after.section_of(pair) })
+    .filter(crossing => crossing.before != crossing.after)
+}
