@@ -1,5 +1,5 @@
 // These tests run the real main on a simulated network, disk and clock.
-import server/scenarios { checkpoint, power_loss, send_sigterm, start, write_bytes }
+import server/scenarios { checkpoint, close, power_loss, send_sigterm, start, write_bytes }
 
 with scenarios
 
@@ -23,26 +23,68 @@ fn without_message(line: Str) -> Text {
   if line.words().list() is ["ERR", code, ..] { "ERR {code}" } else { line }
 }
 
+// Saves the updates in one transaction.
+fn commit(connection: Str, updates: Str) {
+  replies = send(connection, "BEGIN\n{updates}\nCOMMIT")
+  expect replies == List.filled(updates.lines().size + 2, "OK").join("\n")
+}
+
+// Starts the server with a circuit whose best two results of a year count. The connections
+// "official" and "colleague" are signed in to it, and "fan" isn't.
+fn with_tour(scenario: fn()) {
+  with_server(() => {
+    expect send("official", "USE tour {tour_token}") == "OK"
+    expect send("colleague", "USE tour {second_token}") == "OK"
+    commit(
+      "official",
+      """
+        SETTINGS 2 365
+        GRADE open 1:100 2:80 3:60 5:40 9:0
+        PLAYER ana bea cat dee eve fay gia hal
+        """,
+    )
+    expect send("fan", "USE tour") == "OK"
+    scenario()
+  })
+}
+
+fn player_count() -> Int {
+  reply = send("counter", "USE tour\nINFO")
+  (reply.cut_text("players=").1 else "").to_int() else panic("no count in {reply}")
+}
+
 // ## Connections
 
-test "anyone can read a circuit's settings, and they survive a power failure" {
+test "a circuit exists once it has settings" {
   with_server(() => {
     expect send("fan", "INFO\nUSE tour") == "ERR no_session\nERR no_circuit"
-    expect send("official", "USE tour {tour_token}\nSETTINGS 2 365") == "OK\nOK"
+    expect send("official", "USE tour {tour_token}\nBEGIN\nPLAYER ana\nROLLBACK")
+      == "OK\nOK\nERR no_circuit\nOK"
+  })
+}
+
+test "anyone can read a circuit's settings, and they survive a power failure" {
+  with_tour(() => {
     power_loss()
     start([])
-    expect send("later", "use tour\r\n\ninfo") == "OK\nOK best=2 days=365"
+    expect send("later", "use tour\r\n\ninfo")
+      == "OK\n* open 1:100 2:80 3:60 5:40 9:0\nOK best=2 days=365 players=8"
   })
 }
 
 test "only a circuit's own officials can change it" {
-  with_server(() => {
-    expect send("official", "USE tour {second_token}\nSETTINGS 2 365") == "OK\nOK"
-    expect send("fan", "USE tour\nSETTINGS 1 1") == "OK\nERR not_official"
-    expect send("rival", "USE tour {league_token}\nSETTINGS 1 1") == "ERR denied"
-    expect send("guesser", "USE tour guess\nSETTINGS 1 1") == "ERR denied"
-    expect send("official", "USE league\nSETTINGS 1 1") == "ERR no_circuit\nERR no_session"
-    expect send("fan", "INFO") == "OK best=2 days=365"
+  with_tour(() => {
+    updates = "BEGIN\nPLAYER ivy\nCOMMIT"
+    expect send("fan", updates) == "ERR not_official\nERR no_transaction\nERR no_transaction"
+    expect send("rival", "USE tour {league_token}\n{updates}") == "ERR denied"
+    expect send("guesser", "USE tour guess\n{updates}") == "ERR denied"
+    expect send("official", "USE league\nBEGIN") == "ERR no_circuit\nERR no_session"
+    expect send("colleague", "USE tour\nBEGIN") == "OK\nERR not_official"
+
+    expect send("neighbor", "USE league {league_token}") == "OK"
+    commit("neighbor", "SETTINGS 1 7\nPLAYER ana ivy")
+    expect send("neighbor", "INFO") == "OK best=1 days=7 players=2"
+    expect player_count() == 8
   })
 }
 
@@ -67,5 +109,57 @@ test "a shutdown doesn't wait for an idle client" {
     send_sigterm()
     expect since.exit_codes() == [0]
     expect checkpoint().at - since.at < 1000
+  })
+}
+
+// ## Transactions
+
+test "nobody sees a transaction until it's committed" {
+  with_tour(() => {
+    expect send("official", "BEGIN\nPLAYER ivy\nROLLBACK") == "OK\nOK\nOK"
+    expect send("colleague", "BEGIN\nPLAYER joy") == "OK\nOK"
+    close("colleague")
+    expect send("official", "BEGIN\nPLAYER ivy joy") == "OK\nOK"
+    expect player_count() == 8
+    expect send("official", "COMMIT") == "OK"
+    expect player_count() == 10
+  })
+}
+
+test "one refused line aborts the whole transaction" {
+  (line, code) = each(
+    ("PLAYER joy ana", "exists"),
+    ("PLAYER Joy", "bad_name"),
+    ("SETTINGS 0 365", "bad_number"),
+    ("GRADE gold 1:5 2:6", "bad_scale"),
+    ("GRADE gold", "arguments"),
+    ("BEGIN", "in_transaction"),
+    ("USE tour", "in_transaction"),
+  )
+  with_tour(() => {
+    expect send("official", "BEGIN\nPLAYER ivy\n{line}\nPLAYER kim\nCOMMIT")
+      == "OK\nOK\nERR {code}\nERR aborted\nERR aborted"
+    expect player_count() == 8
+    commit("official", "PLAYER ivy")
+  })
+}
+
+test "a commit that clashes with an earlier one saves nothing" {
+  with_tour(() => {
+    expect send("official", "BEGIN\nPLAYER ivy\nPLAYER joy") == "OK\nOK\nOK"
+    commit("colleague", "PLAYER joy")
+    expect send("official", "COMMIT\nCOMMIT") == "ERR exists\nERR no_transaction"
+    expect player_count() == 9
+  })
+}
+
+test "whatever fails, a transaction is saved whole or not at all, and a confirmed one is kept" {
+  with_tour(() => {
+    expect send("official", "BEGIN\nPLAYER ivy\nPLAYER joy") == "OK\nOK\nOK"
+    reply = simulate(() => send("official", "COMMIT"))
+    count = player_count()
+    if reply == "OK" { expect count == 10 }
+    if reply == "ERR not_saved" { expect count == 8 }
+    expect count is 8 | 10
   })
 }

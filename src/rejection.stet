@@ -15,4 +15,8 @@ pub table Rejection | message: Str {
   taken             | "one of them has another partner at that tournament"
   exists            | "that has been recorded already"
   full              | "there's no room for another"
+  bad_scale         | "a scale starts at place 1, and a later place never earns more"
+  no_transaction    | "that needs a transaction, so BEGIN one"
+  in_transaction    | "COMMIT or ROLLBACK first"
+  aborted           | "an earlier request was refused, so this transaction saves nothing"
 }

@@ -1,12 +1,13 @@
 // One client's work on one circuit. Nothing in a Session is shared with another connection.
-import server/rules
 import ./access { Official }
 import ./names { Name }
 import ./protocol { Command }
 import ./rejection { Rejection }
-import ./state { Circuit, database }
+import ./replies
+import ./state { database }
+import ./transaction { Transaction }
 
-pub type Session { circuit: Name, official: Official? }
+pub type Session { circuit: Name, official: Official?, pending: Transaction? = none }
 
 pub fn for_visitor(circuit: Name) -> Session {
   _ = database.state().circuit(circuit)
@@ -17,20 +18,36 @@ pub fn for_official(official: Official) -> Session {
   Session { circuit: official.circuit, official }
 }
 
-// Returns the reply.
-pub fn Session.run(self, command: Command) -> Text {
-  match command {
-    :settings(settings) => {
-      official = @official else fail Rejection.not_official
-      database.change(rules.no_caller(), (state, _) => {
-        state.circuits.put(official.circuit, Circuit { settings })
-      })
+pub fn Session.check_no_transaction(self) {
+  if @pending is not none { fail Rejection.in_transaction }
+}
 
+pub fn Session.abort_transaction(edit self) {
+  if edit @pending is some(pending) { pending.abort() }
+}
+
+// Returns the reply.
+pub fn Session.run(edit self, command: Command) -> Text {
+  match command {
+    :info => replies.info(database.state(), @circuit)
+    :begin => {
+      @check_no_transaction()
+      @pending = transaction.begin(@official else fail Rejection.not_official)
       "OK"
     }
-    :info => {
-      settings = database.state().circuit(@circuit).settings
-      "OK best={settings.best} days={settings.days}"
+    :update(update) => {
+      edit pending = @pending else fail Rejection.no_transaction
+      pending.add(update)
+      "OK"
+    }
+    :commit => {
+      pending = @pending.take() else fail Rejection.no_transaction
+      pending.commit()
+      "OK"
+    }
+    :rollback => {
+      _ = @pending.take() else fail Rejection.no_transaction
+      "OK"
     }
   }
 }

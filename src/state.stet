@@ -3,11 +3,19 @@ import server/saved_state
 import server/store
 import ./names { Name }
 import ./rejection { Rejection }
-import ./scoring { Settings }
+import ./scoring { Scale, Settings }
 
 pub data Circuit { settings: Settings }
 
-pub type State { pub circuits: store.Table<Name, Circuit> = store.Table() }
+// Players are registered, so that a misspelled name is refused and doesn't earn points.
+pub data Player {}
+
+// Each key begins with a circuit's name.
+pub type State {
+  pub circuits: store.Table<Name, Circuit> = store.Table(),
+  pub grades: store.Table<(Name, Name), Scale> = store.Table(),
+  pub players: store.Table<(Name, Name), Player> = store.Table(),
+}
 
 pub State is store.Tables
 

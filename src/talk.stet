@@ -26,13 +26,7 @@ pub fn handle_connection(edit connection: listener.Connection, tokens: config.To
     line = connection.read_line(max_line_size)
     if line.trim().is_empty() { continue }
 
-    (reply, next) = respond(edit current, connection.socket, tokens, line) catch e {
-      match e {
-        Rejection(reason) => refuse(reason)
-        error.Error(failure) => report_unsaved(failure)
-      }
-    }
-
+    (reply, next) = respond(edit current, connection.socket, tokens, line)
     connection.send("{reply}\n")
     if next is :hang_up { return }
   }
@@ -44,9 +38,26 @@ fn respond(
   tokens: config.Tokens,
   line: [u8],
 ) -> (Text, Next) {
+  run_line(edit current, socket, tokens, line) catch e {
+    if edit current is some(open) { open.abort_transaction() }
+    match e {
+      Rejection(reason) => refuse(reason)
+      error.Error(failure) => report_unsaved(failure)
+    }
+  }
+}
+
+fn run_line(
+  edit current: Session?,
+  socket: net.Conn,
+  tokens: config.Tokens,
+  line: [u8],
+) -> (Text, Next) {
   match protocol.parse(line) {
     :quit => ("OK", :hang_up)
     :use(circuit, token) => {
+      if current is some(open) { open.check_no_transaction() }
+
       // If this is refused, the commands after it mustn't run on the previous circuit.
       current = none
       current = match token {
