@@ -1,4 +1,5 @@
 // These tests run the real main on a simulated network, disk and clock.
+import tasks
 import server/scenarios { checkpoint, close, power_loss, send_sigterm, start, write_bytes }
 
 with scenarios
@@ -44,6 +45,37 @@ fn with_tour(scenario: fn()) {
         """,
     )
     expect send("fan", "USE tour") == "OK"
+    scenario()
+  })
+}
+
+// Adds two tournaments that have been played, and "rome", whose list is then:
+//
+//     main        ana bea 360
+//     main        cat dee 300
+//     qualifying  eve fay 220
+//     reserve     gia hal 80
+fn with_season(scenario: fn()) {
+  with_tour(() => {
+    commit(
+      "official",
+      """
+        TOURNAMENT doha open 2026-02-10 2026-03-01 2 1
+        FINISH doha ana bea 1
+        FINISH doha cat eve 2
+        FINISH doha dee fay 3
+        FINISH doha gia hal 5
+        TOURNAMENT oslo open 2026-04-10 2026-05-01 2 1
+        FINISH oslo eve fay 5
+        FINISH oslo dee ana 1
+        FINISH oslo bea cat 3
+        TOURNAMENT rome open 2026-06-10 2026-07-01 2 1
+        ENTER rome hal gia
+        ENTER rome eve fay
+        ENTER rome cat dee
+        ENTER rome ana bea
+        """,
+    )
     scenario()
   })
 }
@@ -161,5 +193,60 @@ test "whatever fails, a transaction is saved whole or not at all, and a confirme
     if reply == "OK" { expect count == 10 }
     if reply == "ERR not_saved" { expect count == 8 }
     expect count is 8 | 10
+  })
+}
+
+// ## Tournaments
+
+test "tournaments and their finishes can be listed" {
+  with_season(() => {
+    expect send("fan", "TOURNAMENTS\nFINISHES oslo\nFINISHES lima") == """
+      * doha open 2026-02-10 2026-03-01 2 1
+      * oslo open 2026-04-10 2026-05-01 2 1
+      * rome open 2026-06-10 2026-07-01 2 1
+      OK total=3
+      * 1 ana dee 100
+      * 3 bea cat 60
+      * 5 eve fay 40
+      OK total=3
+      ERR no_tournament
+      """
+  })
+}
+
+test "updates that make no sense are refused" {
+  with_season(() => {
+    refusals: List<(Text, Text)> = [
+      ("GRADE open 1:5", "exists"),
+      ("GRADE gold 1:1000001", "bad_number"),
+      ("TOURNAMENT rome open 2027-01-01 2027-01-02 2 1", "exists"),
+      ("TOURNAMENT lima gold 2027-01-01 2027-01-02 2 1", "no_grade"),
+      ("TOURNAMENT lima open 2027-01-01 2027-01-01 2 1", "bad_deadline"),
+      ("TOURNAMENT lima open 2027-01-01 2027-02-29 2 1", "bad_date"),
+      ("TOURNAMENT lima open 2027-01-01 2027-01-02 257 1", "bad_number"),
+      ("ENTER lima ana bea", "no_tournament"),
+      ("ENTER oslo gia zoe", "no_player"),
+      ("ENTER oslo gia gia", "same_player"),
+      ("ENTER rome ana cat", "taken"),
+      ("WITHDRAW rome ana cat", "no_entry"),
+      ("FINISH oslo abe gia 9", "no_player"),
+      ("FINISH oslo ana gia 9", "taken"),
+      ("FINISH oslo ana dee 2", "exists"),
+      ("FINISH oslo gia hal 0", "bad_number"),
+      ("FINISH oslo gia hal 99999999999999999999", "bad_number"),
+    ]
+    for (update, code) in refusals {
+      expect send("official", "BEGIN\n{update}\nCOMMIT") == "OK\nERR {code}\nERR aborted"
+    }
+  })
+}
+
+test "when two officials enter one player with different partners at once, only one succeeds" {
+  with_season(() => {
+    expect send("official", "BEGIN\nENTER oslo gia hal") == "OK\nOK"
+    expect send("colleague", "BEGIN\nPLAYER ivy\nENTER oslo gia ivy") == "OK\nOK\nOK"
+    replies =
+      simulate(only: [], () => tasks.map(["official", "colleague"], who => send(who, "COMMIT")))
+    expect replies.sorted() == ["ERR taken", "OK"]
   })
 }

@@ -1,13 +1,20 @@
 // Parses a line into a request. README.md lists the commands.
+import time { Date }
+import ./entry_list { Draw, DrawSize }
 import ./names { Name }
 import ./rejection { Rejection }
+import ./roster { Finish, Pair }
 import ./scoring { BestCount, PeriodDays, Place, Points, Scale, Settings, Step }
-import ./updates { Update }
+import ./state { Details }
+import ./updates { TournamentUpdate, Update }
 
 pub type Request = use(circuit: Name, token: Text?) | quit | command(Command)
 
 // What a session can do once it has chosen a circuit.
-pub type Command = info | begin | update(Update) | commit | rollback
+pub type Command = query(Query) | begin | update(Update) | commit | rollback
+
+// These read what has been saved.
+pub type Query = info | tournaments | finishes(tournament: Name)
 
 pub fn parse(line: [u8]) -> Request {
   text = line.utf8() else fail Rejection.unknown
@@ -27,7 +34,9 @@ pub fn parse(line: [u8]) -> Request {
 
 fn parse_command(verb: Str, arguments: [Str]) -> Command {
   match verb {
-    "INFO" => without_arguments(arguments, Command.info)
+    "INFO" => without_arguments(arguments, Command.query(:info))
+    "TOURNAMENTS" => without_arguments(arguments, Command.query(:tournaments))
+    "FINISHES" => :query(:finishes(only_name(arguments)))
     "BEGIN" => without_arguments(arguments, Command.begin)
     "COMMIT" => without_arguments(arguments, Command.commit)
     "ROLLBACK" => without_arguments(arguments, Command.rollback)
@@ -52,8 +61,23 @@ fn parse_update(verb: Str, arguments: [Str]) -> Update {
       if arguments.is_empty() { fail Rejection.arguments }
       :add_players(arguments.map(player => name(player)))
     }
+    "TOURNAMENT" => {
+      [tournament, ..] = arguments else fail Rejection.arguments
+      :add_tournament(name(tournament), details(arguments[1..]))
+    }
+    "ENTER" => at_tournament(arguments, rest => :enter(pair(rest)))
+    "WITHDRAW" => at_tournament(arguments, rest => :withdraw(pair(rest)))
+    "FINISH" => at_tournament(arguments, rest => :finish(finish(rest)))
     else => fail Rejection.unknown
   }
+}
+
+fn at_tournament(
+  arguments: [Str],
+  parse_rest: fn([Str]) -> TournamentUpdate fails Rejection,
+) -> Update {
+  tournament = arguments.first() else fail Rejection.arguments
+  :at_tournament(name(tournament), parse_rest(arguments[1..]))
 }
 
 // ## Arguments
@@ -79,4 +103,33 @@ fn scale(words: [Str]) -> Scale {
 
   if not scoring.is_scale(steps) { fail Rejection.bad_scale }
   Scale { steps }
+}
+
+fn date(word: Str) -> Date { Date.parse(word) else fail Rejection.bad_date }
+
+fn only_name(words: [Str]) -> Name {
+  [word] = words else fail Rejection.arguments
+  name(word)
+}
+
+fn pair(words: [Str]) -> Pair {
+  [one, other] = words else fail Rejection.arguments
+  Pair(name(one), name(other))
+}
+
+fn finish(words: [Str]) -> Finish {
+  [_, _, finished] = words else fail Rejection.arguments
+  Finish { pair: pair(words[..2]), place: place(finished) }
+}
+
+fn details(words: [Str]) -> Details {
+  [grade, closes, ends, main, qualifying] = words else fail Rejection.arguments
+  (deadline, last_day) = (date(closes), date(ends))
+  if deadline >= last_day { fail Rejection.bad_deadline }
+  draw = Draw {
+    main: DrawSize.of(number(main)) else fail Rejection.bad_number,
+    qualifying: DrawSize.of(number(qualifying)) else fail Rejection.bad_number,
+  }
+
+  Details { grade: name(grade), deadline, last_day, draw }
 }

@@ -19,4 +19,9 @@ pub table Rejection | message: Str {
   no_transaction    | "that needs a transaction, so BEGIN one"
   in_transaction    | "COMMIT or ROLLBACK first"
   aborted           | "an earlier request was refused, so this transaction saves nothing"
+  bad_date          | "a date is written as 2027-01-31"
+  bad_deadline      | "the deadline has to be before the last day"
+  no_grade          | "there's no such grade"
+  no_player         | "there's no such player"
+  no_tournament     | "there's no such tournament"
 }

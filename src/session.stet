@@ -29,7 +29,7 @@ pub fn Session.abort_transaction(edit self) {
 // Returns the reply.
 pub fn Session.run(edit self, command: Command) -> Text {
   match command {
-    :info => replies.info(database.state(), @circuit)
+    :query(query) => replies.to_query(database.state(), @circuit, query)
     :begin => {
       @check_no_transaction()
       @pending = transaction.begin(@official else fail Rejection.not_official)

@@ -1,8 +1,11 @@
 // The saved data.
+import time { Date }
 import server/saved_state
 import server/store
+import ./entry_list { Draw }
 import ./names { Name }
 import ./rejection { Rejection }
+import ./roster { Pair, Roster }
 import ./scoring { Scale, Settings }
 
 pub data Circuit { settings: Settings }
@@ -10,11 +13,18 @@ pub data Circuit { settings: Settings }
 // Players are registered, so that a misspelled name is refused and doesn't earn points.
 pub data Player {}
 
+// The deadline comes first, so a tournament's results never count toward its own entry list.
+pub data Details { grade: Name, deadline: Date, last_day: Date, draw: Draw }
+  where deadline < last_day
+
+pub data Tournament { details: Details, roster: Roster }
+
 // Each key begins with a circuit's name.
 pub type State {
   pub circuits: store.Table<Name, Circuit> = store.Table(),
   pub grades: store.Table<(Name, Name), Scale> = store.Table(),
   pub players: store.Table<(Name, Name), Player> = store.Table(),
+  pub tournaments: store.Table<(Name, Name), Tournament> = store.Table(),
 }
 
 pub State is store.Tables
@@ -29,4 +39,21 @@ pub State is saved_state.Stored {
 
 pub fn State.circuit(self, name: Name) -> Circuit {
   @circuits.get(name) else fail Rejection.no_circuit
+}
+
+pub fn State.scale(self, circuit: Name, grade: Name) -> Scale {
+  @grades.get((circuit, grade)) else fail Rejection.no_grade
+}
+
+pub fn State.tournament(self, circuit: Name, name: Name) -> Tournament {
+  @tournaments.get((circuit, name)) else fail Rejection.no_tournament
+}
+
+pub fn State.check_player(self, circuit: Name, player: Name) {
+  if not @players.has((circuit, player)) { fail Rejection.no_player }
+}
+
+pub fn State.check_pair(self, circuit: Name, pair: Pair) {
+  @check_player(circuit, pair.first)
+  @check_player(circuit, pair.second)
 }

@@ -26,6 +26,7 @@ pub fn handle_connection(edit connection: listener.Connection, tokens: config.To
     line = connection.read_line(max_line_size)
     if line.trim().is_empty() { continue }
 
+    // allow(lost-edit): A transaction's draft is a copy of the state, and is never saved.
     (reply, next) = respond(edit current, connection.socket, tokens, line)
     connection.send("{reply}\n")
     if next is :hang_up { return }

@@ -1,17 +1,23 @@
 // The changes that an official can make in a transaction.
 import ./names { Name }
 import ./rejection { Rejection }
+import ./roster { Finish, Pair, Roster }
 import ./scoring { Scale, Settings }
-import ./state { Circuit, Player, State }
+import ./state { Circuit, Details, Player, State, Tournament }
 
 // Each circuit's quotas.
 const max_grades = 1_000
 const max_players = 50_000
+const max_tournaments = 5_000
 
 pub type Update =
   | set_settings(Settings)
   | add_grade(name: Name, scale: Scale)
   | add_players(List<Name>)
+  | add_tournament(name: Name, details: Details)
+  | at_tournament(name: Name, update: TournamentUpdate)
+
+pub type TournamentUpdate = enter(Pair) | withdraw(Pair) | finish(Finish)
 
 // If this fails, discard the state, since part of the update may have been made.
 pub fn apply(edit state: State, circuit: Name, update: Update) {
@@ -29,5 +35,30 @@ pub fn apply(edit state: State, circuit: Name, update: Update) {
       if state.players.count_under(circuit) >= max_players { fail Rejection.full }
       state.players.insert((circuit, player), Player {})
     }
+    :add_tournament(name, details) => {
+      if state.tournaments.has((circuit, name)) { fail Rejection.exists }
+      if state.tournaments.count_under(circuit) >= max_tournaments { fail Rejection.full }
+      _ = state.scale(circuit, details.grade)
+      state.tournaments.insert((circuit, name), Tournament { details, roster: Roster() })
+    }
+    :at_tournament(name, change) =>
+      state.tournaments.put((circuit, name), updated(state, circuit, name, change))
   }
+}
+
+fn updated(state: State, circuit: Name, name: Name, update: TournamentUpdate) -> Tournament {
+  var tournament = state.tournament(circuit, name)
+  match update {
+    :enter(pair) => {
+      state.check_pair(circuit, pair)
+      tournament.roster.enter(pair)
+    }
+    :withdraw(pair) => tournament.roster.withdraw(pair)
+    :finish(finish) => {
+      state.check_pair(circuit, finish.pair)
+      tournament.roster.record(finish)
+    }
+  }
+
+  tournament
 }
