@@ -250,3 +250,62 @@ test "when two officials enter one player with different partners at once, only 
     expect replies.sorted() == ["ERR taken", "OK"]
   })
 }
+
+// ## Snapshots
+
+test "the rankings come in pages, and players with the same points share a rank" {
+  with_season(() => {
+    expect send(
+      "fan",
+      "RANKINGS\nDATE 2026-03-01\nRANKINGS 0 3\nRANKINGS 3 2\nRANKINGS 7\nRANKINGS 99",
+    ) == """
+      ERR no_snapshot
+      OK date=2026-03-01
+      * 1 ana 100
+      * 1 bea 100
+      * 3 cat 80
+      OK total=8 next=3
+      * 3 eve 80
+      * 5 dee 60
+      OK total=8 next=5
+      * 7 hal 40
+      OK total=8
+      OK total=8
+      """
+  })
+}
+
+test "a player's points are listed result by result, and roll off after the period" {
+  with_season(() => {
+    expect send("fan", "DATE 2027-02-28\nPOINTS dee\nDATE 2027-03-01\nPOINTS dee\nPOINTS zoe")
+      == """
+        OK date=2027-02-28
+        * dee oslo 2026-05-01 ana 1 100
+        * dee doha 2026-03-01 fay 3 60
+        OK points=160
+        OK date=2027-03-01
+        * dee oslo 2026-05-01 ana 1 100
+        OK points=100
+        ERR no_player
+        """
+  })
+}
+
+test "a snapshot doesn't change until it's opened again" {
+  with_season(() => {
+    expect send("fan", "DATE 2026-06-01") == "OK date=2026-06-01"
+    commit("official", "FINISH oslo gia hal 2")
+    expect send("fan", "RANKINGS 7") == "* 7 hal 40\nOK total=8"
+    expect send("fan", "POINTS hal").ends_with("OK points=40")
+    expect send("fan", "DATE 2026-06-01\nPOINTS hal").ends_with("OK points=120")
+  })
+}
+
+test "results at one circuit don't count at another" {
+  with_season(() => {
+    expect send("neighbor", "USE league {league_token}") == "OK"
+    commit("neighbor", "SETTINGS 5 365\nPLAYER ana")
+    expect send("neighbor", "DATE 2026-06-01\nRANKINGS")
+      == "OK date=2026-06-01\n* 1 ana 0\nOK total=1"
+  })
+}

@@ -11,10 +11,21 @@ import ./updates { TournamentUpdate, Update }
 pub type Request = use(circuit: Name, token: Text?) | quit | command(Command)
 
 // What a session can do once it has chosen a circuit.
-pub type Command = query(Query) | begin | update(Update) | commit | rollback
+pub type Command =
+  | query(Query)
+  | open_date(Date)
+  | rankings(Page)
+  | points(player: Name)
+  | begin
+  | update(Update)
+  | commit
+  | rollback
 
 // These read what has been saved.
 pub type Query = info | tournaments | finishes(tournament: Name)
+
+pub type PageSize = Int where 1 <= it <= 1000
+pub data Page { skip: Size = 0, size: PageSize = 50 }
 
 pub fn parse(line: [u8]) -> Request {
   text = line.utf8() else fail Rejection.unknown
@@ -37,6 +48,12 @@ fn parse_command(verb: Str, arguments: [Str]) -> Command {
     "INFO" => without_arguments(arguments, Command.query(:info))
     "TOURNAMENTS" => without_arguments(arguments, Command.query(:tournaments))
     "FINISHES" => :query(:finishes(only_name(arguments)))
+    "DATE" => {
+      [day] = arguments else fail Rejection.arguments
+      :open_date(date(day))
+    }
+    "RANKINGS" => :rankings(page(arguments))
+    "POINTS" => :points(only_name(arguments))
     "BEGIN" => without_arguments(arguments, Command.begin)
     "COMMIT" => without_arguments(arguments, Command.commit)
     "ROLLBACK" => without_arguments(arguments, Command.rollback)
@@ -132,4 +149,18 @@ fn details(words: [Str]) -> Details {
   }
 
   Details { grade: name(grade), deadline, last_day, draw }
+}
+
+fn page(words: [Str]) -> Page {
+  if words.size > 2 { fail Rejection.arguments }
+  var asked = Page {}
+  if words.get(0) is some(skip) {
+    asked.skip = Size.of(number(skip)) else fail Rejection.bad_number
+  }
+
+  if words.get(1) is some(size) {
+    asked.size = PageSize.of(number(size)) else fail Rejection.bad_number
+  }
+
+  asked
 }

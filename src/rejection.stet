@@ -24,4 +24,5 @@ pub table Rejection | message: Str {
   no_grade          | "there's no such grade"
   no_player         | "there's no such player"
   no_tournament     | "there's no such tournament"
+  no_snapshot       | "that needs a snapshot, so OPEN a tournament or a DATE"
 }

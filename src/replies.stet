@@ -1,13 +1,23 @@
 // The text of replies. Each has any number of rows that start with "* ", and then a status line.
 import ./names { Name }
-import ./protocol { Query }
+import ./protocol { Page, Query }
+import ./rankings { Ranked }
 import ./roster { Pair }
+import ./scoring { Standing }
 import ./state { State }
 
 fn listing(rows: [Text], summary: Str) -> Text {
   var reply = ""
   for row in rows { reply.add("* {row}\n") }
   reply + "OK {summary}"
+}
+
+// Lists one page of `total` rows. If there are more, it says how many to skip for the next page.
+fn paged(total: Size, page: Page, row_at: fn(Size) -> Text) -> Text {
+  end = min(page.skip + page.size, total)
+  var rows = List<Text>()
+  for at in page.skip..end { rows.push(row_at(at)) }
+  listing(rows, if end < total { "total={total} next={end}" } else { "total={total}" })
 }
 
 fn both(pair: Pair) -> Text { "{pair.first} {pair.second}" }
@@ -50,4 +60,21 @@ fn finishes(state: State, circuit: Name, name: Name) -> Text {
     .sorted_by(finish => finish.place)
     .map(finish => "{finish.place} {both(finish.pair)} {scale.points_for(finish.place)}")
   listing(rows, "total={rows.size}")
+}
+
+// ## Rankings
+
+pub fn rankings_page(ranked: [Ranked], page: Page) -> Text {
+  paged(ranked.size, page, at => "{ranked[at].rank} {ranked[at].player} {ranked[at].points}")
+}
+
+pub fn player_points(standing: Standing) -> Text {
+  listing(result_rows(standing), "points={standing.points()}")
+}
+
+fn result_rows(standing: Standing) -> List<Text> {
+  standing.counted.map(counted => {
+    finish = "{counted.tournament} {counted.date} {counted.partner} {counted.place}"
+    "{standing.player} {finish} {counted.points}"
+  })
 }

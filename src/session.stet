@@ -4,10 +4,16 @@ import ./names { Name }
 import ./protocol { Command }
 import ./rejection { Rejection }
 import ./replies
+import ./snapshot { Snapshot }
 import ./state { database }
 import ./transaction { Transaction }
 
-pub type Session { circuit: Name, official: Official?, pending: Transaction? = none }
+pub type Session {
+  circuit: Name,
+  official: Official?,
+  pending: Transaction? = none,
+  view: Snapshot? = none,
+}
 
 pub fn for_visitor(circuit: Name) -> Session {
   _ = database.state().circuit(circuit)
@@ -30,6 +36,17 @@ pub fn Session.abort_transaction(edit self) {
 pub fn Session.run(edit self, command: Command) -> Text {
   match command {
     :query(query) => replies.to_query(database.state(), @circuit, query)
+    :open_date(date) => {
+      @view = none
+      @view = Snapshot(database.state(), @circuit, date)
+      "OK date={date}"
+    }
+    :rankings(page) => {
+      edit view = @view else fail Rejection.no_snapshot
+      replies.rankings_page(view.all_players(), page)
+    }
+    :points(player) =>
+      replies.player_points((@view else fail Rejection.no_snapshot).standing(player))
     :begin => {
       @check_no_transaction()
       @pending = transaction.begin(@official else fail Rejection.not_official)

@@ -5,8 +5,8 @@ import server/store
 import ./entry_list { Draw }
 import ./names { Name }
 import ./rejection { Rejection }
-import ./roster { Pair, Roster }
-import ./scoring { Scale, Settings }
+import ./roster { Finish, Pair, Roster }
+import ./scoring { Place, Scale, Settings }
 
 pub data Circuit { settings: Settings }
 
@@ -19,12 +19,26 @@ pub data Details { grade: Name, deadline: Date, last_day: Date, draw: Draw }
 
 pub data Tournament { details: Details, roster: Roster }
 
+// Finds a player's finishes by date. A key is (circuit, player, last day, place, partner).
+pub data TournamentIndexes { finisher: store.Index<(Name, Name, Date, Place, Name)> }
+
+pub TournamentIndexes is store.Indexes<(Name, Name), Tournament> {
+  fn add_keys(edit self, key: (Name, Name), tournament: Tournament) {
+    (circuit, date) = (key.0, tournament.details.last_day)
+    for Finish { pair, place } in tournament.roster.finishes {
+      @finisher.add((circuit, pair.first, date, place, pair.second))
+      @finisher.add((circuit, pair.second, date, place, pair.first))
+    }
+  }
+}
+
 // Each key begins with a circuit's name.
 pub type State {
   pub circuits: store.Table<Name, Circuit> = store.Table(),
   pub grades: store.Table<(Name, Name), Scale> = store.Table(),
   pub players: store.Table<(Name, Name), Player> = store.Table(),
-  pub tournaments: store.Table<(Name, Name), Tournament> = store.Table(),
+  pub tournaments: store.Table<(Name, Name), Tournament, store.InMemory, TournamentIndexes> =
+    store.Table(),
 }
 
 pub State is store.Tables

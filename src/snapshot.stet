@@ -1,0 +1,32 @@
+// A circuit's rankings on one day, as they were saved when a session opened them. Later commits
+// don't show, so pages and explanations always agree with each other.
+import time { Date }
+import ./long_work
+import ./names { Name }
+import ./rankings { Ranked }
+import ./scoring { Standing }
+import ./state { State }
+
+pub type Snapshot {
+  state: Frozen<State>,
+  circuit: Name,
+  pub readonly date: Date,
+  ranked: Frozen<List<Ranked>>? = none,  // This is worked out for the first page that's asked for.
+}
+
+pub fn Snapshot.new(state: Frozen<State>, circuit: Name, date: Date) -> Snapshot {
+  _ = state.circuit(circuit)
+  Snapshot { state, circuit, date }
+}
+
+pub fn Snapshot.standing(self, player: Name) -> Standing {
+  @state.check_player(@circuit, player)
+  rankings.on(@state, @circuit, @date).standing(player)
+}
+
+pub fn Snapshot.all_players(edit self) -> Frozen<List<Ranked>> {
+  if @ranked is some(known) { return known }
+  ranked = long_work.run(() => Frozen.of(rankings.on(@state, @circuit, @date).all_players()))
+  @ranked = ranked
+  ranked
+}
