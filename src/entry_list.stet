@@ -59,6 +59,16 @@ pub fn EntryList.new(roster: Roster, draw: Draw, standing_of: fn(Name) -> Standi
   EntryList { draw, entrants }
 }
 
+// Returns the positions of the pairs in one section.
+pub fn EntryList.positions_in(self, section: Section) -> List<Size> {
+  var positions = List<Size>()
+  for position in 0..@entrants.size {
+    if @draw.section_at(position) == section { positions.push(position) }
+  }
+
+  positions
+}
+
 pub fn EntryList.position_of(self, pair: Pair) -> Size? {
   @entrants.find_where(entrant => entrant.pair == pair)
 }

@@ -259,7 +259,7 @@ test "the rankings come in pages, and players with the same points share a rank"
       "fan",
       "RANKINGS\nDATE 2026-03-01\nRANKINGS 0 3\nRANKINGS 3 2\nRANKINGS 7\nRANKINGS 99",
     ) == """
-      ERR no_snapshot
+      ERR no_view
       OK date=2026-03-01
       * 1 ana 100
       * 1 bea 100
@@ -307,5 +307,66 @@ test "results at one circuit don't count at another" {
     commit("neighbor", "SETTINGS 5 365\nPLAYER ana")
     expect send("neighbor", "DATE 2026-06-01\nRANKINGS")
       == "OK date=2026-06-01\n* 1 ana 0\nOK total=1"
+  })
+}
+
+// ## Entry lists
+
+const whole_list = "LIST main\nLIST qualifying\nLIST reserve"
+
+const rome_list = """
+  * 1 ana bea 360
+  * 2 cat dee 300
+  OK total=2
+  * 3 eve fay 220
+  OK total=1
+  * 4 gia hal 80
+  OK total=1
+  """
+
+test "an entry list is ranked at its deadline, and each section comes in pages" {
+  with_season(() => {
+    commit(
+      "official",
+      """
+        TOURNAMENT late open 2026-06-01 2026-06-11 2 1
+        FINISH late gia hal 1
+        FINISH rome gia hal 1
+        """,
+    )
+    expect send("fan", "OPEN rome") == "OK date=2026-06-10 main=2 qualifying=1 reserve=1"
+    expect send("fan", whole_list) == rome_list
+    expect send("fan", "LIST main 0 1\nLIST main 1 1\nLIST main 0 0\nLIST wild") == """
+      * 1 ana bea 360
+      OK total=2 next=1
+      * 2 cat dee 300
+      OK total=2
+      ERR bad_number
+      ERR arguments
+      """
+  })
+}
+
+test "any pair's points can be listed, whether or not it's entered" {
+  with_season(() => {
+    expect send("fan", "OPEN rome\nPAIR fay eve\nPAIR gia hal").ends_with("""
+      * eve doha 2026-03-01 cat 2 80
+      * eve oslo 2026-05-01 fay 5 40
+      * fay doha 2026-03-01 dee 3 60
+      * fay oslo 2026-05-01 eve 5 40
+      OK points=220 position=3 section=qualifying
+      * gia doha 2026-03-01 hal 5 40
+      * hal doha 2026-03-01 gia 5 40
+      OK points=80 position=4 section=reserve
+      """)
+    expect send("fan", "PAIR ana gia").ends_with("\nOK points=240")
+  })
+}
+
+test "if a tournament can't be opened, the previous one isn't listed in its place" {
+  with_season(() => {
+    expect send("fan", "DATE 2026-06-10\nLIST main") == "OK date=2026-06-10\nERR no_list"
+    expect send("fan", "OPEN rome\nOPEN lima\nLIST main")
+      .ends_with("ERR no_tournament\nERR no_view")
   })
 }

@@ -1,6 +1,6 @@
 // Parses a line into a request. README.md lists the commands.
 import time { Date }
-import ./entry_list { Draw, DrawSize }
+import ./entry_list { Draw, DrawSize, Section }
 import ./names { Name }
 import ./rejection { Rejection }
 import ./roster { Finish, Pair }
@@ -14,8 +14,8 @@ pub type Request = use(circuit: Name, token: Text?) | quit | command(Command)
 pub type Command =
   | query(Query)
   | open_date(Date)
-  | rankings(Page)
-  | points(player: Name)
+  | open_tournament(Name)
+  | ask(Question)
   | begin
   | update(Update)
   | commit
@@ -23,6 +23,13 @@ pub type Command =
 
 // These read what has been saved.
 pub type Query = info | tournaments | finishes(tournament: Name)
+
+// These read what the session has open.
+pub type Question =
+  | rankings(Page)
+  | list(section: Section, page: Page)
+  | points(player: Name)
+  | pair(Pair)
 
 pub type PageSize = Int where 1 <= it <= 1000
 pub data Page { skip: Size = 0, size: PageSize = 50 }
@@ -52,8 +59,15 @@ fn parse_command(verb: Str, arguments: [Str]) -> Command {
       [day] = arguments else fail Rejection.arguments
       :open_date(date(day))
     }
-    "RANKINGS" => :rankings(page(arguments))
-    "POINTS" => :points(only_name(arguments))
+    "OPEN" => :open_tournament(only_name(arguments))
+    "RANKINGS" => :ask(:rankings(page(arguments)))
+    "LIST" => {
+      word = arguments.first() else fail Rejection.arguments
+      section = Section.from_name(word.lower_ascii()) else fail Rejection.arguments
+      :ask(:list(section, page(arguments[1..])))
+    }
+    "POINTS" => :ask(:points(only_name(arguments)))
+    "PAIR" => :ask(:pair(pair(arguments)))
     "BEGIN" => without_arguments(arguments, Command.begin)
     "COMMIT" => without_arguments(arguments, Command.commit)
     "ROLLBACK" => without_arguments(arguments, Command.rollback)

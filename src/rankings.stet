@@ -1,6 +1,8 @@
 // Derives standings from the saved finishes. No points are saved, so none can be out of date.
 import time { Date }
+import ./entry_list { Draw, EntryList }
 import ./names { Name }
+import ./roster { Roster }
 import ./scoring { Result, Settings, Standing }
 import ./state { State }
 
@@ -33,6 +35,10 @@ fn Rankings.recent_results(self, player: Name) -> List<Result> {
   }
 
   results
+}
+
+pub fn Rankings.rank(self, roster: Roster, draw: Draw) -> EntryList {
+  EntryList(roster, draw, player => @standing(player))
 }
 
 // Players with the same points share a rank.

@@ -24,5 +24,6 @@ pub table Rejection | message: Str {
   no_grade          | "there's no such grade"
   no_player         | "there's no such player"
   no_tournament     | "there's no such tournament"
-  no_snapshot       | "that needs a snapshot, so OPEN a tournament or a DATE"
+  no_view           | "OPEN a tournament or a DATE first"
+  no_list           | "that needs an entry list, so OPEN a tournament"
 }

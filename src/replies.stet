@@ -1,4 +1,5 @@
 // The text of replies. Each has any number of rows that start with "* ", and then a status line.
+import ./entry_list { Entrant, EntryList, Section }
 import ./names { Name }
 import ./protocol { Page, Query }
 import ./rankings { Ranked }
@@ -77,4 +78,27 @@ fn result_rows(standing: Standing) -> List<Text> {
     finish = "{counted.tournament} {counted.date} {counted.partner} {counted.place}"
     "{standing.player} {finish} {counted.points}"
   })
+}
+
+// ## Entry lists
+
+pub fn section_sizes(list: EntryList) -> Text {
+  Section.all.map(section => "{section.name}={list.positions_in(section).size}").join(" ")
+}
+
+pub fn list_page(list: EntryList, section: Section, page: Page) -> Text {
+  positions = list.positions_in(section)
+  paged(positions.size, page, at => {
+    entrant = list.entrants[positions[at]]
+    "{positions[at] + 1} {both(entrant.pair)} {entrant.points()}"
+  })
+}
+
+pub fn pair_points(entrant: Entrant, list: read EntryList?) -> Text {
+  var summary = "points={entrant.points()}"
+  if list is some(open) and open.position_of(entrant.pair) is some(position) {
+    summary.add(" position={position + 1} section={open.draw.section_at(position).name}")
+  }
+
+  listing(result_rows(entrant.first) + result_rows(entrant.second), summary)
 }

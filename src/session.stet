@@ -7,12 +7,14 @@ import ./replies
 import ./snapshot { Snapshot }
 import ./state { database }
 import ./transaction { Transaction }
+import ./trial
+import ./view { View }
 
 pub type Session {
   circuit: Name,
   official: Official?,
   pending: Transaction? = none,
-  view: Snapshot? = none,
+  view: View? = none,
 }
 
 pub fn for_visitor(circuit: Name) -> Session {
@@ -38,15 +40,20 @@ pub fn Session.run(edit self, command: Command) -> Text {
     :query(query) => replies.to_query(database.state(), @circuit, query)
     :open_date(date) => {
       @view = none
-      @view = Snapshot(database.state(), @circuit, date)
+      @view = :date(Snapshot(database.state(), @circuit, date))
       "OK date={date}"
     }
-    :rankings(page) => {
-      edit view = @view else fail Rejection.no_snapshot
-      replies.rankings_page(view.all_players(), page)
+    :open_tournament(name) => {
+      @view = none
+      opened = trial.open(database.state(), @circuit, name)
+      reply = "OK date={opened.snapshot.date} {replies.section_sizes(opened.list)}"
+      @view = :tournament(opened)
+      reply
     }
-    :points(player) =>
-      replies.player_points((@view else fail Rejection.no_snapshot).standing(player))
+    :ask(question) => {
+      edit open = @view else fail Rejection.no_view
+      open.answer(question)
+    }
     :begin => {
       @check_no_transaction()
       @pending = transaction.begin(@official else fail Rejection.not_official)

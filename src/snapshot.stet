@@ -1,9 +1,11 @@
 // A circuit's rankings on one day, as they were saved when a session opened them. Later commits
 // don't show, so pages and explanations always agree with each other.
 import time { Date }
+import ./entry_list { Draw, EntryList }
 import ./long_work
 import ./names { Name }
 import ./rankings { Ranked }
+import ./roster { Roster }
 import ./scoring { Standing }
 import ./state { State }
 
@@ -29,4 +31,8 @@ pub fn Snapshot.all_players(edit self) -> Frozen<List<Ranked>> {
   ranked = long_work.run(() => Frozen.of(rankings.on(@state, @circuit, @date).all_players()))
   @ranked = ranked
   ranked
+}
+
+pub fn Snapshot.rank(self, roster: Roster, draw: Draw) -> EntryList {
+  long_work.run(() => rankings.on(@state, @circuit, @date).rank(roster, draw))
 }

@@ -1,0 +1,45 @@
+// What a session has open, and the questions that it can ask about that.
+import ./entry_list { Entrant, EntryList }
+import ./names { Name }
+import ./protocol { Question }
+import ./rejection { Rejection }
+import ./replies
+import ./scoring { Standing }
+import ./snapshot { Snapshot }
+import ./trial { Trial }
+
+pub type View = date(Snapshot) | tournament(Trial)
+
+// Returns the reply.
+pub fn View.answer(edit self, question: Question) -> Text {
+  match question {
+    :rankings(page) => {
+      ranked = match edit self {
+        :date(snapshot) => snapshot.all_players()
+        :tournament(trial) => trial.snapshot.all_players()
+      }
+
+      replies.rankings_page(ranked, page)
+    }
+    :list(section, page) => replies.list_page(@list() else fail Rejection.no_list, section, page)
+    :points(player) => replies.player_points(@standing(player))
+    :pair(pair) => {
+      entrant = Entrant { pair, first: @standing(pair.first), second: @standing(pair.second) }
+      replies.pair_points(entrant, @list())
+    }
+  }
+}
+
+fn View.list(self) -> read EntryList? {
+  match self {
+    :date(_) => none
+    :tournament(trial) => trial.list
+  }
+}
+
+fn View.standing(self, player: Name) -> Standing {
+  match self {
+    :date(snapshot) => snapshot.standing(player)
+    :tournament(trial) => trial.snapshot.standing(player)
+  }
+}
