@@ -370,3 +370,63 @@ test "if a tournament can't be opened, the previous one isn't listed in its plac
       .ends_with("ERR no_tournament\nERR no_view")
   })
 }
+
+// ## Trials
+
+test "a trial pair takes the place of its players' pairs, and trials build on each other" {
+  with_season(() => {
+    _ = send("fan", "OPEN rome")
+    expect send("fan", "TRY cat ana\nTRY bea hal\nDROP ana cat\nLIST main") == """
+      * ana cat out main
+      * eve fay qualifying main
+      * gia hal reserve qualifying
+      * ana bea main out
+      * cat dee main out
+      OK total=5
+      * bea hal out qualifying
+      * gia hal qualifying out
+      OK total=2
+      * bea hal qualifying main
+      * ana cat main out
+      OK total=2
+      * 1 eve fay 220
+      * 2 bea hal 200
+      OK total=2
+      """
+    expect send("fan", "RESET\n{whole_list}").ends_with(rome_list)
+  })
+}
+
+test "a trial that's refused, or is already entered, changes nothing" {
+  with_season(() => {
+    expect send("fan", "TRY ana cat\nDATE 2026-06-10\nTRY ana cat")
+      == "ERR no_view\nOK date=2026-06-10\nERR no_trial"
+    _ = send("fan", "OPEN rome")
+    expect send("fan", "TRY ana zoe\nDROP ana cat\nTRY ana bea\n{whole_list}")
+      == "ERR no_player\nERR no_entry\nOK total=0\n{rome_list}"
+  })
+}
+
+test "trials are private, even an official's in a transaction that's committed" {
+  with_season(() => {
+    pairings = [("official", "ana cat"), ("fan", "ana dee")]
+    lists = simulate(only: [], () => tasks.map(pairings, ((who, pair)) => {
+      _ = send(who, "OPEN rome\nTRY {pair}")
+      send(who, "LIST main 0 1")
+    }))
+
+    expect lists == ["* 1 ana cat 340\nOK total=2 next=1", "* 1 ana dee 360\nOK total=2 next=1"]
+
+    expect send("official", "BEGIN\nTRY bea dee\nPLAYER ivy\nCOMMIT").ends_with("OK\nOK")
+    expect send("colleague", "OPEN rome\n{whole_list}").ends_with(rome_list)
+  })
+}
+
+test "a trial isn't bound by who played together, or by later commits" {
+  with_season(() => {
+    _ = send("fan", "OPEN oslo")
+    commit("official", "PLAYER ivy joy\nENTER oslo ivy joy")
+    expect send("fan", "TRY ana bea\nTRY ivy cat\nLIST main")
+      == "* ana bea out main\nOK total=1\nERR no_player\n* 1 ana bea 200\nOK total=1"
+  })
+}

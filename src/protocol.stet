@@ -6,6 +6,7 @@ import ./rejection { Rejection }
 import ./roster { Finish, Pair }
 import ./scoring { BestCount, PeriodDays, Place, Points, Scale, Settings, Step }
 import ./state { Details }
+import ./trial { Experiment }
 import ./updates { TournamentUpdate, Update }
 
 pub type Request = use(circuit: Name, token: Text?) | quit | command(Command)
@@ -16,6 +17,7 @@ pub type Command =
   | open_date(Date)
   | open_tournament(Name)
   | ask(Question)
+  | experiment(Experiment)
   | begin
   | update(Update)
   | commit
@@ -68,6 +70,9 @@ fn parse_command(verb: Str, arguments: [Str]) -> Command {
     }
     "POINTS" => :ask(:points(only_name(arguments)))
     "PAIR" => :ask(:pair(pair(arguments)))
+    "TRY" => :experiment(:try_pair(pair(arguments)))
+    "DROP" => :experiment(:drop_pair(pair(arguments)))
+    "RESET" => without_arguments(arguments, Command.experiment(:reset))
     "BEGIN" => without_arguments(arguments, Command.begin)
     "COMMIT" => without_arguments(arguments, Command.commit)
     "ROLLBACK" => without_arguments(arguments, Command.rollback)

@@ -26,4 +26,5 @@ pub table Rejection | message: Str {
   no_tournament     | "there's no such tournament"
   no_view           | "OPEN a tournament or a DATE first"
   no_list           | "that needs an entry list, so OPEN a tournament"
+  no_trial          | "that needs a trial, so OPEN a tournament"
 }

@@ -1,5 +1,5 @@
 // The text of replies. Each has any number of rows that start with "* ", and then a status line.
-import ./entry_list { Entrant, EntryList, Section }
+import ./entry_list { Crossing, Entrant, EntryList, Section }
 import ./names { Name }
 import ./protocol { Page, Query }
 import ./rankings { Ranked }
@@ -102,3 +102,11 @@ pub fn pair_points(entrant: Entrant, list: read EntryList?) -> Text {
 
   listing(result_rows(entrant.first) + result_rows(entrant.second), summary)
 }
+
+pub fn crossings(all: [Crossing]) -> Text { listing(all.map(crossing_row), "total={all.size}") }
+
+fn crossing_row(crossing: Crossing) -> Text {
+  "{both(crossing.pair)} {section_name(crossing.before)} {section_name(crossing.after)}"
+}
+
+fn section_name(section: Section?) -> Text { section?.name else "out" }

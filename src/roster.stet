@@ -78,7 +78,21 @@ pub fn Roster.withdraw(edit self, pair: Pair) {
   _ = @entries.remove(at)
 }
 
+// Enters a pair, and withdraws any others that its players were in.
+pub fn Roster.enter_in_place_of_others(edit self, pair: Pair) {
+  claim if succeeds { @entries.has(pair) }
+  claim every other in old @entries {
+    if are_four_players(other, pair) { @entries.has(other) }
+  }
+
+  if @entries.has(pair) { return }
+  @entries.retain(entry => not entry.overlaps(pair))
+  @enter(pair)
+}
+
 // ## Finishes
+
+pub fn Roster.without_finishes(self) -> Roster { Roster { entries: @entries } }
 
 pub fn Roster.record(edit self, finish: Finish) {
   if @finishes.any(each => each.pair == finish.pair) { fail Rejection.exists }

@@ -54,6 +54,10 @@ pub fn Session.run(edit self, command: Command) -> Text {
       edit open = @view else fail Rejection.no_view
       open.answer(question)
     }
+    :experiment(experiment) => {
+      edit open = @view else fail Rejection.no_view
+      open.run(experiment)
+    }
     :begin => {
       @check_no_transaction()
       @pending = transaction.begin(@official else fail Rejection.not_official)

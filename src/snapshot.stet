@@ -5,7 +5,7 @@ import ./entry_list { Draw, EntryList }
 import ./long_work
 import ./names { Name }
 import ./rankings { Ranked }
-import ./roster { Roster }
+import ./roster { Pair, Roster }
 import ./scoring { Standing }
 import ./state { State }
 
@@ -20,6 +20,8 @@ pub fn Snapshot.new(state: Frozen<State>, circuit: Name, date: Date) -> Snapshot
   _ = state.circuit(circuit)
   Snapshot { state, circuit, date }
 }
+
+pub fn Snapshot.check_pair(self, pair: Pair) { @state.check_pair(@circuit, pair) }
 
 pub fn Snapshot.standing(self, player: Name) -> Standing {
   @state.check_player(@circuit, player)

@@ -6,7 +6,7 @@ import ./rejection { Rejection }
 import ./replies
 import ./scoring { Standing }
 import ./snapshot { Snapshot }
-import ./trial { Trial }
+import ./trial { Experiment, Trial }
 
 pub type View = date(Snapshot) | tournament(Trial)
 
@@ -27,6 +27,14 @@ pub fn View.answer(edit self, question: Question) -> Text {
       entrant = Entrant { pair, first: @standing(pair.first), second: @standing(pair.second) }
       replies.pair_points(entrant, @list())
     }
+  }
+}
+
+// Returns the reply.
+pub fn View.run(edit self, experiment: Experiment) -> Text {
+  match edit self {
+    :date(_) => fail Rejection.no_trial
+    :tournament(trial) => replies.crossings(trial.run(experiment))
   }
 }
 
