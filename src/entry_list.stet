@@ -78,6 +78,11 @@ pub fn EntryList.section_of(self, pair: Pair) -> Section? {
   @draw.section_at(try @position_of(pair))
 }
 
+pub fn EntryList.standing(self, player: Name) -> Standing? {
+  entrant = try @entrants.first_where(each => each.pair.has(player))
+  if entrant.pair.first == player { entrant.first } else { entrant.second }
+}
+
 // A pair that's in another section after a change. A section is none where it isn't listed.
 pub data Crossing { pair: Pair, before: Section?, after: Section? }
 

@@ -201,9 +201,9 @@ test "whatever fails, a transaction is saved whole or not at all, and a confirme
 test "tournaments and their finishes can be listed" {
   with_season(() => {
     expect send("fan", "TOURNAMENTS\nFINISHES oslo\nFINISHES lima") == """
-      * doha open 2026-02-10 2026-03-01 2 1
-      * oslo open 2026-04-10 2026-05-01 2 1
-      * rome open 2026-06-10 2026-07-01 2 1
+      * doha open 2026-02-10 2026-03-01 2 1 0
+      * oslo open 2026-04-10 2026-05-01 2 1 0
+      * rome open 2026-06-10 2026-07-01 2 1 0
       OK total=3
       * 1 ana dee 100
       * 3 bea cat 60
@@ -428,5 +428,61 @@ test "a trial isn't bound by who played together, or by later commits" {
     commit("official", "PLAYER ivy joy\nENTER oslo ivy joy")
     expect send("fan", "TRY ana bea\nTRY ivy cat\nLIST main")
       == "* ana bea out main\nOK total=1\nERR no_player\n* 1 ana bea 200\nOK total=1"
+  })
+}
+
+// ## Publishing
+
+test "a published list and its results stay as they were until it's reissued" {
+  with_season(() => {
+    expect send("official", "OPEN rome\nTRY ana cat\nPUBLISH rome").ends_with("\nOK issue=1")
+    expect send("fan", "CHANGES rome") == "OK total=0 issue=1 differs=no"
+    commit("official", "WITHDRAW rome cat dee\nFINISH oslo gia hal 2")
+    expect send("official", "PUBLISH rome") == "ERR published"
+    expect send("fan", "ISSUE rome")
+      .starts_with("OK date=2026-06-10 main=2 qualifying=1 reserve=1 issue=1 at=")
+    expect send("fan", whole_list) == rome_list
+    expect send("fan", "POINTS hal") == "* hal doha 2026-03-01 gia 5 40\nOK points=40"
+    expect send("fan", "CHANGES rome") == """
+      * gia hal reserve main
+      * cat dee main out
+      OK total=2 issue=1 differs=yes
+      """
+
+    expect send("official", "REISSUE rome 1 Dée is injured") == "OK issue=2"
+    power_loss()
+    start([])
+    expect send("later", "USE tour\nISSUE rome").ends_with(" reason=Dée is injured")
+    expect send("later", "LIST main") == "* 1 ana bea 360\n* 2 gia hal 240\nOK total=2"
+    expect send("later", "POINTS cat") == "ERR not_listed"
+    expect send("later", "ISSUE rome 1\n{whole_list}").ends_with(rome_list)
+    expect send("later", "TOURNAMENTS").contains("* rome open 2026-06-10 2026-07-01 2 1 2\n")
+  })
+}
+
+test "publishing takes an official outside a transaction, and a reissue names what it replaces" {
+  with_season(() => {
+    expect send("fan", "PUBLISH rome\nISSUE rome\nCHANGES rome")
+      == "ERR not_official\nERR no_issue\nERR no_issue"
+    expect send("official", "BEGIN\nPUBLISH rome\nROLLBACK") == "OK\nERR in_transaction\nOK"
+    expect send("official", "REISSUE rome 1 why\nPUBLISH lima\nPUBLISH rome")
+      == "ERR no_issue\nERR no_tournament\nOK issue=1"
+    expect send("fan", "REISSUE rome 1 why") == "ERR not_official"
+    expect send("official", "REISSUE rome 1\nREISSUE rome 2 why\nREISSUE rome 1 \u{1b}[2J")
+      == "ERR arguments\nERR not_latest\nERR bad_reason"
+    expect send("fan", "ISSUE rome\nTRY ana cat\nRANKINGS")
+      .ends_with("ERR no_trial\nERR no_snapshot")
+  })
+}
+
+test "when two officials publish or reissue at once, only one does" {
+  with_season(() => {
+    officials = ["official", "colleague"]
+    simulate(only: [], () => {
+      expect tasks.map(officials, who => send(who, "PUBLISH rome")).sorted()
+        == ["ERR published", "OK issue=1"]
+      expect tasks.map(officials, who => send(who, "REISSUE rome 1 why")).sorted()
+        == ["ERR not_latest", "OK issue=2"]
+    })
   })
 }

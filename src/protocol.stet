@@ -1,6 +1,7 @@
 // Parses a line into a request. README.md lists the commands.
 import time { Date }
 import ./entry_list { Draw, DrawSize, Section }
+import ./issues { IssueNumber, Reason }
 import ./names { Name }
 import ./rejection { Rejection }
 import ./roster { Finish, Pair }
@@ -16,15 +17,18 @@ pub type Command =
   | query(Query)
   | open_date(Date)
   | open_tournament(Name)
+  | open_issue(tournament: Name, number: IssueNumber?)
   | ask(Question)
   | experiment(Experiment)
   | begin
   | update(Update)
   | commit
   | rollback
+  | publish(tournament: Name)
+  | reissue(tournament: Name, replaced: IssueNumber, reason: Reason)
 
 // These read what has been saved.
-pub type Query = info | tournaments | finishes(tournament: Name)
+pub type Query = info | tournaments | finishes(tournament: Name) | changes(tournament: Name)
 
 // These read what the session has open.
 pub type Question =
@@ -57,11 +61,17 @@ fn parse_command(verb: Str, arguments: [Str]) -> Command {
     "INFO" => without_arguments(arguments, Command.query(:info))
     "TOURNAMENTS" => without_arguments(arguments, Command.query(:tournaments))
     "FINISHES" => :query(:finishes(only_name(arguments)))
+    "CHANGES" => :query(:changes(only_name(arguments)))
     "DATE" => {
       [day] = arguments else fail Rejection.arguments
       :open_date(date(day))
     }
     "OPEN" => :open_tournament(only_name(arguments))
+    "ISSUE" => match arguments {
+      [tournament] => :open_issue(name(tournament), none)
+      [tournament, issue] => :open_issue(name(tournament), issue_number(issue))
+      else => fail Rejection.arguments
+    }
     "RANKINGS" => :ask(:rankings(page(arguments)))
     "LIST" => {
       word = arguments.first() else fail Rejection.arguments
@@ -76,6 +86,12 @@ fn parse_command(verb: Str, arguments: [Str]) -> Command {
     "BEGIN" => without_arguments(arguments, Command.begin)
     "COMMIT" => without_arguments(arguments, Command.commit)
     "ROLLBACK" => without_arguments(arguments, Command.rollback)
+    "PUBLISH" => :publish(only_name(arguments))
+    "REISSUE" => {
+      [tournament, replaced, _, ..] = arguments else fail Rejection.arguments
+      reason = Reason.of(arguments[2..].join(" ")) else fail Rejection.bad_reason
+      :reissue(name(tournament), issue_number(replaced), reason)
+    }
     else => :update(parse_update(verb, arguments))
   }
 }
@@ -126,6 +142,10 @@ fn without_arguments<T: Copy>(arguments: [Str], take parsed: T) -> T {
 fn name(word: Str) -> Name { Name.of(word) else fail Rejection.bad_name }
 
 fn number(word: Str) -> Int { word.parse_digits(10) else fail Rejection.bad_number }
+
+fn issue_number(word: Str) -> IssueNumber {
+  IssueNumber.of(number(word)) else fail Rejection.bad_number
+}
 
 fn place(word: Str) -> Place { Place.of(number(word)) else fail Rejection.bad_number }
 

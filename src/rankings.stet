@@ -4,7 +4,7 @@ import ./entry_list { Draw, EntryList }
 import ./names { Name }
 import ./roster { Roster }
 import ./scoring { Result, Settings, Standing }
-import ./state { State }
+import ./state { State, Tournament }
 
 // One circuit's rankings on one day.
 pub type Rankings { state: read State, circuit: Name, settings: Settings, today: Date }
@@ -39,6 +39,11 @@ fn Rankings.recent_results(self, player: Name) -> List<Result> {
 
 pub fn Rankings.rank(self, roster: Roster, draw: Draw) -> EntryList {
   EntryList(roster, draw, player => @standing(player))
+}
+
+// The list that a tournament would have if it were published now.
+pub fn list_for(state: State, circuit: Name, tournament: Tournament) -> EntryList {
+  on(state, circuit, tournament.details.deadline).rank(tournament.roster, tournament.details.draw)
 }
 
 // Players with the same points share a rank.

@@ -24,7 +24,13 @@ pub table Rejection | message: Str {
   no_grade          | "there's no such grade"
   no_player         | "there's no such player"
   no_tournament     | "there's no such tournament"
-  no_view           | "OPEN a tournament or a DATE first"
+  no_view           | "OPEN a tournament, a DATE or an ISSUE first"
   no_list           | "that needs an entry list, so OPEN a tournament"
   no_trial          | "that needs a trial, so OPEN a tournament"
+  bad_reason        | "a reason is 1 to 200 bytes of printable text"
+  no_issue          | "no such list has been published"
+  not_listed        | "that player isn't on this list"
+  published         | "that list is published, so only REISSUE can change it"
+  not_latest        | "that isn't the latest issue"
+  no_snapshot       | "a published list has no rankings, so OPEN a tournament or a DATE"
 }

@@ -1,11 +1,13 @@
 // The text of replies. Each has any number of rows that start with "* ", and then a status line.
 import ./entry_list { Crossing, Entrant, EntryList, Section }
+import ./issues { Issue }
 import ./names { Name }
 import ./protocol { Page, Query }
 import ./rankings { Ranked }
 import ./roster { Pair }
 import ./scoring { Standing }
 import ./state { State }
+import ./rejection { Rejection }
 
 fn listing(rows: [Text], summary: Str) -> Text {
   var reply = ""
@@ -30,6 +32,7 @@ pub fn to_query(state: State, circuit: Name, query: Query) -> Text {
     :info => info(state, circuit)
     :tournaments => tournaments(state, circuit)
     :finishes(tournament) => finishes(state, circuit, tournament)
+    :changes(tournament) => changes(state, circuit, tournament)
   }
 }
 
@@ -46,9 +49,10 @@ fn info(state: State, circuit: Name) -> Text {
 
 fn tournaments(state: State, circuit: Name) -> Text {
   rows = state.tournaments.all().under(circuit).map(row => {
-    details = row.value().details
+    (name, details) = (row.key().1, row.read(tournament => tournament.details))
     dates = "{details.deadline} {details.last_day}"
-    "{row.key().1} {details.grade} {dates} {details.draw.main} {details.draw.qualifying}"
+    draw = "{details.draw.main} {details.draw.qualifying}"
+    "{name} {details.grade} {dates} {draw} {state.issues.count(circuit, name)}"
   })
 
   listing(rows, "total={rows.size}")
@@ -61,6 +65,15 @@ fn finishes(state: State, circuit: Name, name: Name) -> Text {
     .sorted_by(finish => finish.place)
     .map(finish => "{finish.place} {both(finish.pair)} {scale.points_for(finish.place)}")
   listing(rows, "total={rows.size}")
+}
+
+// Lists the pairs that a reissue would move to another section.
+fn changes(state: State, circuit: Name, name: Name) -> Text {
+  current = rankings.list_for(state, circuit, state.tournament(circuit, name))
+  issue = state.issues.in_force(circuit, name) else fail Rejection.no_issue
+  rows = entry_list.crossings(issue.list, current).map(crossing_row)
+  differs = if issue.list == current { "no" } else { "yes" }
+  listing(rows, "total={rows.size} issue={state.issues.count(circuit, name)} differs={differs}")
 }
 
 // ## Rankings
@@ -84,6 +97,12 @@ fn result_rows(standing: Standing) -> List<Text> {
 
 pub fn section_sizes(list: EntryList) -> Text {
   Section.all.map(section => "{section.name}={list.positions_in(section).size}").join(" ")
+}
+
+pub fn issue_heading(number: Int, issue: Issue) -> Text {
+  heading =
+    "OK date={issue.deadline} {section_sizes(issue.list)} issue={number} at={issue.issued_at}"
+  if issue.reason is some(reason) { "{heading} reason={reason}" } else { heading }
 }
 
 pub fn list_page(list: EntryList, section: Section, page: Page) -> Text {

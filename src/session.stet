@@ -1,7 +1,9 @@
 // One client's work on one circuit. Nothing in a Session is shared with another connection.
 import ./access { Official }
+import ./long_work
 import ./names { Name }
 import ./protocol { Command }
+import ./publishing
 import ./rejection { Rejection }
 import ./replies
 import ./snapshot { Snapshot }
@@ -37,7 +39,10 @@ pub fn Session.abort_transaction(edit self) {
 // Returns the reply.
 pub fn Session.run(edit self, command: Command) -> Text {
   match command {
-    :query(query) => replies.to_query(database.state(), @circuit, query)
+    :query(query) => {
+      saved = database.state()
+      long_work.run(() => replies.to_query(saved, @circuit, query))
+    }
     :open_date(date) => {
       @view = none
       @view = :date(Snapshot(database.state(), @circuit, date))
@@ -50,6 +55,14 @@ pub fn Session.run(edit self, command: Command) -> Text {
       @view = :tournament(opened)
       reply
     }
+    :open_issue(name, asked) => {
+      @view = none
+      saved = database.state()
+      number = asked else saved.issues.count(@circuit, name)
+      issue = saved.issues.get(@circuit, name, number) else fail Rejection.no_issue
+      @view = :published(issue.list)
+      replies.issue_heading(number, issue)
+    }
     :ask(question) => {
       edit open = @view else fail Rejection.no_view
       open.answer(question)
@@ -59,8 +72,7 @@ pub fn Session.run(edit self, command: Command) -> Text {
       open.run(experiment)
     }
     :begin => {
-      @check_no_transaction()
-      @pending = transaction.begin(@official else fail Rejection.not_official)
+      @pending = transaction.begin(@idle_official())
       "OK"
     }
     :update(update) => {
@@ -77,5 +89,19 @@ pub fn Session.run(edit self, command: Command) -> Text {
       _ = @pending.take() else fail Rejection.no_transaction
       "OK"
     }
+    :publish(name) => {
+      publishing.publish(@idle_official(), name)
+      "OK issue=1"
+    }
+    :reissue(name, replaced, reason) => {
+      publishing.reissue(@idle_official(), name, replaced, reason)
+      "OK issue={replaced + 1}"
+    }
   }
+}
+
+// Fails unless this is an official who has no transaction open.
+fn Session.idle_official(self) -> Official {
+  @check_no_transaction()
+  @official else fail Rejection.not_official
 }

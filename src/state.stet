@@ -3,6 +3,7 @@ import time { Date }
 import server/saved_state
 import server/store
 import ./entry_list { Draw }
+import ./issues { Issues }
 import ./names { Name }
 import ./rejection { Rejection }
 import ./roster { Finish, Pair, Roster }
@@ -39,6 +40,7 @@ pub type State {
   pub players: store.Table<(Name, Name), Player> = store.Table(),
   pub tournaments: store.Table<(Name, Name), Tournament, store.InMemory, TournamentIndexes> =
     store.Table(),
+  pub issues: Issues = Issues.new(),
 }
 
 pub State is store.Tables
@@ -48,7 +50,12 @@ pub const database = saved_state.Database<State>.new()
 pub fn State.new() -> State { State {} }
 
 pub State is saved_state.Stored {
-  fn rules(_before: State, _after: State, edit _tx: saved_state.Tx) {}
+  // This runs after every change, and nothing is saved if the rule is broken.
+  fn rules(before: State, after: State, edit tx: saved_state.Tx) {
+    issues_are_fixed = after.issues.keeps_all_of(before.issues)
+    kept_issues = tx.keeps_rule("a published issue is never changed or removed", issues_are_fixed)
+    proved require kept_issues
+  }
 }
 
 pub fn State.circuit(self, name: Name) -> Circuit {

@@ -21,6 +21,9 @@ pub type TournamentUpdate = enter(Pair) | withdraw(Pair) | finish(Finish)
 
 // If this fails, discard the state, since part of the update may have been made.
 pub fn apply(edit state: State, circuit: Name, update: Update) {
+  // No update publishes, reissues or alters a list.
+  claim identical(state.issues, old state.issues)
+
   if update is not :set_settings(_) { _ = state.circuit(circuit) }
 
   match update {

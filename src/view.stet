@@ -8,7 +8,7 @@ import ./scoring { Standing }
 import ./snapshot { Snapshot }
 import ./trial { Experiment, Trial }
 
-pub type View = date(Snapshot) | tournament(Trial)
+pub type View = date(Snapshot) | tournament(Trial) | published(EntryList)
 
 // Returns the reply.
 pub fn View.answer(edit self, question: Question) -> Text {
@@ -17,6 +17,7 @@ pub fn View.answer(edit self, question: Question) -> Text {
       ranked = match edit self {
         :date(snapshot) => snapshot.all_players()
         :tournament(trial) => trial.snapshot.all_players()
+        :published(_) => fail Rejection.no_snapshot
       }
 
       replies.rankings_page(ranked, page)
@@ -33,7 +34,7 @@ pub fn View.answer(edit self, question: Question) -> Text {
 // Returns the reply.
 pub fn View.run(edit self, experiment: Experiment) -> Text {
   match edit self {
-    :date(_) => fail Rejection.no_trial
+    :date(_) | :published(_) => fail Rejection.no_trial
     :tournament(trial) => replies.crossings(trial.run(experiment))
   }
 }
@@ -42,6 +43,7 @@ fn View.list(self) -> read EntryList? {
   match self {
     :date(_) => none
     :tournament(trial) => trial.list
+    :published(list) => list
   }
 }
 
@@ -49,5 +51,6 @@ fn View.standing(self, player: Name) -> Standing {
   match self {
     :date(snapshot) => snapshot.standing(player)
     :tournament(trial) => trial.snapshot.standing(player)
+    :published(list) => list.standing(player) else fail Rejection.not_listed
   }
 }

@@ -1,0 +1,30 @@
+import ./entry_list { EntryList }
+import ./issues { Issue }
+import ./scoring { Standing }
+
+fn empty_issue(main: entry_list.DrawSize) -> Issue {
+  list =
+    EntryList(Roster(), Draw { main, qualifying: 0 }, player => Standing { player, counted: [] })
+  deadline = Date { year: 2026, month: 6, day: 10 }
+  Issue { deadline, list, issued_at: Moment.epoch(), reason: none }
+}
+
+// Returns whether the rules allow an edit to a State in which one list has been published.
+fn is_allowed(make_edit: fn(edit State) fails Rejection) -> Bool {
+  var before = State.new()
+  before.issues.publish("tour", "rome", empty_issue(16))
+
+  var after = copy before, tx = saved_state.fake_tx("", Moment.epoch())
+  make_edit(edit after)
+  saved_state.run_rules(before, after, edit tx)
+  tx.broken_rule is none
+}
+
+test "an issue can be followed by another, but not removed or replaced" {
+  expect is_allowed(state => state.issues.reissue("tour", "rome", 1, empty_issue(24)))
+  expect not is_allowed(state => { state.issues = Issues.new() })
+  expect not is_allowed(state => {
+    state.issues = Issues.new()
+    state.issues.publish("tour", "rome", empty_issue(24))
+  })
+}
