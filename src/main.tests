@@ -486,3 +486,41 @@ test "when two officials publish or reissue at once, only one does" {
     })
   })
 }
+
+// ## Previews and corrections
+
+test "a preview lists the pairs that would cross a cutoff, and where each is published" {
+  with_season(() => {
+    commit(
+      "official",
+      """
+        TOURNAMENT lima open 2026-07-10 2026-08-01 1 0
+        ENTER lima gia hal
+        ENTER lima eve fay
+        TOURNAMENT year-on open 2027-05-01 2027-06-01 1 0
+        ENTER year-on eve fay
+        ENTER year-on gia hal
+        """,
+    )
+    expect send("official", "PUBLISH rome") == "OK issue=1"
+    expect send("official", "BEGIN\nPREVIEW\nFINISH oslo gia hal 2\nPREVIEW\nROLLBACK") == """
+      OK
+      OK total=0
+      OK
+      * lima gia hal reserve main unpublished
+      * lima eve fay main reserve unpublished
+      * rome gia hal reserve qualifying reserve
+      * rome eve fay qualifying reserve qualifying
+      OK total=4
+      OK
+      """
+    expect send("fan", "OPEN rome\n{whole_list}").ends_with(rome_list)
+  })
+}
+
+test "a preview of a withdrawal lists those who move up" {
+  with_season(() => {
+    expect send("official", "BEGIN\nWITHDRAW rome eve fay\nPREVIEW")
+      == "OK\nOK\n* rome gia hal reserve qualifying unpublished\nOK total=1"
+  })
+}

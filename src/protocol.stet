@@ -22,6 +22,7 @@ pub type Command =
   | experiment(Experiment)
   | begin
   | update(Update)
+  | preview
   | commit
   | rollback
   | publish(tournament: Name)
@@ -84,6 +85,7 @@ fn parse_command(verb: Str, arguments: [Str]) -> Command {
     "DROP" => :experiment(:drop_pair(pair(arguments)))
     "RESET" => without_arguments(arguments, Command.experiment(:reset))
     "BEGIN" => without_arguments(arguments, Command.begin)
+    "PREVIEW" => without_arguments(arguments, Command.preview)
     "COMMIT" => without_arguments(arguments, Command.commit)
     "ROLLBACK" => without_arguments(arguments, Command.rollback)
     "PUBLISH" => :publish(only_name(arguments))

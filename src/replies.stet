@@ -2,6 +2,7 @@
 import ./entry_list { Crossing, Entrant, EntryList, Section }
 import ./issues { Issue }
 import ./names { Name }
+import ./preview { Move }
 import ./protocol { Page, Query }
 import ./rankings { Ranked }
 import ./roster { Pair }
@@ -123,6 +124,19 @@ pub fn pair_points(entrant: Entrant, list: read EntryList?) -> Text {
 }
 
 pub fn crossings(all: [Crossing]) -> Text { listing(all.map(crossing_row), "total={all.size}") }
+
+pub fn moves(all: [Move]) -> Text {
+  rows = all.map(move => {
+    published = match move.published {
+      :listed(section) => section_name(section)
+      :no_list => "unpublished"
+    }
+
+    "{move.tournament} {crossing_row(move.crossing)} {published}"
+  })
+
+  listing(rows, "total={all.size}")
+}
 
 fn crossing_row(crossing: Crossing) -> Text {
   "{both(crossing.pair)} {section_name(crossing.before)} {section_name(crossing.after)}"

@@ -80,6 +80,7 @@ pub fn Session.run(edit self, command: Command) -> Text {
       pending.add(update)
       "OK"
     }
+    :preview => replies.moves((@pending else fail Rejection.no_transaction).preview())
     :commit => {
       pending = @pending.take() else fail Rejection.no_transaction
       pending.commit()

@@ -2,6 +2,8 @@
 // reported at its own line. A transaction holds no lock, so the commit checks them all again.
 import server/rules
 import ./access { Official }
+import ./long_work
+import ./preview { Move }
 import ./rejection { Rejection }
 import ./state { database, State }
 import ./updates { Update }
@@ -33,10 +35,24 @@ pub fn Transaction.add(edit self, take update: Update) {
   @updates.push(update)
 }
 
+// Returns what committing now would do, given all that others have saved since it began.
+pub fn Transaction.preview(self) -> List<Move> {
+  @check_not_aborted()
+  saved = database.state()
+  long_work.run(() => {
+    var draft = copy saved.value
+
+    // allow(lost-edit): A preview is a dry run.
+    updates.apply_all(edit draft, @official.circuit, @updates)
+    preview.moves(saved, draft, @official.circuit, @updates)
+  })
+}
+
 // Returns once the updates are on disk.
 pub fn Transaction.commit(self) {
   @check_not_aborted()
-  database.change(rules.no_caller(), (state, _) => {
-    for update in @updates { updates.apply(edit state, @official.circuit, update) }
-  })
+  database.change(
+    rules.no_caller(),
+    (state, _) => updates.apply_all(edit state, @official.circuit, @updates),
+  )
 }

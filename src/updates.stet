@@ -19,6 +19,11 @@ pub type Update =
 
 pub type TournamentUpdate = enter(Pair) | withdraw(Pair) | finish(Finish)
 
+// If this fails, discard the state.
+pub fn apply_all(edit state: State, circuit: Name, all: [Update]) {
+  for update in all { apply(edit state, circuit, update) }
+}
+
 // If this fails, discard the state, since part of the update may have been made.
 pub fn apply(edit state: State, circuit: Name, update: Update) {
   // No update publishes, reissues or alters a list.
