@@ -27,7 +27,7 @@ fn without_message(line: Str) -> Text {
 // Saves the updates in one transaction.
 fn commit(connection: Str, updates: Str) {
   replies = send(connection, "BEGIN\n{updates}\nCOMMIT")
-  expect replies == List.filled(updates.lines().size + 2, "OK").join("\n")
+  expect replies.lines().count(line => line.starts_with("OK")) == updates.lines().size + 2
 }
 
 // Starts the server with a circuit whose best two results of a year count. The connections
@@ -232,6 +232,9 @@ test "updates that make no sense are refused" {
       ("FINISH oslo abe gia 9", "no_player"),
       ("FINISH oslo ana gia 9", "taken"),
       ("FINISH oslo ana dee 2", "exists"),
+      ("CORRECT oslo gia hal 1", "no_finish"),
+      ("VOID oslo gia hal", "no_finish"),
+      ("AMEND oslo gold 2026-04-10 2026-05-01 2 1", "no_grade"),
       ("FINISH oslo gia hal 0", "bad_number"),
       ("FINISH oslo gia hal 99999999999999999999", "bad_number"),
     ]
@@ -522,5 +525,65 @@ test "a preview of a withdrawal lists those who move up" {
   with_season(() => {
     expect send("official", "BEGIN\nWITHDRAW rome eve fay\nPREVIEW")
       == "OK\nOK\n* rome gia hal reserve qualifying unpublished\nOK total=1"
+  })
+}
+
+test "each kind of correction previews its crossings, and leaves the published list alone" {
+  swapped =
+    "* rome eve fay qualifying main qualifying\n* rome cat dee main qualifying main\nOK total=2"
+  (correction, expected) = each(
+    ("CORRECT doha gia hal 3", "OK total=0"),
+    ("CORRECT oslo eve fay 1", swapped),
+    ("VOID oslo ana dee", swapped),
+    (
+      "SETTINGS 1 30",
+      "* rome gia hal reserve main reserve\n* rome eve fay qualifying main qualifying\n"
+        + "* rome cat dee main qualifying main\n* rome ana bea main reserve main\nOK total=4",
+    ),
+    ("AMEND oslo open 2026-04-10 2026-06-11 2 1", swapped),
+  )
+  with_season(() => {
+    expect send("official", "PUBLISH rome\nBEGIN") == "OK issue=1\nOK"
+    expect send("official", correction) == expected
+    expect send("official", "COMMIT") == "OK"
+    expect send("fan", "ISSUE rome\n{whole_list}").ends_with(rome_list)
+    expect send("fan", "CHANGES rome").ends_with("differs=yes")
+  })
+}
+
+test "a correction isn't saved if it would now move other pairs than were shown" {
+  with_season(() => {
+    expect send("official", "BEGIN\nCORRECT doha gia hal 1") == "OK\nOK total=0"
+    commit("colleague", "FINISH oslo gia hal 5")
+    expect send("official", "COMMIT\nCOMMIT") == "ERR stale\nERR stale"
+    expect send("fan", "FINISHES doha").contains("* 5 gia hal 40")
+    expect send("official", "PREVIEW\nCOMMIT") == """
+      * rome gia hal reserve qualifying unpublished
+      * rome eve fay qualifying reserve unpublished
+      OK total=2
+      OK
+      """
+    expect send("fan", "FINISHES doha").contains("* 1 gia hal 100")
+  })
+}
+
+test "later updates make a preview stale only if they change who crosses" {
+  with_season(() => {
+    expect send("official", "BEGIN\nCORRECT doha gia hal 1\nPLAYER ivy") == "OK\nOK total=0\nOK"
+    commit("colleague", "PLAYER joy")
+    expect send("official", "COMMIT") == "OK"
+    expect send("official", "BEGIN\nCORRECT doha gia hal 2\nFINISH oslo gia hal 1\nCOMMIT")
+      == "OK\nOK total=0\nOK\nERR stale"
+  })
+}
+
+test "of two corrections that only move a pair together, the second has to be previewed again" {
+  with_season(() => {
+    commit("official", "FINISH oslo gia hal 9")
+    expect send("official", "BEGIN\nCORRECT doha gia hal 1") == "OK\nOK total=0"
+    expect send("colleague", "BEGIN\nCORRECT oslo gia hal 3") == "OK\nOK total=0"
+    replies =
+      simulate(only: [], () => tasks.map(["official", "colleague"], who => send(who, "COMMIT")))
+    expect replies.sorted() == ["ERR stale", "OK"]
   })
 }

@@ -122,6 +122,9 @@ fn parse_update(verb: Str, arguments: [Str]) -> Update {
     "ENTER" => at_tournament(arguments, rest => :enter(pair(rest)))
     "WITHDRAW" => at_tournament(arguments, rest => :withdraw(pair(rest)))
     "FINISH" => at_tournament(arguments, rest => :finish(finish(rest)))
+    "CORRECT" => at_tournament(arguments, rest => :correct(finish(rest)))
+    "VOID" => at_tournament(arguments, rest => :void(pair(rest)))
+    "AMEND" => at_tournament(arguments, rest => :amend(details(rest)))
     else => fail Rejection.unknown
   }
 }

@@ -33,4 +33,5 @@ pub table Rejection | message: Str {
   published         | "that list is published, so only REISSUE can change it"
   not_latest        | "that isn't the latest issue"
   no_snapshot       | "a published list has no rankings, so OPEN a tournament or a DATE"
+  stale             | "the last preview is out of date, so PREVIEW and then COMMIT again"
 }

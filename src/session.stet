@@ -77,13 +77,19 @@ pub fn Session.run(edit self, command: Command) -> Text {
     }
     :update(update) => {
       edit pending = @pending else fail Rejection.no_transaction
-      pending.add(update)
-      "OK"
+      if pending.add(update) is some(moves) { replies.moves(moves) } else { "OK" }
     }
-    :preview => replies.moves((@pending else fail Rejection.no_transaction).preview())
+    :preview => {
+      edit pending = @pending else fail Rejection.no_transaction
+      replies.moves(pending.preview())
+    }
     :commit => {
       pending = @pending.take() else fail Rejection.no_transaction
-      pending.commit()
+      pending.commit() catch Rejection(:stale) {
+        @pending = pending  // It stays open, for the official to look again.
+        fail Rejection.stale
+      }
+
       "OK"
     }
     :rollback => {

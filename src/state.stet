@@ -9,7 +9,8 @@ import ./rejection { Rejection }
 import ./roster { Finish, Pair, Roster }
 import ./scoring { Place, Scale, Settings }
 
-pub data Circuit { settings: Settings }
+// The revision counts the transactions that have been saved.
+pub data Circuit { settings: Settings, revision: Int }
 
 // Players are registered, so that a misspelled name is refused and doesn't earn points.
 pub data Player {}
@@ -61,6 +62,9 @@ pub State is saved_state.Stored {
 pub fn State.circuit(self, name: Name) -> Circuit {
   @circuits.get(name) else fail Rejection.no_circuit
 }
+
+// This is 0 before a circuit's first transaction.
+pub fn State.revision(self, circuit: Name) -> Int { @circuits.get(circuit)?.revision else 0 }
 
 pub fn State.scale(self, circuit: Name, grade: Name) -> Scale {
   @grades.get((circuit, grade)) else fail Rejection.no_grade

@@ -40,7 +40,7 @@ fn respond(
   line: [u8],
 ) -> (Text, Next) {
   run_line(edit current, socket, tokens, line) catch e {
-    if edit current is some(open) { open.abort_transaction() }
+    if e is not Rejection(:stale) and edit current is some(open) { open.abort_transaction() }
     match e {
       Rejection(reason) => refuse(reason)
       error.Error(failure) => report_unsaved(failure)

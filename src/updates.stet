@@ -17,11 +17,27 @@ pub type Update =
   | add_tournament(name: Name, details: Details)
   | at_tournament(name: Name, update: TournamentUpdate)
 
-pub type TournamentUpdate = enter(Pair) | withdraw(Pair) | finish(Finish)
+pub type TournamentUpdate =
+  | enter(Pair)
+  | withdraw(Pair)
+  | finish(Finish)
+  | correct(Finish)
+  | void(Pair)
+  | amend(Details)
+
+// Whether it can change what a result that's already recorded is worth.
+pub fn Update.is_correction(self) -> Bool {
+  match self {
+    :set_settings(_) | :at_tournament(_, :correct(_) | :void(_) | :amend(_)) => true
+    :add_grade(_, _) | :add_players(_) | :add_tournament(_, _) => false
+    :at_tournament(_, :enter(_) | :withdraw(_) | :finish(_)) => false
+  }
+}
 
 // If this fails, discard the state.
 pub fn apply_all(edit state: State, circuit: Name, all: [Update]) {
   for update in all { apply(edit state, circuit, update) }
+  _ = state.circuits.update(circuit, row => { row.revision += 1 })
 }
 
 // If this fails, discard the state, since part of the update may have been made.
@@ -32,7 +48,8 @@ pub fn apply(edit state: State, circuit: Name, update: Update) {
   if update is not :set_settings(_) { _ = state.circuit(circuit) }
 
   match update {
-    :set_settings(settings) => state.circuits.put(circuit, Circuit { settings })
+    :set_settings(settings) =>
+      state.circuits.put(circuit, Circuit { settings, revision: state.revision(circuit) })
     :add_grade(name, scale) => {
       if state.grades.has((circuit, name)) { fail Rejection.exists }
       if state.grades.count_under(circuit) >= max_grades { fail Rejection.full }
@@ -65,6 +82,12 @@ fn updated(state: State, circuit: Name, name: Name, update: TournamentUpdate) ->
     :finish(finish) => {
       state.check_pair(circuit, finish.pair)
       tournament.roster.record(finish)
+    }
+    :correct(finish) => tournament.roster.correct(finish)
+    :void(pair) => tournament.roster.void(pair)
+    :amend(details) => {
+      _ = state.scale(circuit, details.grade)
+      tournament.details = details
     }
   }
 
