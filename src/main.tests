@@ -1,6 +1,6 @@
 // These tests run the real main on a simulated network, disk and clock.
 import tasks
-import server/scenarios { checkpoint, close, power_loss, send_sigterm, start, write_bytes }
+import server/scenarios { checkpoint, close, power_loss, send_sigterm, start, wait, write_bytes }
 
 with scenarios
 
@@ -301,6 +301,19 @@ test "a snapshot doesn't change until it's opened again" {
     expect send("fan", "RANKINGS 7") == "* 7 hal 40\nOK total=8"
     expect send("fan", "POINTS hal").ends_with("OK points=40")
     expect send("fan", "DATE 2026-06-01\nPOINTS hal").ends_with("OK points=120")
+  })
+}
+
+test "a snapshot is closed after four hours, however busy its session is" {
+  with_season(() => {
+    _ = send("fan", "DATE 2026-06-01")
+    for _ in 0..17 {
+      wait(14m, jumps: 1)
+      expect send("fan", "RANKINGS 8") == "OK total=8"
+    }
+
+    wait(2m, jumps: 1)
+    expect send("fan", "RANKINGS 8") == "ERR no_view"
   })
 }
 

@@ -15,9 +15,7 @@ pub type Request = use(circuit: Name, token: Text?) | quit | command(Command)
 // What a session can do once it has chosen a circuit.
 pub type Command =
   | query(Query)
-  | open_date(Date)
-  | open_tournament(Name)
-  | open_issue(tournament: Name, number: IssueNumber?)
+  | open(Target)
   | ask(Question)
   | experiment(Experiment)
   | begin
@@ -30,6 +28,8 @@ pub type Command =
 
 // These read what has been saved.
 pub type Query = info | tournaments | finishes(tournament: Name) | changes(tournament: Name)
+
+pub type Target = date(Date) | tournament(Name) | issue(tournament: Name, number: IssueNumber?)
 
 // These read what the session has open.
 pub type Question =
@@ -65,12 +65,12 @@ fn parse_command(verb: Str, arguments: [Str]) -> Command {
     "CHANGES" => :query(:changes(only_name(arguments)))
     "DATE" => {
       [day] = arguments else fail Rejection.arguments
-      :open_date(date(day))
+      :open(:date(date(day)))
     }
-    "OPEN" => :open_tournament(only_name(arguments))
+    "OPEN" => :open(:tournament(only_name(arguments)))
     "ISSUE" => match arguments {
-      [tournament] => :open_issue(name(tournament), none)
-      [tournament, issue] => :open_issue(name(tournament), issue_number(issue))
+      [tournament] => :open(:issue(name(tournament), none))
+      [tournament, issue] => :open(:issue(name(tournament), issue_number(issue)))
       else => fail Rejection.arguments
     }
     "RANKINGS" => :ask(:rankings(page(arguments)))

@@ -1,4 +1,5 @@
 // The text of replies. Each has any number of rows that start with "* ", and then a status line.
+import time { Date }
 import ./entry_list { Crossing, Entrant, EntryList, Section }
 import ./issues { Issue }
 import ./names { Name }
@@ -96,13 +97,13 @@ fn result_rows(standing: Standing) -> List<Text> {
 
 // ## Entry lists
 
-pub fn section_sizes(list: EntryList) -> Text {
-  Section.all.map(section => "{section.name}={list.positions_in(section).size}").join(" ")
+pub fn list_heading(deadline: Date, list: EntryList) -> Text {
+  sizes = Section.all.map(section => "{section.name}={list.positions_in(section).size}")
+  "OK date={deadline} {sizes.join(" ")}"
 }
 
 pub fn issue_heading(number: Int, issue: Issue) -> Text {
-  heading =
-    "OK date={issue.deadline} {section_sizes(issue.list)} issue={number} at={issue.issued_at}"
+  heading = "{list_heading(issue.deadline, issue.list)} issue={number} at={issue.issued_at}"
   if issue.reason is some(reason) { "{heading} reason={reason}" } else { heading }
 }
 

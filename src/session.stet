@@ -6,17 +6,20 @@ import ./protocol { Command }
 import ./publishing
 import ./rejection { Rejection }
 import ./replies
-import ./snapshot { Snapshot }
 import ./state { database }
 import ./transaction { Transaction }
-import ./trial
 import ./view { View }
+
+// A snapshot keeps an old version of the data in memory, so nobody may hold one for good.
+const view_lifetime = 4h
+
+type OpenView { view: View, opened_at: MonotonicTime }
 
 pub type Session {
   circuit: Name,
   official: Official?,
   pending: Transaction? = none,
-  view: View? = none,
+  opened: OpenView? = none,
 }
 
 pub fn for_visitor(circuit: Name) -> Session {
@@ -38,38 +41,28 @@ pub fn Session.abort_transaction(edit self) {
 
 // Returns the reply.
 pub fn Session.run(edit self, command: Command) -> Text {
+  if @opened is some(open) and Clock.monotonic() - open.opened_at >= view_lifetime {
+    @opened = none
+  }
+
   match command {
     :query(query) => {
       saved = database.state()
       long_work.run(() => replies.to_query(saved, @circuit, query))
     }
-    :open_date(date) => {
-      @view = none
-      @view = :date(Snapshot(database.state(), @circuit, date))
-      "OK date={date}"
-    }
-    :open_tournament(name) => {
-      @view = none
-      opened = trial.open(database.state(), @circuit, name)
-      reply = "OK date={opened.snapshot.date} {replies.section_sizes(opened.list)}"
-      @view = :tournament(opened)
+    :open(target) => {
+      @opened = none  // If this is refused, later questions mustn't be answered from the old one.
+      (opened, reply) = view.open(database.state(), @circuit, target)
+      @opened = OpenView { view: opened, opened_at: Clock.monotonic() }
       reply
     }
-    :open_issue(name, asked) => {
-      @view = none
-      saved = database.state()
-      number = asked else saved.issues.count(@circuit, name)
-      issue = saved.issues.get(@circuit, name, number) else fail Rejection.no_issue
-      @view = :published(issue.list)
-      replies.issue_heading(number, issue)
-    }
     :ask(question) => {
-      edit open = @view else fail Rejection.no_view
-      open.answer(question)
+      edit open = @opened else fail Rejection.no_view
+      open.view.answer(question)
     }
     :experiment(experiment) => {
-      edit open = @view else fail Rejection.no_view
-      open.run(experiment)
+      edit open = @opened else fail Rejection.no_view
+      open.view.run(experiment)
     }
     :begin => {
       @pending = transaction.begin(@idle_official())

@@ -1,14 +1,32 @@
 // What a session has open, and the questions that it can ask about that.
 import ./entry_list { Entrant, EntryList }
 import ./names { Name }
-import ./protocol { Question }
+import ./protocol { Question, Target }
 import ./rejection { Rejection }
 import ./replies
 import ./scoring { Standing }
 import ./snapshot { Snapshot }
+import ./state { State }
 import ./trial { Experiment, Trial }
 
 pub type View = date(Snapshot) | tournament(Trial) | published(EntryList)
+
+// Returns the view and the reply.
+pub fn open(saved: Frozen<State>, circuit: Name, target: Target) -> (View, Text) {
+  match target {
+    :date(date) => (:date(Snapshot(saved, circuit, date)), "OK date={date}")
+    :tournament(name) => {
+      opened = trial.open(saved, circuit, name)
+      reply = replies.list_heading(opened.snapshot.date, opened.list)
+      (:tournament(opened), reply)
+    }
+    :issue(name, asked) => {
+      number = asked else saved.issues.count(circuit, name)
+      issue = saved.issues.get(circuit, name, number) else fail Rejection.no_issue
+      (:published(issue.list), replies.issue_heading(number, issue))
+    }
+  }
+}
 
 // Returns the reply.
 pub fn View.answer(edit self, question: Question) -> Text {
