@@ -76,9 +76,11 @@ fn Transaction.save(self, previewed_revision: Int?) {
 }
 
 fn Transaction.applied_to(self, saved: State) -> State {
-  var draft = copy saved
-  updates.apply_all(edit draft, @official.circuit, @updates)
-  draft
+  long_work.run(() => {
+    var draft = copy saved
+    updates.apply_all(edit draft, @official.circuit, @updates)
+    draft
+  })
 }
 
 fn Transaction.moves_between(self, before: State, after: State) -> List<Move> {
