@@ -124,6 +124,7 @@ test "some lines close the connection, and those after them aren't run" {
   (line, expected) = each(
     ("HELLO", "ERR unknown"),
     ("QUIT", "OK"),
+    ("USE League {league_token}", "ERR bad_use"),
     ("USE tour guess", "ERR denied"),
     ("USE {"x".repeat(5000)}", "ERR too_long"),
   )
@@ -166,13 +167,20 @@ test "one refused line aborts the whole transaction" {
     ("GRADE gold 1:5 2:6", "bad_scale"),
     ("GRADE gold", "arguments"),
     ("BEGIN", "in_transaction"),
-    ("USE tour", "in_transaction"),
   )
   with_tour(() => {
     expect send("official", "BEGIN\nPLAYER ivy\n{line}\nPLAYER kim\nCOMMIT")
       == "OK\nOK\nERR {code}\nERR aborted\nERR aborted"
     expect player_count() == 8
     commit("official", "PLAYER ivy")
+  })
+}
+
+test "USE drops an open transaction, so later updates never go to the previous circuit" {
+  with_tour(() => {
+    expect send("official", "BEGIN\nPLAYER ivy\nUSE league\nCOMMIT\nBEGIN")
+      == "OK\nOK\nERR no_circuit\nERR no_session\nERR no_session"
+    expect player_count() == 8
   })
 }
 

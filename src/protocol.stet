@@ -48,9 +48,9 @@ pub fn parse(line: [u8]) -> Request {
   arguments = words[1..]
   match verb.upper_ascii() {
     "USE" => match arguments {
-      [circuit] => :use(name(circuit), none)
-      [circuit, token] => :use(name(circuit), token)
-      else => fail Rejection.arguments
+      [circuit] if Name.of(circuit) is some(valid) => :use(valid, none)
+      [circuit, token] if Name.of(circuit) is some(valid) => :use(valid, token)
+      else => fail Rejection.bad_use
     }
     "QUIT" => without_arguments(arguments, Request.quit)
     other => :command(parse_command(other, arguments))

@@ -34,4 +34,5 @@ pub table Rejection | message: Str {
   not_latest        | "that isn't the latest issue"
   no_snapshot       | "a published list has no rankings, so OPEN a tournament or a DATE"
   stale             | "the last preview is out of date, so PREVIEW and then COMMIT again"
+  bad_use           | "USE takes a circuit's name, and an official's token"
 }

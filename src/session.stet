@@ -31,10 +31,6 @@ pub fn for_official(official: Official) -> Session {
   Session { circuit: official.circuit, official }
 }
 
-pub fn Session.check_no_transaction(self) {
-  if @pending is not none { fail Rejection.in_transaction }
-}
-
 pub fn Session.abort_transaction(edit self) {
   if edit @pending is some(pending) { pending.abort() }
 }
@@ -102,6 +98,6 @@ pub fn Session.run(edit self, command: Command) -> Text {
 
 // Fails unless this is an official who has no transaction open.
 fn Session.idle_official(self) -> Official {
-  @check_no_transaction()
+  if @pending is not none { fail Rejection.in_transaction }
   @official else fail Rejection.not_official
 }

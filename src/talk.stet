@@ -58,8 +58,6 @@ fn run_line(
   match protocol.parse(line) {
     :quit => ("OK", :hang_up)
     :use(circuit, token) => {
-      if current is some(open) { open.check_no_transaction() }
-
       // If this is refused, the commands after it mustn't run on the previous circuit.
       current = none
       current = match token {
@@ -76,11 +74,12 @@ fn run_line(
   }
 }
 
-// A client that's guessing tokens, or speaking another protocol, doesn't get to send more.
+// A client that's guessing tokens, or speaking another protocol, doesn't get to send more. Nor does
+// one whose USE is malformed, since its next updates would go to the previous circuit.
 fn refuse(reason: Rejection) -> (Text, Next) {
   (
     "ERR {reason.name} {reason.message}",
-    if reason is :unknown | :denied { :hang_up } else { :carry_on },
+    if reason is :unknown | :denied | :bad_use { :hang_up } else { :carry_on },
   )
 }
 
