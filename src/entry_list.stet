@@ -22,7 +22,16 @@ pub fn Draw.section_at(self, position: Size) -> Section {
   }
 }
 
+// A higher position never has a worse section, and each section holds just its number of pairs.
+pub proof fn cutoffs_are_fair(draw: Draw, higher: Size, lower: Size) {
+  require higher <= lower
+  claim Int(draw.section_at(higher)) <= Int(draw.section_at(lower))
+  claim (draw.section_at(lower) is :main) == (lower < draw.main)
+  claim (draw.section_at(lower) is :reserve) == (lower >= draw.main + draw.qualifying)
+}
+
 pub data Entrant { pair: Pair, first: Standing, second: Standing }
+  where first.player == pair.first and second.player == pair.second
 
 pub fn Entrant.points(self) -> Int {
   claim result == (@first.counted + @second.counted).sum(counted => counted.points)
@@ -70,11 +79,19 @@ pub fn EntryList.positions_in(self, section: Section) -> List<Size> {
 }
 
 pub fn EntryList.position_of(self, pair: Pair) -> Size? {
+  claim every at in 0..@entrants.size { (result == at) == (@entrants[at].pair == pair) }
+  claim if result is some(at) { at < @entrants.size }
+
   @entrants.find_where(entrant => entrant.pair == pair)
 }
 
 // Returns none if the pair isn't on the list.
 pub fn EntryList.section_of(self, pair: Pair) -> Section? {
+  claim (result is none) == @entrants.all(entrant => entrant.pair != pair)
+  claim every at in 0..@entrants.size {
+    if @entrants[at].pair == pair { result == @draw.section_at(at) }
+  }
+
   @draw.section_at(try @position_of(pair))
 }
 

@@ -8,9 +8,15 @@ import tasks
 import server/config
 import server/listener
 import server/saved_state
+import ./issues
 import ./names { Name }
+import ./publishing
 import ./state { database }
 import ./talk
+
+// Only the code behind PUBLISH and REISSUE can add an issue.
+claim never uses issues.Issues.publish except [publishing.publish]
+claim never uses issues.Issues.reissue except [publishing.reissue]
 
 data Options is cli.Cli {
   listen: net.Address,  // where clients connect

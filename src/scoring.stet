@@ -43,6 +43,8 @@ pub data Result { tournament: Name, date: Date, partner: Name, place: Place, poi
 
 // The period ends with `today`, and has exactly `days` days.
 pub fn Settings.is_in_period(self, date: Date, today: Date) -> Bool {
+  claim result == (0 <= time.days_between(date, today) < @days)
+
   0 <= today.day_number() - date.day_number() < @days
 }
 

@@ -36,13 +36,15 @@ pub fn Update.is_correction(self) -> Bool {
 
 // If this fails, discard the state.
 pub fn apply_all(edit state: State, circuit: Name, all: [Update]) {
+  // No transaction publishes, reissues or alters a list.
+  claim identical(state.issues, old state.issues)
+
   for update in all { apply(edit state, circuit, update) }
   _ = state.circuits.update(circuit, row => { row.revision += 1 })
 }
 
 // If this fails, discard the state, since part of the update may have been made.
 pub fn apply(edit state: State, circuit: Name, update: Update) {
-  // No update publishes, reissues or alters a list.
   claim identical(state.issues, old state.issues)
 
   if update is not :set_settings(_) { _ = state.circuit(circuit) }
