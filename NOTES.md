@@ -15,3 +15,19 @@ SPEC.md is a brief, so these were decided here. The owner may want them otherwis
 5. A published entry list changes only through an explicit reissue.
 6. A correction isn't saved until its official has been shown every pair that it takes across a cutoff.
 7. Only a circuit's officials change its data. Their transactions are saved whole or not at all, and nobody's trial pairings are saved or seen by anyone else.
+
+## Other rules
+- A result is dated by its tournament's last day, and counts on that day and the `days` - 1 after it. So one that ends on an entry deadline counts for that list.
+- A deadline is before its tournament's last day, so a tournament never counts toward its own list.
+- Of a player's results with equal points, the later one counts first.
+- Players with equal points share a rank. The rankings include registered players who have none.
+- A pair that withdraws and enters again goes behind those it's tied with, and so does a trial pair.
+- A pair can finish without having entered, and pairs can share a place. To finish with another partner than the one entered, a player has to withdraw first.
+- A finish that's recorded late isn't a correction, so it's previewed only on request.
+- A preview leaves out a pair that the transaction itself enters or withdraws, but lists those that it shifts.
+- A commit also gets `ERR stale` if another of the circuit's transactions is saved while its corrections are being checked.
+- Reads don't see the session's own open transaction.
+- A list is published from the saved data as it is then, and not from the official's snapshot.
+- A grade's scale can't be changed. Add a new grade, and amend tournaments to use it.
+- Players, grades and tournaments can't be renamed or removed. Each circuit has its own.
+- Commands may be in either case, and blank lines are ignored.

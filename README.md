@@ -1,3 +1,162 @@
 # Beach Pair Entry Rankings
 
-A server that derives beach volleyball entry lists from players' best recent results.
+A TCP server that derives beach volleyball entry lists from players' best recent results. Officials
+enter finishes in transactions, and see who would cross a cutoff before they correct one. Anyone can
+open the rankings at a deadline, try new partnerships in private, and page through the lists.
+
+## Running it
+
+    stet build
+    TOKENS=tour:change-this-secret-token tmp/main --listen 127.0.0.1:7300
+
+`TOKENS` is a comma-separated list of `circuit:token`, with one for each official. Use random ones.
+The protocol isn't encrypted, so tunnel it over any network that you don't trust. The data is kept in
+the folder that `DATA` names, or in ./data.
+
+Connect with any line-based client, such as `nc 127.0.0.1 7300`. The lines that you send are marked `>`.
+
+    > USE tour change-this-secret-token
+    OK
+    > BEGIN
+    OK
+    > SETTINGS 4 365
+    OK total=0
+    > GRADE open 1:100 2:80 3:60 5:40
+    OK
+    > PLAYER ana bea cat dee
+    OK
+    > TOURNAMENT doha open 2026-02-10 2026-03-01 16 8
+    OK
+    > FINISH doha ana bea 1
+    OK
+    > FINISH doha cat dee 2
+    OK
+    > TOURNAMENT rome open 2026-06-10 2026-07-01 1 1
+    OK
+    > ENTER rome ana bea
+    OK
+    > ENTER rome cat dee
+    OK
+    > COMMIT
+    OK
+    > PUBLISH rome
+    OK issue=1
+    > OPEN rome
+    OK date=2026-06-10 main=1 qualifying=1 reserve=0
+    > LIST main
+    * 1 ana bea 200
+    OK total=1
+    > TRY ana cat
+    * ana cat out main
+    * ana bea main out
+    * cat dee qualifying out
+    OK total=3
+    > PAIR ana cat
+    * ana doha 2026-03-01 bea 1 100
+    * cat doha 2026-03-01 dee 2 80
+    OK points=180 position=1 section=main
+    > BEGIN
+    OK
+    > CORRECT doha ana bea 3
+    * rome cat dee qualifying main qualifying
+    * rome ana bea main qualifying main
+    OK total=2
+    > COMMIT
+    OK
+    > REISSUE rome 1 Doha's result was corrected
+    OK issue=2
+
+## The protocol
+A request is one line of words. A reply is any number of rows that start with `* `, and then either
+`OK …` or `ERR code message`. A name has 1 to 40 of `a-z`, `0-9` and `-`. A pair is two players'
+names, in either order. A section is `main`, `qualifying` or `reserve`, or `out` for a pair that isn't listed.
+
+Begin with `USE circuit`, or as an official with `USE circuit token`. It drops whatever the session
+had open, including a transaction. `QUIT` closes the connection.
+
+### Reading, for anyone
+| Request | Each row |
+|-|-|
+| `INFO` | a grade and its scale. The settings follow `OK` |
+| `TOURNAMENTS` | name, grade, deadline, last day, sizes of the main draw and of qualifying, issues so far |
+| `FINISHES tournament` | place, pair, each player's points |
+| `CHANGES tournament` | a pair that a reissue would move, from, to. `differs=yes` means that a reissue would change something, if only points |
+
+The other questions are about the one thing that the session has open. Later commits don't change it.
+
+| Request | Opens |
+|-|-|
+| `DATE yyyy-mm-dd` | a snapshot of the rankings on that day |
+| `OPEN tournament` | a snapshot at its deadline, with a private copy of its entries |
+| `ISSUE tournament [number]` | its published list, or an earlier issue, with the results that were counted for it |
+
+| Request | Each row |
+|-|-|
+| `RANKINGS [skip [count]]` | rank, player, points |
+| `LIST section [skip [count]]` | position, pair, points |
+| `POINTS player`, `PAIR pair` | a counted result: player, tournament, date, partner, place, points |
+| `TRY pair`, `DROP pair`, `RESET` | a pair that this moves, from, to |
+
+A page has 50 rows unless you ask for up to 1,000, and `next=` says how many to skip for the next one.
+`TRY` enters a pair in the private copy, in place of any that its players were in. `DROP` takes one
+out, and `RESET` undoes them all.
+
+### Updates, for officials
+These go between `BEGIN` and `COMMIT` or `ROLLBACK`. Any refused request aborts the transaction, so
+that a script can't save all but its bad line. A commit is confirmed once it's on disk.
+
+| Request | Meaning |
+|-|-|
+| `SETTINGS best days` † | Count each player's `best` results of the last `days` days. A new circuit starts with this |
+| `GRADE name place:points…` | Each player earns these points for that place, and for those after it up to the next step |
+| `PLAYER name…` | Register players |
+| `TOURNAMENT name grade deadline last-day main qualifying` | Add a tournament, with its numbers of pairs |
+| `AMEND name grade deadline last-day main qualifying` † | Change one |
+| `ENTER tournament pair`, `WITHDRAW tournament pair` | Change its entries |
+| `FINISH tournament pair place` | Record a finish |
+| `CORRECT tournament pair place` †, `VOID tournament pair` † | Change or remove one |
+| `PREVIEW` | List every pair that the transaction would take across a cutoff, at any tournament |
+
+† These are corrections, and reply with a preview. Its rows are: tournament, pair, from, to, and the
+pair's section on the published list, or `unpublished`. If a transaction with a correction would no
+longer do what was last shown, `COMMIT` replies `ERR stale` and leaves it open. Send `PREVIEW`, and commit again.
+
+Outside a transaction, `PUBLISH tournament` saves its list as issue 1, and
+`REISSUE tournament number reason…` follows that issue with the next.
+
+### Errors and limits
+src/rejection.stet lists the refusals. After `ERR not_saved` nothing was saved. After `ERR unconfirmed`
+or no reply, a write may have been, so look before you repeat it. The server hangs up after
+`unconfirmed`, `unknown`, `denied`, `bad_use`, `too_long` and `busy`, and after 15 silent minutes.
+
+A circuit may have 50,000 players, 5,000 tournaments and 1,000 grades, and count up to 30 results over
+3,660 days. A tournament may have 256 entries, 256 finishes and 1,000 issues. Places go up to 1,000
+and points to 1,000,000. A line may have 4,096 bytes, and a transaction 10,000 updates, though
+saving that many at full tournaments holds up other clients for a second or two. A snapshot or an issue
+stays open for four hours.
+
+## What's proved
+- **Counting.** Of the results found for a player, those that count are the best within the period, as
+  many as the circuit allows, and none twice. A better finish at one grade never earns less.
+- **Points.** A pair's points are the sum of its two players' counted results.
+- **One pair each.** Nobody is in two pairs among a tournament's entries and finishes, in a trial or on
+  a list. Two free players can always enter while there's room.
+- **Order.** A list is drawn up with all the entered pairs and no others, none below a pair with fewer
+  points. The cutoffs fall at the draw's sizes.
+- **Crossings.** Comparing two lists finds exactly the pairs whose section differs.
+- **Published lists.** No change alters or removes an issue, and no transaction adds one. Publishing a
+  second time is refused, and a reissue has to name the latest issue.
+
+## What's only tested
+- Finding a player's results, the order of ties, and which lists a preview compares. Lists and previews
+  are checked against a plain model on random seasons.
+- That a correction is saved only as it was previewed, that transactions are whole and survive crashes,
+  and that officials who act at once don't break the rules.
+- Who may write, that snapshots don't change, and that trials are private.
+- Parsing, and the text of replies. test/largest.py runs the built server at its quotas.
+
+## The code
+- **The rules,** which do no input or output: scoring, roster and entry_list.
+- **Saved data:** state and issues are the tables, updates changes them, and rankings and preview derive from them.
+- **A session:** transaction, publishing and access for officials, and view, snapshot and trial for anyone.
+- **The wire:** talk runs a connection, protocol parses its lines, and replies words the answers.
