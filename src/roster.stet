@@ -11,6 +11,9 @@ pub const max_pairs = 256
 pub data Pair { first: Name, second: Name } where first < second
 
 pub fn Pair.new(one: Name, other: Name) -> Pair {
+  claim succeeds == (one != other)
+  claim if succeeds { result.has(one) and result.has(other) }
+
   if one == other { fail Rejection.same_player }
   if one < other { Pair { first: one, second: other } } else { Pair { first: other, second: one } }
 }
@@ -66,6 +69,7 @@ pub fn Roster.enter(edit self, pair: Pair) {
   claim succeeds
     == (old @allows(pair) and not (old @entries).has(pair) and old @entries.size < max_pairs)
   claim @entries == if succeeds { old @entries + [pair] } else { old @entries }
+  claim @finishes == old @finishes
 
   if @entries.has(pair) { fail Rejection.exists }
   @check_no_other_partner(pair)
@@ -74,6 +78,11 @@ pub fn Roster.enter(edit self, pair: Pair) {
 }
 
 pub fn Roster.withdraw(edit self, pair: Pair) {
+  // Any entered pair can leave, and the others keep their order.
+  claim succeeds == (old @entries).has(pair)
+  claim @entries == (old @entries).filter(entry => entry != pair)
+  claim @finishes == old @finishes
+
   at = @entries.find(pair) else fail Rejection.no_entry
   _ = @entries.remove(at)
 }
@@ -85,6 +94,16 @@ pub fn Roster.enter_in_place_of_others(edit self, pair: Pair) {
     if are_four_players(other, pair) { @entries.has(other) }
   }
 
+  // The others keep their order, and a new pair goes behind them. Without finishes, as in a trial,
+  // it's refused only for lack of room.
+  spec others = (old @entries).filter(entry => are_four_players(entry, pair))
+  claim if succeeds {
+    @entries == if (old @entries).has(pair) { old @entries } else { others + [pair] }
+  }
+
+  claim if old @finishes.is_empty() and others.size < max_pairs { succeeds }
+  claim @finishes == old @finishes
+
   if @entries.has(pair) { return }
   @entries.retain(entry => not entry.overlaps(pair))
   @enter(pair)
@@ -92,9 +111,23 @@ pub fn Roster.enter_in_place_of_others(edit self, pair: Pair) {
 
 // ## Finishes
 
-pub fn Roster.without_finishes(self) -> Roster { Roster { entries: @entries } }
+pub fn Roster.without_finishes(self) -> Roster {
+  claim result.entries == @entries and result.finishes.is_empty()
+
+  Roster { entries: @entries }
+}
+
+spec fn Roster.has_finish_for(self, pair: Pair) -> Bool {
+  any finish in @finishes { finish.pair == pair }
+}
 
 pub fn Roster.record(edit self, finish: Finish) {
+  // A first finish is always recorded while there's room, and never replaces another.
+  spec is_first = not old @has_finish_for(finish.pair)
+  claim succeeds == (is_first and old @allows(finish.pair) and old @finishes.size < max_pairs)
+  claim @finishes == if succeeds { old @finishes + [finish] } else { old @finishes }
+  claim @entries == old @entries
+
   if @finishes.any(each => each.pair == finish.pair) { fail Rejection.exists }
   @check_no_other_partner(finish.pair)
   if @finishes.size >= max_pairs { fail Rejection.full }
@@ -102,11 +135,22 @@ pub fn Roster.record(edit self, finish: Finish) {
 }
 
 pub fn Roster.correct(edit self, finish: Finish) {
+  // Any finish can be corrected, and only that one changes.
+  claim succeeds == old @has_finish_for(finish.pair)
+  claim @finishes
+    == (old @finishes).map(each => if each.pair == finish.pair { finish } else { each })
+  claim @entries == old @entries
+
   at = @finishes.find_where(each => each.pair == finish.pair) else fail Rejection.no_finish
   @finishes[at].place = finish.place
 }
 
 pub fn Roster.void(edit self, pair: Pair) {
+  // Any finish can be voided, and the others stay as they were.
+  claim succeeds == old @has_finish_for(pair)
+  claim @finishes == (old @finishes).filter(each => each.pair != pair)
+  claim @entries == old @entries
+
   at = @finishes.find_where(each => each.pair == pair) else fail Rejection.no_finish
   _ = @finishes.remove(at)
 }
