@@ -52,7 +52,6 @@ pub type EntryList { pub readonly draw: Draw, pub readonly entrants: List<Entran
 
 pub EntryList is store.Row
 
-// Pairs with the same points stay in the order that they entered.
 pub fn EntryList.new(roster: Roster, draw: Draw, standing_of: fn(Name) -> Standing) -> EntryList {
   // It has the entered pairs and no others, and none is below a pair with fewer points.
   claim result.entrants.size == roster.entries.size
@@ -63,8 +62,35 @@ pub fn EntryList.new(roster: Roster, draw: Draw, standing_of: fn(Name) -> Standi
     }
   }
 
+  // Pairs with the same points stay in the order that they entered.
+  claim every lower in 0..result.entrants.size {
+    every higher in 0..lower {
+      if result.entrants[higher].points() == result.entrants[lower].points() {
+        appears_before(roster.entries, result.entrants[higher].pair, result.entrants[lower].pair)
+      }
+    }
+  }
+
+  // Each pair has its own two players' standings, and the cutoffs are those that were given.
+  claim every entrant in result.entrants {
+    entrant.first == standing_of(entrant.pair.first)
+      and entrant.second == standing_of(entrant.pair.second)
+  }
+
+  claim result.draw == draw
+
   var entrants = roster.entries.map(pair => Entrant(pair, standing_of))
+  spec in_entry_order = entrants
   entrants.sort_by(entrant => -entrant.points())
+  prove every lower in 0..entrants.size {
+    every higher in 0..lower {
+      if entrants[higher].points() == entrants[lower].points() {
+        appears_before(in_entry_order, entrants[higher], entrants[lower])
+      }
+    }
+  }
+
+  prove every at in 0..in_entry_order.size { in_entry_order[at].pair == roster.entries[at] }
   EntryList { draw, entrants }
 }
 
@@ -96,6 +122,17 @@ pub fn EntryList.section_of(self, pair: Pair) -> Section? {
 }
 
 pub fn EntryList.standing(self, player: Name) -> Standing? {
+  // The results that are listed for a player are the ones behind their pair's points.
+  claim every entrant in @entrants {
+    if entrant.pair.first == player { result == entrant.first }
+  }
+
+  claim every entrant in @entrants {
+    if entrant.pair.second == player { result == entrant.second }
+  }
+
+  claim (result is none) == @entrants.all(entrant => not entrant.pair.has(player))
+
   entrant = try @entrants.first_where(each => each.pair.has(player))
   if entrant.pair.first == player { entrant.first } else { entrant.second }
 }

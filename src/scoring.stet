@@ -27,6 +27,12 @@ pub fn is_scale(steps: [Step]) -> Bool {
 }
 
 pub fn Scale.points_for(self, place: Place) -> Points {
+  claim every at, step in @steps {
+    if step.place <= place and (at + 1 == @steps.size or place < @steps[at + 1].place) {
+      result == step.points
+    }
+  }
+
   step = @steps.last_where(step => step.place <= place) else panic("a scale starts at first place")
   step.points
 }
@@ -65,6 +71,13 @@ pub fn count_best(results: [Result], settings: Settings, today: Date) -> List<Re
   // No result is left out in favor of a worse one.
   claim every other in recent {
     result.has(other) or every counted in result { counted.points >= other.points }
+  }
+
+  // Nor is one left out in favor of an earlier one with the same points.
+  claim every other in recent {
+    result.has(other) or every counted in result {
+      counted.points > other.points or time.days_between(other.date, counted.date) >= 0
+    }
   }
 
   var best = results.filter(each => settings.is_in_period(each.date, today))
