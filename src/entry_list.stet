@@ -1,6 +1,7 @@
 // An entry list: a tournament's pairs in order of points, with the results behind those points.
 import server/store
 import ./names { Name }
+import ./paging { Page, PageSize }
 import ./roster { are_four_players, max_pairs, Pair, Roster }
 import ./scoring { Standing }
 
@@ -96,12 +97,29 @@ pub fn EntryList.new(roster: Roster, draw: Draw, standing_of: fn(Name) -> Standi
 
 // Returns the positions of the pairs in one section.
 pub fn EntryList.positions_in(self, section: Section) -> List<Size> {
+  spec first_cutoff = min(@draw.main, @entrants.size)
+  spec second_cutoff = min(@draw.main + @draw.qualifying, @entrants.size)
+  claim result == match section {
+    :main => range_list(0, first_cutoff)
+    :qualifying => range_list(first_cutoff, second_cutoff)
+    :reserve => range_list(second_cutoff, @entrants.size)
+  }
+
   var positions = List<Size>()
   for position in 0..@entrants.size {
     if @draw.section_at(position) == section { positions.push(position) }
   }
 
   positions
+}
+
+// Paging through the three sections reaches each position once, from the top.
+pub proof fn pages_show_each_pair_once(list: EntryList, size: PageSize) {
+  spec first = Page { skip: 0, size }
+  claim first.and_the_rest(list.positions_in(:main))
+      + first.and_the_rest(list.positions_in(:qualifying))
+      + first.and_the_rest(list.positions_in(:reserve))
+    == range_list(0, list.entrants.size)
 }
 
 pub fn EntryList.position_of(self, pair: Pair) -> Size? {

@@ -3,6 +3,7 @@ import time { Date }
 import ./entry_list { Draw, DrawSize, Section }
 import ./issues { IssueNumber, Reason }
 import ./names { Name }
+import ./paging { Page, PageSize }
 import ./rejection { Rejection }
 import ./roster { Finish, Pair }
 import ./scoring { BestCount, PeriodDays, Place, Points, Scale, Settings, Step }
@@ -37,9 +38,6 @@ pub type Question =
   | list(section: Section, page: Page)
   | points(player: Name)
   | pair(Pair)
-
-pub type PageSize = Int where 1 <= it <= 1000
-pub data Page { skip: Size = 0, size: PageSize = 50 }
 
 pub fn parse(line: [u8]) -> Request {
   text = line.utf8() else fail Rejection.unknown

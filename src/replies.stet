@@ -3,8 +3,9 @@ import time { Date }
 import ./entry_list { Crossing, Entrant, EntryList, Section }
 import ./issues { Issue }
 import ./names { Name }
+import ./paging { Page }
 import ./preview { Move }
-import ./protocol { Page, Query }
+import ./protocol { Query }
 import ./rankings { Ranked }
 import ./roster { Pair }
 import ./scoring { Standing }
@@ -17,12 +18,11 @@ fn listing(rows: [Text], summary: Str) -> Text {
   reply + "OK {summary}"
 }
 
-// Lists one page of `total` rows. If there are more, it says how many to skip for the next page.
-fn paged(total: Size, page: Page, row_at: fn(Size) -> Text) -> Text {
-  end = min(page.skip + page.size, total)
-  var rows = List<Text>()
-  for at in page.skip..end { rows.push(row_at(at)) }
-  listing(rows, if end < total { "total={total} next={end}" } else { "total={total}" })
+// Lists one page of the items. If there are more, it says how many to skip for the next page.
+fn paged<T>(items: [T], page: Page, row_for: fn(T) -> Text) -> Text {
+  var summary = "total={items.size}"
+  if page.next(items.size) is some(skip) { summary.add(" next={skip}") }
+  listing(page.of(items).map(row_for), summary)
 }
 
 fn both(pair: Pair) -> Text { "{pair.first} {pair.second}" }
@@ -81,7 +81,7 @@ fn changes(state: State, circuit: Name, name: Name) -> Text {
 // ## Rankings
 
 pub fn rankings_page(ranked: [Ranked], page: Page) -> Text {
-  paged(ranked.size, page, at => "{ranked[at].rank} {ranked[at].player} {ranked[at].points}")
+  paged(ranked, page, row => "{row.rank} {row.player} {row.points}")
 }
 
 pub fn player_points(standing: Standing) -> Text {
@@ -108,10 +108,9 @@ pub fn issue_heading(number: Int, issue: Issue) -> Text {
 }
 
 pub fn list_page(list: EntryList, section: Section, page: Page) -> Text {
-  positions = list.positions_in(section)
-  paged(positions.size, page, at => {
-    entrant = list.entrants[positions[at]]
-    "{positions[at] + 1} {both(entrant.pair)} {entrant.points()}"
+  paged(list.positions_in(section), page, position => {
+    entrant = list.entrants[position]
+    "{position + 1} {both(entrant.pair)} {entrant.points()}"
   })
 }
 
