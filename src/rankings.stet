@@ -2,7 +2,7 @@
 import time { Date }
 import ./entry_list { Draw, EntryList }
 import ./names { Name }
-import ./roster { Roster }
+import ./roster { Finish, Roster }
 import ./scoring { Result, Settings, Standing }
 import ./state { State, Tournament }
 
@@ -17,7 +17,25 @@ pub fn Rankings.standing(self, player: Name) -> Standing {
   Standing { player, counted: scoring.count_best(@recent_results(player), @settings, @today) }
 }
 
+// Whether a result is one of the player's saved finishes at this circuit, dated by its tournament's
+// last day, and worth what that tournament's grade gives for its place.
+pub spec fn is_earned(state: State, circuit: Name, player: Name, earned: Result) -> Bool {
+  state.tournaments.row((circuit, earned.tournament)) is some(tournament)
+    and tournament.details.last_day == earned.date
+    and state.grades.row((circuit, tournament.details.grade)) is some(scale)
+    and scale.points_for(earned.place) == earned.points
+    and any finish in tournament.roster.finishes {
+      finish.place == earned.place
+        and ((finish.pair.first == player and finish.pair.second == earned.partner)
+          or (finish.pair.second == player and finish.pair.first == earned.partner))
+    }
+}
+
+// A proof can't see which keys a walk of this index reaches, so it's only tested that this finds
+// each result once.
 fn Rankings.recent_results(self, player: Name) -> List<Result> {
+  claim every found in result { is_earned(@state, @circuit, player, found) }
+
   var results = List<Result>()
   latest_first = @state.tournaments
     .all_by(it => it.finisher)
@@ -25,16 +43,34 @@ fn Rankings.recent_results(self, player: Name) -> List<Result> {
     .through((@circuit, player, @today))
     .reversed()
   for row in latest_first {
-    (_, _, date, place, partner) = row.walk_key()
+    invariant every found in results { is_earned(@state, @circuit, player, found) }
+
+    (_, _, date, at) = row.walk_key()
     if not @settings.is_in_period(date, @today) { break }
 
-    grade = row.read(tournament => tournament.details.grade)
-    points = @state.grades.read((@circuit, grade), scale => scale.points_for(place))
-      else panic("a tournament's grade exists")
-    results.push(Result { tournament: row.key().1, date, partner, place, points })
+    (circuit, name) = row.key()
+    if circuit != @circuit { panic("the index keeps each circuit's finishes apart") }
+    prove @state.tournaments.row(row.key()) == row.value()
+    earned = row.read(tournament => @result_at(name, tournament, at, player))
+    prove is_earned(@state, @circuit, player, earned)
+    results.push(earned)
   }
 
   results
+}
+
+fn Rankings.result_at(self, name: Name, tournament: Tournament, at: Int, player: Name) -> Result {
+  claim if @state.tournaments.row((@circuit, name)) == tournament {
+    is_earned(@state, @circuit, player, result)
+  }
+
+  Finish { pair, place } = tournament.roster.finishes[at]
+  partner = pair.partner_of(player) else panic("the index finds a player's own finishes")
+  points = @state.grades.read(
+    (@circuit, tournament.details.grade),
+    scale => scale.points_for(place),
+  ) else panic("a tournament's grade exists")
+  Result { tournament: name, date: tournament.details.last_day, partner, place, points }
 }
 
 pub fn Rankings.rank(self, roster: Roster, draw: Draw) -> EntryList {

@@ -1,5 +1,5 @@
 // Compares the results that the index finds with a plain search of every saved finish.
-import ./roster { Finish, Pair }
+import ./roster { Pair }
 import ./scoring { Scale, Step }
 import ./state { Circuit, Details }
 

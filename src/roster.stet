@@ -20,6 +20,10 @@ pub fn Pair.new(one: Name, other: Name) -> Pair {
 
 pub fn Pair.has(self, player: Name) -> Bool { @first == player or @second == player }
 
+pub fn Pair.partner_of(self, player: Name) -> Name? {
+  if @first == player { @second } else if @second == player { @first } else { none }
+}
+
 pub fn Pair.overlaps(self, other: Pair) -> Bool { @has(other.first) or @has(other.second) }
 
 // The claims use this in place of `overlaps`, so that a slip in either one fails their proofs.

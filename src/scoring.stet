@@ -54,15 +54,22 @@ pub fn Settings.is_in_period(self, date: Date, today: Date) -> Bool {
   0 <= today.day_number() - date.day_number() < @days
 }
 
-// Returns the results that count on a day, best first. Of two with the same points, the later one
-// goes first, and then the one that's first in `results`.
-pub fn count_best(results: [Result], settings: Settings, today: Date) -> List<Result> {
-  spec recent = results.filter(each => settings.is_in_period(each.date, today))
+// Of two results with the same points, the later one goes first. The other tests are only there so
+// that the order never depends on how the two were found.
+fn Result.counts_before(self, other: Result) -> Bool {
+  if @points != other.points { return @points > other.points }
+  if @date != other.date { return @date.day_number() > other.date.day_number() }
+  (@place, @partner[..], @tournament[..]) > (other.place, other.partner[..], other.tournament[..])
+}
+
+// Returns the results that count on a day, best first.
+pub fn count_best(take results: List<Result>, settings: Settings, today: Date) -> List<Result> {
+  spec recent = (old results).filter(each => settings.is_in_period(each.date, today))
 
   // As many count as the circuit allows, and all are the player's own, from within the period.
   claim result.size == min(recent.size, settings.best)
   claim every counted in result {
-    results.has(counted) and 0 <= time.days_between(counted.date, today) < settings.days
+    (old results).has(counted) and 0 <= time.days_between(counted.date, today) < settings.days
   }
 
   // None counts twice.
@@ -80,11 +87,9 @@ pub fn count_best(results: [Result], settings: Settings, today: Date) -> List<Re
     }
   }
 
-  var best = results.filter(each => settings.is_in_period(each.date, today))
-  best.sort_with(
-    (a, b) => a.points > b.points
-      or (a.points == b.points and a.date.day_number() > b.date.day_number())
-  )
+  var best = results
+  best.retain(each => settings.is_in_period(each.date, today))
+  best.sort_with((a, b) => a.counts_before(b))
   best.truncate(settings.best)
   best
 }

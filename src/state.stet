@@ -6,8 +6,8 @@ import ./entry_list { Draw }
 import ./issues { Issues }
 import ./names { Name }
 import ./rejection { Rejection }
-import ./roster { Finish, Pair, Roster }
-import ./scoring { Place, Scale, Settings }
+import ./roster { Pair, Roster }
+import ./scoring { Scale, Settings }
 
 // The revision counts the transactions that have been saved.
 pub data Circuit { settings: Settings, revision: Int }
@@ -21,15 +21,25 @@ pub data Details { grade: Name, deadline: Date, last_day: Date, draw: Draw }
 
 pub data Tournament { details: Details, roster: Roster }
 
-// Finds a player's finishes by date. A key is (circuit, player, last day, place, partner).
-pub data TournamentIndexes { finisher: store.Index<(Name, Name, Date, Place, Name)> }
+// Finds a player's finishes by date. A key is (circuit, player, last day, position in `finishes`).
+pub data TournamentIndexes { finisher: store.Index<(Name, Name, Date, Int)> }
 
 pub TournamentIndexes is store.Indexes<(Name, Name), Tournament> {
   fn add_keys(edit self, key: (Name, Name), tournament: Tournament) {
+    // Each finish can be found under both of its players, and no other key is added.
+    claim every found: (Name, Name, Date, Int) {
+      @finisher.has(found)
+        == (old @finisher.has(found)
+          or (found.0 == key.0
+            and found.2 == tournament.details.last_day
+            and tournament.roster.finishes.get(found.3) is some(finish)
+            and finish.pair.has(found.1)))
+    }
+
     (circuit, date) = (key.0, tournament.details.last_day)
-    for Finish { pair, place } in tournament.roster.finishes {
-      @finisher.add((circuit, pair.first, date, place, pair.second))
-      @finisher.add((circuit, pair.second, date, place, pair.first))
+    for at, finish in tournament.roster.finishes {
+      @finisher.add((circuit, finish.pair.first, date, at))
+      @finisher.add((circuit, finish.pair.second, date, at))
     }
   }
 }
