@@ -10,16 +10,43 @@ import ./state { State, Tournament }
 pub type Rankings { state: read State, circuit: Name, settings: Settings, today: Date }
 
 pub fn on(state: State, circuit: Name, today: Date) -> Rankings {
+  claim succeeds == (state.circuits.row(circuit) is not none)
+  claim if succeeds {
+    identical(result.state, state)
+      and result.circuit == circuit
+      and result.today == today
+      and state.circuits.row(circuit)?.settings == result.settings
+  }
+
   Rankings { state, circuit, settings: state.circuit(circuit).settings, today }
 }
 
 pub fn Rankings.standing(self, player: Name) -> Standing {
+  // The counted results are the best of all those that were found.
+  claim result.player == player
+  claim result.counted == scoring.count_best(@recent_results(player), @settings, @today)
+  claim is_within_rules(@state, @circuit, @settings, @today, result)
+
   Standing { player, counted: scoring.count_best(@recent_results(player), @settings, @today) }
+}
+
+// Whether a player has no more results than are allowed, and earned each within the period.
+pub spec fn is_within_rules(
+  state: State,
+  circuit: Name,
+  settings: Settings,
+  today: Date,
+  standing: Standing,
+) -> Bool {
+  standing.counted.size <= settings.best and every counted in standing.counted {
+    is_earned(state, circuit, standing.player, counted)
+      and 0 <= time.days_between(counted.date, today) < settings.days
+  }
 }
 
 // Whether a result is one of the player's saved finishes at this circuit, dated by its tournament's
 // last day, and worth what that tournament's grade gives for its place.
-pub spec fn is_earned(state: State, circuit: Name, player: Name, earned: Result) -> Bool {
+spec fn is_earned(state: State, circuit: Name, player: Name, earned: Result) -> Bool {
   state.tournaments.row((circuit, earned.tournament)) is some(tournament)
     and tournament.details.last_day == earned.date
     and state.grades.row((circuit, tournament.details.grade)) is some(scale)
@@ -79,6 +106,42 @@ pub fn Rankings.rank(self, roster: Roster, draw: Draw) -> EntryList {
 
 // The list that a tournament would have if it were published now.
 pub fn list_for(state: State, circuit: Name, tournament: Tournament) -> EntryList {
+  spec deadline = tournament.details.deadline
+  claim succeeds == (state.circuits.row(circuit) is not none)
+
+  // It has the tournament's own entries and cutoffs.
+  claim if succeeds {
+    result.draw == tournament.details.draw
+      and result.entrants.size == tournament.roster.entries.size
+      and every pair in tournament.roster.entries {
+        result.entrants.any(entrant => entrant.pair == pair)
+      }
+  }
+
+  // Each player has their standing at the deadline, under the circuit's own settings.
+  claim if succeeds {
+    every entrant in result.entrants {
+      entrant.first == on(state, circuit, deadline).standing(entrant.pair.first)
+        and entrant.second == on(state, circuit, deadline).standing(entrant.pair.second)
+    }
+  }
+
+  claim if succeeds and state.circuits.row(circuit) is some(saved) {
+    every entrant in result.entrants {
+      is_within_rules(state, circuit, saved.settings, deadline, entrant.first)
+        and is_within_rules(state, circuit, saved.settings, deadline, entrant.second)
+    }
+  }
+
+  // Nobody gets into a tournament on a result from that tournament, or from one that ends later.
+  claim if succeeds {
+    every entrant in result.entrants {
+      every counted in entrant.first.counted + entrant.second.counted {
+        counted.date < tournament.details.last_day
+      }
+    }
+  }
+
   on(state, circuit, tournament.details.deadline).rank(tournament.roster, tournament.details.draw)
 }
 

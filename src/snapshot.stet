@@ -10,11 +10,15 @@ import ./scoring { Standing }
 import ./state { State }
 
 pub type Snapshot {
-  state: Frozen<State>,
-  circuit: Name,
+  pub readonly state: Frozen<State>,
+  pub readonly circuit: Name,
   pub readonly date: Date,
   ranked: Frozen<List<Ranked>>? = none,  // This is worked out for the first page that's asked for.
 }
+  // It never moves on to other data, or to another day.
+  claim every method {
+    identical(@state, old @state) and @circuit == old @circuit and @date == old @date
+  }
 
 pub fn Snapshot.new(state: Frozen<State>, circuit: Name, date: Date) -> Snapshot {
   _ = state.circuit(circuit)
@@ -24,6 +28,10 @@ pub fn Snapshot.new(state: Frozen<State>, circuit: Name, date: Date) -> Snapshot
 pub fn Snapshot.check_pair(self, pair: Pair) { @state.check_pair(@circuit, pair) }
 
 pub fn Snapshot.standing(self, player: Name) -> Standing {
+  claim if succeeds {
+    result == rankings.on(@state, @circuit, @date).standing(player)
+  }
+
   @state.check_player(@circuit, player)
   rankings.on(@state, @circuit, @date).standing(player)
 }
@@ -36,5 +44,9 @@ pub fn Snapshot.all_players(edit self) -> Frozen<List<Ranked>> {
 }
 
 pub fn Snapshot.rank(self, roster: Roster, draw: Draw) -> EntryList {
+  claim if succeeds {
+    result == rankings.on(@state, @circuit, @date).rank(roster, draw)
+  }
+
   long_work.run(() => rankings.on(@state, @circuit, @date).rank(roster, draw))
 }
