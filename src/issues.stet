@@ -23,8 +23,20 @@ pub Issues is store.Tables
 
 pub fn Issues.new() -> Issues { Issues {} }
 
+// Claims use these two in place of `count` and `in_force`.
+pub spec fn Issues.latest_number(self, circuit: Name, tournament: Name) -> Int {
+  @rows.count_in(:under((circuit, tournament)))
+}
+
+pub spec fn Issues.latest(self, circuit: Name, tournament: Name) -> Issue? {
+  number = @latest_number(circuit, tournament)
+  if number <= Int.max_value() { @rows.row((circuit, tournament, number)) } else { none }
+}
+
 // This is also the number of the issue that's in force, if there is one.
 pub fn Issues.count(self, circuit: Name, tournament: Name) -> Int {
+  claim result == @latest_number(circuit, tournament)
+
   @rows.count_under((circuit, tournament))
 }
 
@@ -33,12 +45,37 @@ pub fn Issues.get(self, circuit: Name, tournament: Name, number: Int) -> Issue? 
 }
 
 pub fn Issues.in_force(self, circuit: Name, tournament: Name) -> Issue? {
+  claim result == @latest(circuit, tournament)
+
   @get(circuit, tournament, @count(circuit, tournament))
+}
+
+// Whether this issue is now in force, under the next number, and no other tournament's has changed.
+pub spec fn Issues.follows(
+  self,
+  before: Issues,
+  circuit: Name,
+  tournament: Name,
+  issue: Issue,
+) -> Bool {
+  @latest(circuit, tournament) == issue
+    and @latest_number(circuit, tournament) == before.latest_number(circuit, tournament) + 1
+    and @rows.differs_only_at(
+      before.rows,
+      (circuit, tournament, @latest_number(circuit, tournament)),
+    )
+    and every other: (Name, Name) {
+      if other != (circuit, tournament) {
+        @latest(other.0, other.1) == before.latest(other.0, other.1)
+      }
+    }
 }
 
 pub fn Issues.publish(edit self, circuit: Name, tournament: Name, take issue: Issue) {
   // Publishing again can't replace a list.
-  claim succeeds == (old @count(circuit, tournament) == 0)
+  claim succeeds == (old @latest_number(circuit, tournament) == 0)
+  claim if succeeds { @follows(old self, circuit, tournament, old issue) }
+  claim if fails { identical(self, old self) }
 
   if @count(circuit, tournament) > 0 { fail Rejection.published }
   @rows.insert((circuit, tournament, 1), issue)
@@ -52,7 +89,11 @@ pub fn Issues.reissue(
   replaced: IssueNumber,
   take issue: Issue,
 ) {
-  claim if succeeds { old @count(circuit, tournament) == replaced }
+  claim succeeds
+    == (old @latest_number(circuit, tournament) == replaced
+      and replaced < max_issues_per_tournament)
+  claim if succeeds { @follows(old self, circuit, tournament, old issue) }
+  claim if fails { identical(self, old self) }
 
   latest = @count(circuit, tournament)
   if latest == 0 { fail Rejection.no_issue }

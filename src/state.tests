@@ -28,3 +28,12 @@ test "an issue can be followed by another, but not removed or replaced" {
     state.issues.publish("tour", "rome", empty_issue(24))
   })
 }
+
+test "a tournament has room for 1,000 issues" {
+  var issues = Issues.new()
+  issues.publish("tour", "rome", empty_issue(16))
+  for replaced in 1..1000 { issues.reissue("tour", "rome", replaced, empty_issue(24)) }
+  expect issues.reissue("tour", "rome", 1000, empty_issue(32)) fails :full
+  expect issues.in_force("tour", "rome") == empty_issue(24)
+  expect issues.get("tour", "rome", 1) == empty_issue(16)
+}
