@@ -484,6 +484,17 @@ test "a published list and its results stay as they were until it's reissued" {
   })
 }
 
+test "a new deadline is a change that a reissue would make, even if no points change" {
+  with_season(() => {
+    expect send("official", "PUBLISH rome") == "OK issue=1"
+    commit("official", "AMEND rome open 2026-06-11 2026-07-01 2 1")
+    expect send("fan", "CHANGES rome") == "OK total=0 issue=1 differs=yes"
+    expect send("official", "REISSUE rome 1 A day later") == "OK issue=2"
+    expect send("fan", "ISSUE rome").starts_with("OK date=2026-06-11 ")
+    expect send("fan", "CHANGES rome") == "OK total=0 issue=2 differs=no"
+  })
+}
+
 test "publishing takes an official outside a transaction, and a reissue names what it replaces" {
   with_season(() => {
     expect send("fan", "PUBLISH rome\nISSUE rome\nCHANGES rome")

@@ -71,10 +71,12 @@ fn finishes(state: State, circuit: Name, name: Name) -> Text {
 
 // Lists the pairs that a reissue would move to another section.
 fn changes(state: State, circuit: Name, name: Name) -> Text {
-  current = rankings.list_for(state, circuit, state.tournament(circuit, name))
+  tournament = state.tournament(circuit, name)
+  current = rankings.list_for(state, circuit, tournament)
   issue = state.issues.in_force(circuit, name) else fail Rejection.no_issue
   rows = entry_list.crossings(issue.list, current).map(crossing_row)
-  differs = if issue.list == current { "no" } else { "yes" }
+  is_same = issue.list == current and issue.deadline == tournament.details.deadline
+  differs = if is_same { "no" } else { "yes" }
   listing(rows, "total={rows.size} issue={state.issues.count(circuit, name)} differs={differs}")
 }
 
