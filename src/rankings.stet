@@ -46,7 +46,7 @@ pub spec fn is_within_rules(
 
 // Whether a result is one of the player's saved finishes at this circuit, dated by its tournament's
 // last day, and worth what that tournament's grade gives for its place.
-spec fn is_earned(state: State, circuit: Name, player: Name, earned: Result) -> Bool {
+pub spec fn is_earned(state: State, circuit: Name, player: Name, earned: Result) -> Bool {
   state.tournaments.row((circuit, earned.tournament)) is some(tournament)
     and tournament.details.last_day == earned.date
     and state.grades.row((circuit, tournament.details.grade)) is some(scale)

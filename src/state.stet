@@ -69,6 +69,20 @@ pub State is saved_state.Stored {
   }
 }
 
+// Whether every other circuit's rows, and all the issues, are as they were.
+pub spec fn State.differs_only_in(self, before: State, circuit: Name) -> Bool {
+  identical(@issues, before.issues)
+    and every other: Name {
+      other == circuit or @circuits.row(other) == before.circuits.row(other)
+    }
+    and every key: (Name, Name) {
+      key.0 == circuit
+        or (@grades.row(key) == before.grades.row(key)
+          and @players.row(key) == before.players.row(key)
+          and @tournaments.row(key) == before.tournaments.row(key))
+    }
+}
+
 pub fn State.circuit(self, name: Name) -> Circuit {
   @circuits.get(name) else fail Rejection.no_circuit
 }

@@ -1,8 +1,9 @@
 // The changes that an official can make in a transaction.
 import ./names { Name }
+import ./rankings
 import ./rejection { Rejection }
 import ./roster { Finish, Pair, Roster }
-import ./scoring { Scale, Settings }
+import ./scoring { Result, Scale, Settings }
 import ./state { Circuit, Details, Player, State, Tournament }
 
 // Each circuit's quotas.
@@ -38,6 +39,11 @@ pub fn Update.is_correction(self) -> Bool {
 pub fn apply_all(edit state: State, circuit: Name, all: [Update]) {
   // No transaction publishes, reissues or alters a list.
   claim identical(state.issues, old state.issues)
+  claim state.differs_only_in(old state, circuit)
+
+  // It makes every update, and doesn't carry on past one that's refused.
+  claim if succeeds { apply.calls.size == all.size and apply never failed }
+  claim before apply(_, at, update) { at == circuit and all.get(apply.calls.size) == update }
 
   for update in all { apply(edit state, circuit, update) }
   _ = state.circuits.update(circuit, row => { row.revision += 1 })
@@ -46,6 +52,29 @@ pub fn apply_all(edit state: State, circuit: Name, all: [Update]) {
 // If this fails, discard the state, since part of the update may have been made.
 pub fn apply(edit state: State, circuit: Name, update: Update) {
   claim identical(state.issues, old state.issues)
+  claim state.differs_only_in(old state, circuit)
+
+  // An update at a tournament is saved there, and nowhere else.
+  claim if succeeds and update is :at_tournament(name, change) {
+    state.tournaments.row((circuit, name)) == updated(old state, circuit, name, change)
+      and state.tournaments.differs_only_at(old state.tournaments, (circuit, name))
+      and identical(state, State { ..old state, tournaments: state.tournaments })
+  }
+
+  claim if update is :set_settings(settings) {
+    succeeds and state.circuits.row(circuit)?.settings == settings
+  }
+
+  // Only a correction can take away a result, or change what it's worth or how results are counted.
+  claim if not update.is_correction() {
+    identical(state.circuits, old state.circuits) and every player: Name {
+      every earned: Result {
+        if rankings.is_earned(old state, circuit, player, earned) {
+          rankings.is_earned(state, circuit, player, earned)
+        }
+      }
+    }
+  }
 
   if update is not :set_settings(_) { _ = state.circuit(circuit) }
 
@@ -74,6 +103,23 @@ pub fn apply(edit state: State, circuit: Name, update: Update) {
 }
 
 fn updated(state: State, circuit: Name, name: Name, update: TournamentUpdate) -> Tournament {
+  claim if succeeds {
+    state.tournaments.row((circuit, name)) is some(was)
+      and result.details == if update is :amend(details) { details } else { was.details }
+      and result.roster.entries == match update {
+        :enter(pair) => was.roster.entries + [pair]
+        :withdraw(pair) => was.roster.entries.filter(entry => entry != pair)
+        else => was.roster.entries
+      }
+      and result.roster.finishes == match update {
+        :finish(finish) => was.roster.finishes + [finish]
+        :correct(finish) =>
+          was.roster.finishes.map(each => if each.pair == finish.pair { finish } else { each })
+        :void(pair) => was.roster.finishes.filter(each => each.pair != pair)
+        else => was.roster.finishes
+      }
+  }
+
   var tournament = state.tournament(circuit, name)
   match update {
     :enter(pair) => {
