@@ -61,11 +61,31 @@ pub const database = saved_state.Database<State>.new()
 pub fn State.new() -> State { State {} }
 
 pub State is saved_state.Stored {
-  // This runs after every change, and nothing is saved if the rule is broken.
+  // This runs after every change, and nothing is saved if a rule is broken.
   fn rules(before: State, after: State, edit tx: saved_state.Tx) {
     issues_are_fixed = after.issues.keeps_all_of(before.issues)
     kept_issues = tx.keeps_rule("a published issue is never changed or removed", issues_are_fixed)
     proved require kept_issues
+
+    // A commit goes by the revision to tell that the data is still what its preview was made from.
+    is_counted = after.circuits.all_changes(
+      before.circuits,
+      (name, _, _) => after.revision(name) > before.revision(name),
+    )
+      and after.grades.all_changes(
+        before.grades,
+        (key, _, _) => after.revision(key.0) > before.revision(key.0),
+      )
+      and after.players.all_changes(
+        before.players,
+        (key, _, _) => after.revision(key.0) > before.revision(key.0),
+      )
+      and after.tournaments.all_changes(
+        before.tournaments,
+        (key, _, _) => after.revision(key.0) > before.revision(key.0),
+      )
+    kept_revision = tx.keeps_rule("any change to a circuit's data raises its revision", is_counted)
+    proved require kept_revision
   }
 }
 

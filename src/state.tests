@@ -37,3 +37,23 @@ test "a tournament has room for 1,000 issues" {
   expect issues.in_force("tour", "rome") == empty_issue(24)
   expect issues.get("tour", "rome", 1) == empty_issue(16)
 }
+
+test "a circuit's data can't change unless its revision goes up" {
+  settings = Settings { best: 1, days: 1 }
+  (deadline, last_day) =
+    (Date { year: 2026, month: 6, day: 10 }, Date { year: 2026, month: 7, day: 1 })
+  details = Details { grade: "open", deadline, last_day, draw: Draw { main: 1, qualifying: 0 } }
+  (table_name, revised) =
+    (each("circuits", "grades", "players", "tournaments"), each("tour", "league"))
+  expect (revised == "tour") == is_allowed(state => {
+    match table_name {
+      "circuits" => state.circuits.put("tour", Circuit { settings, revision: 0 })
+      "grades" =>
+        state.grades.put(("tour", "open"), Scale { steps: [scoring.Step { place: 1, points: 1 }] })
+      "players" => state.players.put(("tour", "ana"), Player {})
+      else => state.tournaments.put(("tour", "rome"), Tournament { details, roster: Roster() })
+    }
+
+    state.circuits.put(Name.of(revised) else panic("not a name"), Circuit { settings, revision: 1 })
+  })
+}

@@ -41,6 +41,10 @@ pub fn apply_all(edit state: State, circuit: Name, all: [Update]) {
   claim identical(state.issues, old state.issues)
   claim state.differs_only_in(old state, circuit)
 
+  claim if succeeds {
+    state.revision(circuit) == (old state).revision(circuit) + 1 or identical(state, old state)
+  }
+
   // It makes every update, and doesn't carry on past one that's refused.
   claim if succeeds { apply.calls.size == all.size and apply never failed }
   claim before apply(_, at, update) { at == circuit and all.get(apply.calls.size) == update }
@@ -53,6 +57,9 @@ pub fn apply_all(edit state: State, circuit: Name, all: [Update]) {
 pub fn apply(edit state: State, circuit: Name, update: Update) {
   claim identical(state.issues, old state.issues)
   claim state.differs_only_in(old state, circuit)
+
+  claim state.revision(circuit) == (old state).revision(circuit)
+  claim if succeeds { state.circuits.row(circuit) is not none }
 
   // An update at a tournament is saved there, and nowhere else.
   claim if succeeds and update is :at_tournament(name, change) {
