@@ -4,6 +4,7 @@ import time { Date }
 import ./entry_list { Crossing, Section }
 import ./names { Name }
 import ./rankings
+import ./roster { Pair }
 import ./scoring { Settings }
 import ./state { State, Tournament }
 import ./updates { Update }
@@ -16,10 +17,18 @@ pub data Move { tournament: Name, crossing: Crossing, published: Published }
 // `after` is `before` with `made` applied. The moves are in order of tournament, and then of the
 // new list. A pair that's being entered or withdrawn isn't one, though those that it shifts are.
 pub fn moves(before: State, after: State, circuit: Name, made: [Update]) -> List<Move> {
+  // Each move is a real one.
+  claim if succeeds {
+    every move in result { is_true(move, before, after, circuit) }
+  }
+
   reach = Reach(before, after, circuit, made)
   var found = List<Move>()
   for row in before.tournaments.all().under(circuit) {
+    invariant every move in found { is_true(move, before, after, circuit) }
+
     name = row.key().1
+    prove before.tournaments.row((circuit, name)) == row.value()
     if not row.read(tournament => reach.may_change_list(name, tournament)) { continue }
 
     crossings = entry_list.crossings(
@@ -28,6 +37,8 @@ pub fn moves(before: State, after: State, circuit: Name, made: [Update]) -> List
     )
     issue = after.issues.in_force(circuit, name)
     for crossing in crossings {
+      invariant every move in found { is_true(move, before, after, circuit) }
+
       if crossing.before is none or crossing.after is none { continue }
       published: Published = match issue {
         some(in_force) => :listed(in_force.list.section_of(crossing.pair))
@@ -39,6 +50,28 @@ pub fn moves(before: State, after: State, circuit: Name, made: [Update]) -> List
   }
 
   found
+}
+
+// Whether a move gives the pair's sections on the two derived lists, and on the published one.
+spec fn is_true(move: Move, before: State, after: State, circuit: Name) -> Bool {
+  Crossing { pair, before: from, after: to } = move.crossing
+  from is not none
+    and to is not none
+    and from != to
+    and from == section_in(before, circuit, move.tournament, pair)
+    and to == section_in(after, circuit, move.tournament, pair)
+    and match after.issues.latest(circuit, move.tournament) {
+      some(issue) => move.published is :listed(section) and section == issue.list.section_of(pair)
+      none => move.published is :no_list
+    }
+}
+
+fn section_in(state: State, circuit: Name, name: Name, pair: Pair) -> Section? {
+  list = rankings.list_for(state, circuit, try state.tournaments.get((circuit, name))) catch _ {
+    return none
+  }
+
+  list.section_of(pair)
 }
 
 // What a transaction touches. It saves ranking every tournament in the circuit's history twice.
