@@ -1,10 +1,12 @@
 // Finds every pair that a transaction would take across a cutoff, at any of a circuit's
 // tournaments.
+part preview_terms
+
 import time { Date }
 import ./entry_list { Crossing, Section }
 import ./names { Name }
 import ./rankings
-import ./roster { Pair }
+import ./roster { are_four_players, Finish, Pair }
 import ./scoring { Settings }
 import ./state { State, Tournament }
 import ./updates { Update }
@@ -22,21 +24,48 @@ pub fn moves(before: State, after: State, circuit: Name, made: [Update]) -> List
     every move in result { is_true(move, before, after, circuit) }
   }
 
+  // None is left out, at any tournament whose list is drawn up from something that has changed.
+  spec is_explained = updates.account_for(before, after, circuit, made)
+  claim if succeeds and is_explained {
+    every name: Name {
+      has_same_inputs(before, after, circuit, name)
+        or has_all_at(result, before, after, circuit, name)
+    }
+  }
+
   reach = Reach(before, after, circuit, made)
   var found = List<Move>()
   for row in before.tournaments.all().under(circuit) {
     invariant every move in found { is_true(move, before, after, circuit) }
 
+    invariant every name: Name {
+      not is_explained
+        or _rest.rows_left().get((circuit, name)) is not none
+        or has_same_inputs(before, after, circuit, name)
+        or has_all_at(found, before, after, circuit, name)
+    }
+
     name = row.key().1
     prove before.tournaments.row((circuit, name)) == row.value()
-    if not row.read(tournament => reach.may_change_list(name, tournament)) { continue }
+    if not row.read(tournament => reach.may_change_list(name, tournament)) {
+      prove if is_explained { has_same_inputs(before, after, circuit, name) }
+      continue
+    }
 
     crossings = entry_list.crossings(
       rankings.list_for(before, circuit, row.value()),
       rankings.list_for(after, circuit, after.tournament(circuit, name)),
     )
     issue = after.issues.in_force(circuit, name)
-    for crossing in crossings {
+    spec earlier = found
+    for at, crossing in crossings {
+      invariant every move in earlier { found.has(move) }
+      invariant every done in crossings[..at] {
+        done.before is none
+          or done.after is none
+          or found.any(move => move.tournament == name and move.crossing == done)
+      }
+
       invariant every move in found { is_true(move, before, after, circuit) }
 
       if crossing.before is none or crossing.after is none { continue }
@@ -47,31 +76,11 @@ pub fn moves(before: State, after: State, circuit: Name, made: [Update]) -> List
 
       found.push(Move { tournament: name, crossing, published })
     }
+
+    prove has_all_at(found, before, after, circuit, name)
   }
 
   found
-}
-
-// Whether a move gives the pair's sections on the two derived lists, and on the published one.
-spec fn is_true(move: Move, before: State, after: State, circuit: Name) -> Bool {
-  Crossing { pair, before: from, after: to } = move.crossing
-  from is not none
-    and to is not none
-    and from != to
-    and from == section_in(before, circuit, move.tournament, pair)
-    and to == section_in(after, circuit, move.tournament, pair)
-    and match after.issues.latest(circuit, move.tournament) {
-      some(issue) => move.published is :listed(section) and section == issue.list.section_of(pair)
-      none => move.published is :no_list
-    }
-}
-
-fn section_in(state: State, circuit: Name, name: Name, pair: Pair) -> Section? {
-  list = rankings.list_for(state, circuit, try state.tournaments.get((circuit, name))) catch _ {
-    return none
-  }
-
-  list.section_of(pair)
 }
 
 // What a transaction touches. It saves ranking every tournament in the circuit's history twice.
@@ -83,6 +92,30 @@ type Reach {
 }
 
 fn Reach.new(before: State, after: State, circuit: Name, made: [Update]) -> Reach {
+  claim if succeeds {
+    after.circuits.row(circuit)?.settings == result.settings
+      and result.has_new_settings == (before.circuits.row(circuit)?.settings != result.settings)
+  }
+
+  claim if succeeds {
+    every update in made {
+      if update is :at_tournament(name, _) { result.tournaments.has(name) }
+    }
+  }
+
+  claim if succeeds {
+    every name in result.tournaments {
+      result.has_results_of(
+        before.tournaments.row((circuit, name)),
+        after.tournaments.row((circuit, name)),
+      )
+        and result.has_results_of(
+          after.tournaments.row((circuit, name)),
+          before.tournaments.row((circuit, name)),
+        )
+    }
+  }
+
   settings = after.circuit(circuit).settings
   var reach = Reach {
     settings,
@@ -94,7 +127,19 @@ fn Reach.new(before: State, after: State, circuit: Name, made: [Update]) -> Reac
     if update is :at_tournament(name, _) { reach.tournaments.add(name) }
   }
 
-  for name in reach.tournaments.keys() {
+  names = reach.tournaments.keys()
+  for at, name in names {
+    invariant every done in names[..at] {
+      reach.has_results_of(
+        before.tournaments.row((circuit, done)),
+        after.tournaments.row((circuit, done)),
+      )
+        and reach.has_results_of(
+          after.tournaments.row((circuit, done)),
+          before.tournaments.row((circuit, done)),
+        )
+    }
+
     (was, now) = (before.tournaments.get((circuit, name)), after.tournament(circuit, name))
     reach.add_results_of(now, was)
     if was is some(earlier) { reach.add_results_of(earlier, now) }
@@ -103,20 +148,66 @@ fn Reach.new(before: State, after: State, circuit: Name, made: [Update]) -> Reac
   reach
 }
 
+spec fn Reach.has_date(self, player: Name, date: Date) -> Bool {
+  @result_dates.get(player) is some(dates) and dates.has(date)
+}
+
+spec fn Reach.has_results_of(self, version: Tournament?, other: Tournament?) -> Bool {
+  played = version else return true
+  every finish in played.roster.finishes {
+    is_kept(finish, played, other)
+      or (@has_date(finish.pair.first, played.details.last_day)
+        and @has_date(finish.pair.second, played.details.last_day))
+  }
+}
+
 // Adds the results in one version of a tournament that aren't the same in the other.
 fn Reach.add_results_of(edit self, version: Tournament, other: Tournament?) {
-  for finish in version.roster.finishes {
+  claim @has_results_of(version, other)
+  claim every player: Name {
+    every date: Date {
+      if old @has_date(player, date) { @has_date(player, date) }
+    }
+  }
+
+  claim identical(self, Reach { ..old self, result_dates: @result_dates })
+
+  for at, finish in version.roster.finishes {
+    invariant every done in version.roster.finishes[..at] {
+      is_kept(done, version, other)
+        or (@has_date(done.pair.first, version.details.last_day)
+          and @has_date(done.pair.second, version.details.last_day))
+    }
+
     is_same =
       other is some(twin) and twin.details == version.details and twin.roster.finishes.has(finish)
     if is_same { continue }
 
-    for player in [finish.pair.first, finish.pair.second] {
-      @result_dates.get_or_insert(player, Set()).add(version.details.last_day)
-    }
+    @add_date(finish.pair.first, version.details.last_day)
+    @add_date(finish.pair.second, version.details.last_day)
   }
 }
 
+fn Reach.add_date(edit self, player: Name, date: Date) {
+  claim every anyone: Name {
+    every day: Date {
+      @has_date(anyone, day) == (old @has_date(anyone, day) or (anyone == player and day == date))
+    }
+  }
+
+  @result_dates.get_or_insert(player, Set()).add(date)
+}
+
 fn Reach.may_change_list(self, name: Name, tournament: Tournament) -> Bool {
+  claim result or not (@has_new_settings or @tournaments.has(name))
+  claim result or every version: Tournament? {
+    every other: Tournament? {
+      if @has_results_of(version, other) {
+        keeps_results_for(tournament, @settings, version, other)
+      }
+    }
+  }
+
   deadline = tournament.details.deadline
   @has_new_settings or @tournaments.has(name) or tournament.roster.entries.any(pair => {
     @may_change_points(pair.first, deadline) or @may_change_points(pair.second, deadline)
@@ -124,6 +215,10 @@ fn Reach.may_change_list(self, name: Name, tournament: Tournament) -> Bool {
 }
 
 fn Reach.may_change_points(self, player: Name, deadline: Date) -> Bool {
+  claim result or every date: Date {
+    not (@has_date(player, date) and 0 <= time.days_between(date, deadline) < @settings.days)
+  }
+
   dates = @result_dates.get(player) else return false
   dates.any(date => @settings.is_in_period(date, deadline))
 }

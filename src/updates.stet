@@ -35,6 +35,20 @@ pub fn Update.is_correction(self) -> Bool {
   }
 }
 
+// Whether no grade's scale has changed, and each tournament that no update names is as it was, or
+// is new and has no finishes. A preview relies on that.
+pub spec fn account_for(before: State, after: State, circuit: Name, made: [Update]) -> Bool {
+  every name: Name {
+    (before.grades.row((circuit, name)) is none
+        or after.grades.row((circuit, name)) == before.grades.row((circuit, name)))
+      and (any update in made { update is :at_tournament(named, _) and named == name }
+        or match before.tournaments.row((circuit, name)) {
+          some(was) => after.tournaments.row((circuit, name)) == was
+          none => (after.tournaments.row((circuit, name))?.roster.finishes.size else 0) == 0
+        })
+  }
+}
+
 // If this fails, discard the state.
 pub fn apply_all(edit state: State, circuit: Name, all: [Update]) {
   // No transaction publishes, reissues or alters a list.
@@ -45,11 +59,18 @@ pub fn apply_all(edit state: State, circuit: Name, all: [Update]) {
     state.revision(circuit) == (old state).revision(circuit) + 1 or identical(state, old state)
   }
 
+  claim account_for(old state, state, circuit, all)
+
   // It makes every update, and doesn't carry on past one that's refused.
   claim if succeeds { apply.calls.size == all.size and apply never failed }
   claim before apply(_, at, update) { at == circuit and all.get(apply.calls.size) == update }
 
-  for update in all { apply(edit state, circuit, update) }
+  for at, update in all {
+    invariant account_for(old state, state, circuit, all[..at])
+
+    apply(edit state, circuit, update)
+  }
+
   _ = state.circuits.update(circuit, row => { row.revision += 1 })
 }
 
@@ -60,6 +81,8 @@ pub fn apply(edit state: State, circuit: Name, update: Update) {
 
   claim state.revision(circuit) == (old state).revision(circuit)
   claim if succeeds { state.circuits.row(circuit) is not none }
+
+  claim account_for(old state, state, circuit, [update])
 
   // An update at a tournament is saved there, and nowhere else.
   claim if succeeds and update is :at_tournament(name, change) {
