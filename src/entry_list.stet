@@ -80,7 +80,18 @@ pub fn EntryList.new(roster: Roster, draw: Draw, standing_of: fn(Name) -> Standi
 
   claim result.draw == draw
 
-  var entrants = roster.entries.map(pair => Entrant(pair, standing_of))
+  var entrants = List<Entrant>()
+  for done, pair in roster.entries {
+    invariant entrants.size == done
+      and every at in 0..done { entrants[at].pair == roster.entries[at] }
+    invariant every entrant in entrants {
+      entrant.first == standing_of(entrant.pair.first)
+        and entrant.second == standing_of(entrant.pair.second)
+    }
+
+    entrants.push(Entrant(pair, standing_of))
+  }
+
   spec in_entry_order = entrants
   entrants.sort_by(entrant => -entrant.points())
   prove every lower in 0..entrants.size {

@@ -101,6 +101,11 @@ fn Rankings.result_at(self, name: Name, tournament: Tournament, at: Int, player:
 }
 
 pub fn Rankings.rank(self, roster: Roster, draw: Draw) -> EntryList {
+  claim every entrant in result.entrants {
+    is_within_rules(@state, @circuit, @settings, @today, entrant.first)
+      and is_within_rules(@state, @circuit, @settings, @today, entrant.second)
+  }
+
   EntryList(roster, draw, player => @standing(player))
 }
 
