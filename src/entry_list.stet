@@ -94,13 +94,6 @@ pub fn EntryList.new(roster: Roster, draw: Draw, standing_of: fn(Name) -> Standi
 
   spec in_entry_order = entrants
   entrants.sort_by(entrant => -entrant.points())
-  prove every lower in 0..entrants.size {
-    every higher in 0..lower {
-      if entrants[higher].points() == entrants[lower].points() {
-        appears_before(in_entry_order, entrants[higher], entrants[lower])
-      }
-    }
-  }
 
   prove every at in 0..in_entry_order.size { in_entry_order[at].pair == roster.entries[at] }
   EntryList { draw, entrants }

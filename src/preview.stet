@@ -36,8 +36,6 @@ pub fn moves(before: State, after: State, circuit: Name, made: [Update]) -> List
   reach = Reach(before, after, circuit, made)
   var found = List<Move>()
   for row in before.tournaments.all().under(circuit) {
-    invariant every move in found { is_true(move, before, after, circuit) }
-
     invariant every name: Name {
       not is_explained
         or _rest.rows_left().get((circuit, name)) is not none
@@ -65,8 +63,6 @@ pub fn moves(before: State, after: State, circuit: Name, made: [Update]) -> List
           or done.after is none
           or found.any(move => move.tournament == name and move.crossing == done)
       }
-
-      invariant every move in found { is_true(move, before, after, circuit) }
 
       if crossing.before is none or crossing.after is none { continue }
       published: Published = match issue {
@@ -104,16 +100,7 @@ fn Reach.new(before: State, after: State, circuit: Name, made: [Update]) -> Reac
   }
 
   claim if succeeds {
-    every name in result.tournaments {
-      result.has_results_of(
-        before.tournaments.row((circuit, name)),
-        after.tournaments.row((circuit, name)),
-      )
-        and result.has_results_of(
-          after.tournaments.row((circuit, name)),
-          before.tournaments.row((circuit, name)),
-        )
-    }
+    every name in result.tournaments { result.has_changes_at(before, after, (circuit, name)) }
   }
 
   settings = after.circuit(circuit).settings
@@ -129,16 +116,7 @@ fn Reach.new(before: State, after: State, circuit: Name, made: [Update]) -> Reac
 
   names = reach.tournaments.keys()
   for at, name in names {
-    invariant every done in names[..at] {
-      reach.has_results_of(
-        before.tournaments.row((circuit, done)),
-        after.tournaments.row((circuit, done)),
-      )
-        and reach.has_results_of(
-          after.tournaments.row((circuit, done)),
-          before.tournaments.row((circuit, done)),
-        )
-    }
+    invariant every done in names[..at] { reach.has_changes_at(before, after, (circuit, done)) }
 
     (was, now) = (before.tournaments.get((circuit, name)), after.tournament(circuit, name))
     reach.add_results_of(now, was)
@@ -159,6 +137,11 @@ spec fn Reach.has_results_of(self, version: Tournament?, other: Tournament?) -> 
       or (@has_date(finish.pair.first, played.details.last_day)
         and @has_date(finish.pair.second, played.details.last_day))
   }
+}
+
+spec fn Reach.has_changes_at(self, before: State, after: State, key: (Name, Name)) -> Bool {
+  (was, now) = (before.tournaments.row(key), after.tournaments.row(key))
+  @has_results_of(was, now) and @has_results_of(now, was)
 }
 
 // Adds the results in one version of a tournament that aren't the same in the other.

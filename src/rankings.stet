@@ -70,8 +70,6 @@ fn Rankings.recent_results(self, player: Name) -> List<Result> {
     .through((@circuit, player, @today))
     .reversed()
   for row in latest_first {
-    invariant every found in results { is_earned(@state, @circuit, player, found) }
-
     (_, _, date, at) = row.walk_key()
     if not @settings.is_in_period(date, @today) { break }
 

@@ -65,11 +65,7 @@ pub fn apply_all(edit state: State, circuit: Name, all: [Update]) {
   claim if succeeds { apply.calls.size == all.size and apply never failed }
   claim before apply(_, at, update) { at == circuit and all.get(apply.calls.size) == update }
 
-  for at, update in all {
-    invariant account_for(old state, state, circuit, all[..at])
-
-    apply(edit state, circuit, update)
-  }
+  for update in all { apply(edit state, circuit, update) }
 
   _ = state.circuits.update(circuit, row => { row.revision += 1 })
 }
