@@ -13,10 +13,20 @@ import ./names { Name }
 import ./publishing
 import ./state { database }
 import ./talk
+import ./transaction
 
 // Only the code behind PUBLISH and REISSUE can add an issue.
 claim never uses issues.Issues.publish except [publishing.publish]
 claim never uses issues.Issues.reissue except [publishing.reissue]
+
+// Nothing else saves data, and a transaction is saved only after the checks in `commit`.
+claim never uses saved_state.Database.change except [
+  transaction.Transaction.save,
+  publishing.publish,
+  publishing.reissue,
+]
+
+claim never uses transaction.Transaction.save except [transaction.Transaction.commit]
 
 data Options is cli.Cli {
   listen: net.Address,  // where clients connect
