@@ -1,4 +1,6 @@
 // One client's work on one circuit. Nothing in a Session is shared with another connection.
+import tasks
+import server/saved_state
 import ./access { Official }
 import ./long_work
 import ./names { Name }
@@ -21,8 +23,23 @@ pub type Session {
   pending: Transaction? = none,
   opened: OpenView? = none,
 }
+  // Only an official of this circuit has a transaction, and it's for this circuit.
+  claim if @official is some(official) { official.circuit == @circuit }
+  claim if @pending is some(pending) {
+    @official is not none and pending.official.circuit == @circuit
+  }
+  claim every method {
+    @circuit == old @circuit and identical(@official, old @official)
+  }
+
+pub spec fn Session.is_official(self) -> Bool { @official is not none }
+
+// Whether it has no transaction that could be committed.
+pub spec fn Session.is_aborted(self) -> Bool { @pending?.is_aborted else true }
 
 pub fn for_visitor(circuit: Name) -> Session {
+  claim if succeeds { not result.is_official() }
+
   _ = database.state().circuit(circuit)
   Session { circuit, official: none }
 }
@@ -32,11 +49,52 @@ pub fn for_official(official: Official) -> Session {
 }
 
 pub fn Session.abort_transaction(edit self) {
+  claim @is_aborted()
+
   if edit @pending is some(pending) { pending.abort() }
 }
 
-// Returns the reply.
-pub fn Session.run(edit self, command: Command) -> Text {
+// Returns the reply. The store is its only way to pass anything to another connection.
+pub fn Session.run(edit self, command: Command) -> Text
+    uses tasks, Clock, Log, Random, saved_state.Store {
+  // Each way to save takes an official of this circuit and its own command, and is given nothing
+  // from a trial.
+  claim before Transaction.commit(pending) {
+    command is :commit and old @is_official() and identical(old @pending, some(pending))
+  }
+
+  claim before publishing.publish(official, name) {
+    command is :publish(asked) and asked == name and identical(old @official, some(official))
+  }
+
+  claim before publishing.reissue(official, name, replaced, reason) {
+    command == Command.reissue(name, replaced, reason) and identical(old @official, some(official))
+  }
+
+  // A commit or a publication is confirmed only once it has been made.
+  claim if succeeds {
+    match command {
+      :commit => Transaction.commit returned _
+      :publish(_) => publishing.publish returned _
+      :reissue(_, _, _) => publishing.reissue returned _
+      else => true
+    }
+  }
+
+  // A transaction holds just the updates that were sent for it, so never a trial's pairings.
+  claim if succeeds and @pending is some(pending) {
+    pending.updates == match command {
+      :begin => []
+      :update(update) => (old @pending?.updates else []) + [update]
+      else => old @pending?.updates else []
+    }
+  }
+
+  // A preview counts as shown only if it's this command's reply.
+  claim if @pending is some(pending) and pending.shown != (old @pending?.shown else []) {
+    succeeds and result == replies.moves(pending.shown)
+  }
+
   if @opened is some(open) and Clock.monotonic() - open.opened_at >= view_lifetime {
     @opened = none
   }

@@ -40,6 +40,11 @@ fn respond(
   tokens: config.Tokens,
   line: [u8],
 ) -> (Text, Next) {
+  // After any refusal but a stale commit, nothing of the open transaction can be saved.
+  claim if run_line failed _ and not (run_line failed Rejection(:stale)) and current is some(open) {
+    open.is_aborted()
+  }
+
   run_line(edit current, socket, tokens, line) catch e {
     if e is not Rejection(:stale) and edit current is some(open) { open.abort_transaction() }
     match e {

@@ -1,4 +1,6 @@
-// What a session has open, and the questions that it can ask about that.
+// What a session has open, and the questions that it can ask about that. These functions use no
+// port but `tasks`, so a view can't see later commits, and a trial can't be saved or shared.
+import tasks
 import ./entry_list { Entrant, EntryList }
 import ./names { Name }
 import ./protocol { Question, Target }
@@ -12,7 +14,7 @@ import ./trial { Experiment, Trial }
 pub type View = date(Snapshot) | tournament(Trial) | published(EntryList)
 
 // Returns the view and the reply.
-pub fn open(saved: Frozen<State>, circuit: Name, target: Target) -> (View, Text) {
+pub fn open(saved: Frozen<State>, circuit: Name, target: Target) -> (View, Text) uses tasks {
   match target {
     :date(date) => (:date(Snapshot(saved, circuit, date)), "OK date={date}")
     :tournament(name) => {
@@ -29,7 +31,7 @@ pub fn open(saved: Frozen<State>, circuit: Name, target: Target) -> (View, Text)
 }
 
 // Returns the reply.
-pub fn View.answer(edit self, question: Question) -> Text {
+pub fn View.answer(edit self, question: Question) -> Text uses tasks {
   match question {
     :rankings(page) => {
       ranked = match edit self {
@@ -50,7 +52,7 @@ pub fn View.answer(edit self, question: Question) -> Text {
 }
 
 // Returns the reply.
-pub fn View.run(edit self, experiment: Experiment) -> Text {
+pub fn View.run(edit self, experiment: Experiment) -> Text uses tasks {
   match edit self {
     :date(_) | :published(_) => fail Rejection.no_trial
     :tournament(trial) => replies.crossings(trial.run(experiment))
