@@ -1,0 +1,193 @@
+// A plain model of one circuit, for tests to compare the server with. It uses numbers for players
+// and days, ranks every tournament afresh, and calls none of the server's code.
+import random
+
+const player_count = 10
+pub const event_count = 5
+
+pub data Team { low: Int, high: Int }
+
+pub data Event {
+  is_gold: Bool,
+  deadline: Int,
+  last_day: Int,
+  main: Int,
+  qualifying: Int,
+  entries: List<Team> = [],
+  places: List<(Team, Int)> = [],
+}
+
+// A pair, its points and its section.
+pub type Row = (Text, Int, Text)
+
+pub data Model { best: Int, days: Int, events: List<Event>, published: Map<Int, List<Row>> = Map() }
+
+// ## Lists and previews
+
+fn Model.points(self, player: Int, today: Int) -> Int {
+  var earned = List<Int>()
+  for event in @events {
+    if event.last_day > today or event.last_day <= today - @days { continue }
+    for (team, place) in event.places {
+      by_place = if event.is_gold { [90, 50, 50, 20] } else { [50, 30, 10, 10] }
+      if player == team.low or player == team.high { earned.push(by_place[place - 1]) }
+    }
+  }
+
+  earned.sorted().last_items(@best).sum()
+}
+
+pub fn Model.list(self, event: Event) -> List<Row> {
+  var waiting = event.entries.map(team => {
+    (team.text(), @points(team.low, event.deadline) + @points(team.high, event.deadline))
+  })
+
+  var rows = List<Row>()
+  for (section, room) in [("main", event.main), ("qualifying", event.qualifying), ("reserve", 99)] {
+    for _ in 0..min(room, waiting.size) {
+      var top = 0
+      for at, (_, points) in waiting {
+        if points > waiting[top].1 { top = at }
+      }
+
+      (pair, points) = waiting.remove(top)
+      rows.push((pair, points, section))
+    }
+  }
+
+  rows
+}
+
+pub fn Model.publish(edit self, n: Int) { @published[n] = @list(@events[n]) }
+
+fn Model.published_section(self, n: Int, pair: Str) -> Text {
+  rows = @published.get(n) else return "unpublished"
+  rows.first_where(row => row.0 == pair)?.2 else "out"
+}
+
+// The reply to a preview of the changes that lead to `after`.
+pub fn Model.preview(self, after: Model) -> Text {
+  var reply = "", total = 0
+  for n in 0..event_count {
+    for (pair, _, section) in after.list(after.events[n]) {
+      for (same, _, was) in @list(@events[n]) {
+        if same != pair or was == section { continue }
+        reply.add("* t{n} {pair} {was} {section} {@published_section(n, pair)}\n")
+        total += 1
+      }
+    }
+  }
+
+  reply + "OK total={total}"
+}
+
+fn Team.text(self) -> Text { "p{@low} p{@high}" }
+
+fn Event.text(self) -> Text {
+  dates = "2026-01-{@deadline.zero_pad(2)} 2026-01-{@last_day.zero_pad(2)}"
+  "{if @is_gold { "gold" } else { "open" }} {dates} {@main} {@qualifying}"
+}
+
+fn Event.has_two_pairs_with_one_player(self) -> Bool {
+  teams = Set.of(@entries + @places.map(((team, _)) => team)).keys()
+  Set.of(teams.map(team => team.low) + teams.map(team => team.high)).size < 2 * teams.size
+}
+
+// ## Changes
+
+// All but the first name an event by its number.
+pub type Change =
+  | settings(best: Int, days: Int)
+  | amend(Int, Event)
+  | enter(Int, Team)
+  | withdraw(Int, Team)
+  | finish(Int, Team, place: Int)
+  | correct(Int, Team, place: Int)
+  | void(Int, Team)
+
+pub fn Change.line(self) -> Text {
+  match self {
+    :settings(best, days) => "SETTINGS {best} {days}"
+    :amend(n, event) => "AMEND t{n} {event.text()}"
+    :enter(n, team) => "ENTER t{n} {team.text()}"
+    :withdraw(n, team) => "WITHDRAW t{n} {team.text()}"
+    :finish(n, team, place) => "FINISH t{n} {team.text()} {place}"
+    :correct(n, team, place) => "CORRECT t{n} {team.text()} {place}"
+    :void(n, team) => "VOID t{n} {team.text()}"
+  }
+}
+
+// Returns none if the server has to refuse the change.
+pub fn Model.after(self, change: Change) -> Model? {
+  var next = copy self
+  match change {
+    :settings(best, days) => (next.best, next.days) = (best, days)
+    :amend(n, event) => next.events[n] = Event {
+      ..event,
+      entries: @events[n].entries,
+      places: @events[n].places,
+    }
+    :enter(n, team) => {
+      if @events[n].entries.has(team) { return none }
+      next.events[n].entries.push(team)
+    }
+    :withdraw(n, team) => _ = next.events[n].entries.remove(try @events[n].entries.find(team))
+    :finish(n, team, place) => {
+      if @events[n].find_finish(team) is not none { return none }
+      next.events[n].places.push((team, place))
+    }
+    :correct(n, team, place) =>
+      next.events[n].places[try @events[n].find_finish(team)] = (team, place)
+    :void(n, team) => _ = next.events[n].places.remove(try @events[n].find_finish(team))
+  }
+
+  if next.events.any(event => event.has_two_pairs_with_one_player()) { none } else { next }
+}
+
+fn Event.find_finish(self, team: Team) -> Size? { @places.find_where(((each, _)) => each == team) }
+
+// ## Random seasons
+
+pub fn Model.new(edit rng: random.Rng) -> Model {
+  Model { best: 2, days: 5, events: List.filled_by(event_count, _ => random_event(edit rng)) }
+}
+
+// The updates that give a circuit the settings, grades, players and events of a new model.
+pub fn Model.setup(self) -> List<Text> {
+  var lines: List<Text> = ["SETTINGS 2 5", "GRADE gold 1:90 2:50 4:20", "GRADE open 1:50 2:30 3:10"]
+  for player in 0..player_count { lines.push("PLAYER p{player}") }
+  for n, event in @events { lines.push("TOURNAMENT t{n} {event.text()}") }
+  lines
+}
+
+fn random_event(edit rng: random.Rng) -> Event {
+  deadline = 1 + rng.below(8)
+  Event {
+    is_gold: rng.below(2) == 0,
+    deadline,
+    last_day: deadline + 1 + rng.below(2),
+    main: rng.below(3),
+    qualifying: rng.below(3),
+  }
+}
+
+// It often names a pair that's there already, and may or may not be valid.
+pub fn Model.random_change(self, edit rng: random.Rng) -> Change {
+  if rng.below(20) == 0 { return :settings(1 + rng.below(3), 1 + rng.below(8)) }
+
+  n = rng.below(event_count)
+  low = rng.below(player_count - 1)
+  var team = Team { low, high: low + 1 + rng.below(player_count - 1 - low) }
+  known = @events[n].entries + @events[n].places.map(((each, _)) => each)
+  if rng.below(2) == 0 and rng.choice(known) is some(chosen) { team = chosen }
+
+  place = 1 + rng.below(4)
+  match rng.below(14) {
+    0 => :amend(n, random_event(edit rng))
+    1 => :withdraw(n, team)
+    2 => :void(n, team)
+    3..=5 => :correct(n, team, place)
+    6..=9 => :finish(n, team, place)
+    else => :enter(n, team)
+  }
+}
