@@ -1,6 +1,8 @@
 // These tests run the real main on a simulated network, disk and clock.
+import random
 import tasks
 import server/scenarios { checkpoint, close, power_loss, send_sigterm, start, wait, write_bytes }
+import ./season_model { Change, event_count, Model }
 
 with scenarios
 
@@ -617,5 +619,116 @@ test "of two corrections that only move a pair together, the second has to be pr
     replies =
       simulate(only: [], () => tasks.map(["official", "colleague"], who => send(who, "COMMIT")))
     expect replies.sorted() == ["ERR stale", "OK"]
+  })
+}
+
+// ## Against a model
+
+// Starts the server with a random season, in which enough has happened for pairs to cross cutoffs.
+fn with_random_season(seed: u64, scenario: fn(edit Model, edit random.Rng)) {
+  with_server(() => {
+    var rng = random.new(seed)
+    var model = Model(edit rng)
+    var lines = model.setup()
+    for _ in 0..100 {
+      change = model.random_change(edit rng)
+      model = model.after(change) else continue
+      lines.push(change.line())
+    }
+
+    expect send("official", "USE tour {tour_token}") == "OK"
+    expect send("colleague", "USE tour {second_token}") == "OK"
+    commit("official", lines.join("\n"))
+    expect send("fan", "USE tour") == "OK"
+    scenario(edit model, edit rng)
+  })
+}
+
+// What an official's open transaction should hold.
+type Pending { who: Text, base: Model, changes: List<Change> = [], shown: Text = "OK total=0" }
+
+fn begin(who: Str, saved: Model) -> Pending {
+  expect send(who, "BEGIN") == "OK"
+  Pending { who, base: saved }
+}
+
+fn Pending.draft(self) -> Model {
+  @base.after_all(@changes) else panic("each change was valid")
+}
+
+fn Pending.add(edit self, change: Change) {
+  next = @draft().after(change) else return
+  @changes.push(change)
+  if change.is_correction() { @shown = @base.preview(next) }
+  expect send(@who, change.line()) == if change.is_correction() { @shown } else { "OK" }
+}
+
+fn is_clash(reply: Str) -> Bool {
+  reply is "ERR exists" | "ERR taken" | "ERR no_entry" | "ERR no_finish"
+}
+
+fn Pending.preview(edit self, saved: Model) {
+  reply = send(@who, "PREVIEW")
+  next = saved.after_all(@changes) else {
+    expect is_clash(reply) and send(@who, "COMMIT") == "ERR aborted"
+    self = begin(@who, saved)
+    return
+  }
+
+  expect reply == saved.preview(next)
+  (@base, @shown) = (saved, reply)
+}
+
+fn Pending.commit(edit self, edit saved: Model) {
+  reply = send(@who, "COMMIT")
+  match saved.after_all(@changes) {
+    none => expect is_clash(reply)
+    some(next) => {
+      if @changes.any(change => change.is_correction()) and saved.preview(next) != @shown {
+        expect reply == "ERR stale"
+        return
+      }
+
+      expect reply == "OK"
+      saved = next
+    }
+  }
+
+  self = begin(@who, saved)
+}
+
+fn expect_list(opening: Str, rows: [season_model.Row]) {
+  listed =
+    send("fan", "{opening}\n{whole_list}").lines().filter(line => line.starts_with("* ")).join("\n")
+  expect listed
+    == List.filled_by(rows.size, at => "* {at + 1} {rows[at].0} {rows[at].1}").join("\n")
+}
+
+test "however two officials take turns, a correction is saved just when its last preview is still true" (
+  seed: u64,
+) {
+  set_time_limit(120s)
+  with_random_season(seed, (edit saved, edit rng) => {
+    expect send("publisher", "USE tour {tour_token}") == "OK"
+    var issued = List.filled(event_count, 0)
+    var officials = [begin("official", saved), begin("colleague", saved)]
+    for _ in 0..120 {
+      edit pending = officials[rng.below(2)]
+      match rng.below(12) {
+        0 => {
+          n = rng.below(event_count)
+          line = if issued[n] == 0 { "PUBLISH t{n}" } else { "REISSUE t{n} {issued[n]} why" }
+          issued[n] += 1
+          expect send("publisher", line) == "OK issue={issued[n]}"
+          saved.publish(n)
+        }
+        1 => pending.preview(saved)
+        2 | 3 => pending.commit(edit saved)
+        else => pending.add(pending.draft().random_change(edit rng))
+      }
+    }
+
+    for n, event in saved.events { expect_list("OPEN t{n}", saved.list(event)) }
+    for n, rows in saved.published { expect_list("ISSUE t{n}", rows) }
   })
 }

@@ -117,6 +117,16 @@ pub fn Change.line(self) -> Text {
   }
 }
 
+pub fn Change.is_correction(self) -> Bool {
+  self is :settings(_, _) | :amend(_, _) | :correct(_, _, _) | :void(_, _)
+}
+
+pub fn Model.after_all(self, changes: [Change]) -> Model? {
+  var next = copy self
+  for change in changes { next = try next.after(change) }
+  next
+}
+
 // Returns none if the server has to refuse the change.
 pub fn Model.after(self, change: Change) -> Model? {
   var next = copy self
