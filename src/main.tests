@@ -732,3 +732,50 @@ test "however two officials take turns, a correction is saved just when its last
     for n, rows in saved.published { expect_list("ISSUE t{n}", rows) }
   })
 }
+
+// ## Privacy
+
+// Has an official try pairings among their commits and publications, and returns all that two other
+// clients are told. Only `secret` chooses the pairings, and without one the official tries none.
+fn seen_by_others(seed: u64, secret: u64?) -> List<Text> {
+  var seen = List<Text>(), secret_rng = random.new(secret else 0)
+  with_random_season(seed, (edit saved, edit rng) => {
+    for n in 0..event_count {
+      seen.push(send("fan", "OPEN t{n}"))
+      _ = send("official", "OPEN t{n}\nBEGIN")
+      for _ in 0..3 {
+        pair = "p{secret_rng.below(5)} p{5 + secret_rng.below(5)}"
+        trial = if secret_rng.below(3) == 0 { "TRY {pair}\nDROP {pair}" } else { "TRY {pair}" }
+        expect not send("official", if secret is none { "LIST main" } else { trial })
+          .contains("ERR")
+
+        change = saved.random_change(edit rng)
+        saved = saved.after(change) else continue
+        _ = send("official", change.line())
+      }
+
+      expect send("official", "PREVIEW\nCOMMIT\nPUBLISH t{n}").ends_with("\nOK\nOK issue=1")
+      seen.push(send("fan", "{whole_list}\n{every_pair}\nTRY p0 p5\nDROP p1 p6\nRESET"))
+      seen.push(send("colleague", "BEGIN\nENTER t{n} p{n} p9\nPREVIEW\nROLLBACK"))
+      seen.push(send("colleague", "OPEN t{n}\n{whole_list}\nRANKINGS\nFINISHES t{n}\nCHANGES t{n}"))
+    }
+
+    power_loss()
+    start([])
+    seen.push(send("later", "USE tour\nINFO\nTOURNAMENTS"))
+    for n in 0..event_count {
+      seen.push(send("later", "OPEN t{n}\n{whole_list}\nISSUE t{n}\n{whole_list}"))
+    }
+  })
+
+  // An issue's time only says when the official sent PUBLISH, which longer requests put off.
+  seen.flat_map(replies => replies.lines().map(line => copy line.cut_text(" at=").0))
+}
+
+// Asks about each pair that `seen_by_others` may try.
+const every_pair: Text = List.filled_by(25, n => "PAIR p{n / 5} p{5 + n % 5}").join("\n")
+
+test "nobody else can tell whether an official has tried pairings" (seed: u64, secret: u64) {
+  set_time_limit(120s)
+  expect seen_by_others(seed, secret) == seen_by_others(seed, none)
+}
