@@ -512,6 +512,19 @@ test "publishing takes an official outside a transaction, and a reissue names wh
   })
 }
 
+test "whatever fails, a reissue is made once or not at all, and the first issue is kept" {
+  with_season(() => {
+    expect send("official", "PUBLISH rome") == "OK issue=1"
+    commit("official", "WITHDRAW rome cat dee")
+    reply = simulate(() => send("official", "REISSUE rome 1 why"))
+    retry = send("later", "USE tour {tour_token}\nREISSUE rome 1 why")
+    if reply == "OK issue=2" { expect retry == "OK\nERR not_latest" }
+    if reply == "ERR not_saved" { expect retry == "OK\nOK issue=2" }
+    expect send("later", "CHANGES rome") == "OK total=0 issue=2 differs=no"
+    expect send("later", "ISSUE rome 1\n{whole_list}").ends_with(rome_list)
+  })
+}
+
 test "when two officials publish or reissue at once, only one does" {
   with_season(() => {
     officials = ["official", "colleague"]
