@@ -153,16 +153,30 @@ pub data Ranked { rank: Int, player: Name, points: Int }
 
 // Every registered player, by points and then by name.
 pub fn Rankings.all_players(self) -> List<Ranked> {
+  // A player is ranked on the same points that their pairs are, and never below one with fewer.
+  claim every row in result { row.points == @standing(row.player).points() }
+  claim every lower in 1..result.size { result[lower - 1].points >= result[lower].points }
+
   var totals = List<(Name, Int)>()
   for row in @state.players.all().under(@circuit) {
+    invariant every total in totals { total.1 == @standing(total.0).points() }
+    invariant every total in totals { total.1 >= 0 }
+
     player = row.key().1
     totals.push((player, @standing(player).points()))
   }
 
   totals.sort_by_int(((_, points)) => -points)
+  prove every lower in 1..totals.size { totals[lower - 1].1 >= totals[lower].1 }
+  prove every total in totals { total.1 == @standing(total.0).points() }
 
   var ranked = List<Ranked>()
   for position, (player, points) in totals {
+    invariant ranked.size == position
+      and every at in 0..position { (ranked[at].player, ranked[at].points) == totals[at] }
+
+    invariant every lower in 1..ranked.size { ranked[lower - 1].points >= ranked[lower].points }
+
     rank = if ranked.last() is some(above) and above.points == points {
       above.rank
     } else {
