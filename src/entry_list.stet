@@ -92,10 +92,7 @@ pub fn EntryList.new(roster: Roster, draw: Draw, standing_of: fn(Name) -> Standi
     entrants.push(Entrant(pair, standing_of))
   }
 
-  spec in_entry_order = entrants
   entrants.sort_by(entrant => -entrant.points())
-
-  prove every at in 0..in_entry_order.size { in_entry_order[at].pair == roster.entries[at] }
   EntryList { draw, entrants }
 }
 

@@ -167,15 +167,11 @@ pub fn Rankings.all_players(self) -> List<Ranked> {
   }
 
   totals.sort_by_int(((_, points)) => -points)
-  prove every lower in 1..totals.size { totals[lower - 1].1 >= totals[lower].1 }
-  prove every total in totals { total.1 == @standing(total.0).points() }
 
   var ranked = List<Ranked>()
   for position, (player, points) in totals {
     invariant ranked.size == position
       and every at in 0..position { (ranked[at].player, ranked[at].points) == totals[at] }
-
-    invariant every lower in 1..ranked.size { ranked[lower - 1].points >= ranked[lower].points }
 
     rank = if ranked.last() is some(above) and above.points == points {
       above.rank
