@@ -19,12 +19,13 @@ SPEC.md is a brief, so these were decided here. The owner may want them otherwis
 ## Other rules
 - A result is dated by its tournament's last day, and counts on that day and the `days` - 1 after it. So one that ends on an entry deadline counts for that list.
 - A deadline is before its tournament's last day, so a tournament never counts toward its own list.
-- Of a player's results with equal points, the later one counts first.
+- Of a player's results with equal points, the later one counts first. On one day it's the lower finish, and then the partner and the tournament whose names sort last.
 - Players with equal points share a rank. The rankings include registered players who have none.
 - A pair that withdraws and enters again goes behind those it's tied with, and so does a trial pair.
 - A pair can finish without having entered, and pairs can share a place. To finish with another partner than the one entered, a player has to withdraw first.
 - A finish that's recorded late isn't a correction, so it's previewed only on request.
 - A preview leaves out a pair that the transaction itself enters or withdraws, but lists those that it shifts.
+- A preview is out of date if any of its columns would now differ, even just the published section.
 - A commit also gets `ERR stale` if another of the circuit's transactions is saved while its corrections are being checked.
 - Reads don't see the session's own open transaction.
 - A list is published from the saved data as it is then, and not from the official's snapshot.

@@ -136,27 +136,60 @@ saving that many at full tournaments holds up other clients for a second or two.
 stays open for four hours.
 
 ## What's proved
-- **Counting.** Of the results found for a player, those that count are the best within the period, as
-  many as the circuit allows, and none twice. A better finish at one grade never earns less.
-- **Points.** A pair's points are the sum of its two players' counted results.
-- **One pair each.** Nobody is in two pairs among a tournament's entries and finishes, in a trial or on
-  a list. Two free players can always enter while there's room.
-- **Order.** A list is drawn up with all the entered pairs and no others, none below a pair with fewer
-  points. The cutoffs fall at the draw's sizes.
-- **Crossings.** Comparing two lists finds exactly the pairs whose section differs.
-- **Published lists.** No change alters or removes an issue, and no transaction adds one. Publishing a
-  second time is refused, and a reissue has to name the latest issue.
+The proofs trust the store and the other libraries, and are about requests that finish without a panic.
+They start from a parsed request. The numbers are those of the rules in NOTES.md.
+
+- **Counting (1).** Each counted result is one of that player's saved finishes at that circuit, worth what
+  its grade gives for its place, and within the period. Of the results that were found, the best count, as
+  many as the circuit allows, with the later of two equal ones first in line. A better finish at one grade
+  never earns less. The index has a key for each player of each finish, but that walking it finds each
+  result exactly once is only tested.
+- **Points (2).** A pair's points are the sum of its two players' counted results. A list, a trial and an
+  issue count those at the deadline, under the circuit's settings, so no tournament counts toward its own
+  list. The results that a snapshot or an issue gives for a player are the ones behind those points.
+- **One pair each (3).** Nobody is in two pairs among a tournament's entries and finishes, in a trial or on
+  a list. A roster always takes two free players while there's room, and any entry or finish can be taken
+  back. Entering, withdrawing, finishing, correcting and voiding leave the other pairs as they were, in order.
+- **Order (4).** A list has all the entered pairs and no others, by points and then in order of entry, with
+  the tournament's own cutoffs. Following `next` through the three sections, at any one page size, reaches
+  each position once. Turning those into rows of text is only tested.
+- **Published lists (5).** No change alters or removes an issue, and only `PUBLISH` and `REISSUE` add one.
+  A first publication is always accepted, and so is a reissue that names the latest issue while there's
+  room, unless saving fails. The list that's then in force is the one derived from the saved data, and
+  nothing else has changed.
+- **Previews (6).** Each row is a real crossing, with the pair's section on the published list. A preview
+  has every pair that changes section at a tournament, unless that tournament, the settings and its
+  players' finishes in the period are all unchanged. That such a list stays the same is only tested.
+- **Corrections (6).** A transaction with a correction is saved only at a revision of the data whose preview
+  equals the last one that it replied with. Every change to a circuit's settings, grades, players or
+  tournaments raises its revision. No update but a correction takes a result away or changes its worth.
+- **Who may write (7).** Signing in takes a token of that circuit. Only its officials save anything, and
+  they touch no other circuit's rows. A transaction makes just the updates that were sent for it, in order
+  and in one change of the store, and saves nothing once a refusal has aborted it.
+- **Trials and snapshots (7).** The code that runs them can't reach the store or another connection. No
+  command that saves is given anything from a trial. A trial never changes its snapshot, and one that's
+  refused changes nothing.
+
+## What's checked as it runs
+- The store checks each change against two of the proved rules: that issues stay as they are, and that
+  revisions go up.
+- Each result that the index finds is checked to be that player's, at that circuit. The proof of counting
+  relies on this. If it isn't, the connection ends and nothing is saved.
 
 ## What's only tested
-- Finding a player's results, the order of ties, and which lists a preview compares. Lists and previews
-  are checked against a plain model on random seasons.
-- That a correction is saved only as it was previewed, that transactions are whole and survive crashes,
-  and that officials who act at once don't break the rules.
-- Who may write, that snapshots don't change, and that trials are private.
-- Parsing, and the text of replies. test/largest.py runs the built server at its quotas.
+- That each of a player's results is found once, against a plain search of the saved finishes. Whole lists
+  and previews are also compared with a plain model, on random seasons.
+- That valid updates and commits are accepted, and that a commit is stale only when it should be. Two
+  officials take random turns on the real server, against the same model. Fixed cases have them act at once.
+- That transactions and reissues are whole, and survive crashes and disk faults.
+- That other clients get the same replies whether or not an official has tried pairings. Timing isn't compared.
+- That the rankings have every player, with shared ranks, and that a view closes after four hours.
+- Parsing, and the text of replies and their sending. test/largest.py runs the built server at its quotas.
 
 ## The code
-- **The rules,** which do no input or output: scoring, roster and entry_list.
+- **The rules,** which do no input or output: scoring, roster, entry_list and paging.
 - **Saved data:** state and issues are the tables, updates changes them, and rankings and preview derive from them.
 - **A session:** transaction, publishing and access for officials, and view, snapshot and trial for anyone.
 - **The wire:** talk runs a connection, protocol parses its lines, and replies words the answers.
+- **Checks:** claims sit on the functions that they're about, and preview_terms defines those of a preview.
+  season_model.tests is the plain model.
