@@ -1,7 +1,9 @@
 // These tests run the real main on a simulated network, disk and clock.
 import random
 import tasks
-import server/scenarios { checkpoint, close, power_loss, send_sigterm, start, wait, write_bytes }
+import server/scenarios {
+  checkpoint, close, power_loss, send_sigterm, set_disk_fault, start, wait, write_bytes,
+}
 import ./season_model { Change, event_count, Model }
 
 with scenarios
@@ -632,6 +634,33 @@ test "of two corrections that only move a pair together, the second has to be pr
     replies =
       simulate(only: [], () => tasks.map(["official", "colleague"], who => send(who, "COMMIT")))
     expect replies.sorted() == ["ERR stale", "OK"]
+  })
+}
+
+test "a correction isn't saved if a list that it showed is being published or reissued" {
+  is_reissue = each(false, true)
+  with_season(() => {
+    if is_reissue {
+      commit("colleague", "WITHDRAW rome eve fay")
+      expect send("colleague", "PUBLISH rome") == "OK issue=1"
+      commit("colleague", "ENTER rome eve fay")
+    }
+
+    expect send("official", "BEGIN\nCORRECT oslo eve fay 1")
+      .contains("* rome eve fay qualifying main {if is_reissue { "out" } else { "unpublished" }}\n")
+
+    // The commit is checked while the list is still on its way to the disk.
+    set_disk_fault(:slow(2s))
+    (issued, committed) = tasks.all(
+      () => send("colleague", if is_reissue { "REISSUE rome 1 why" } else { "PUBLISH rome" }),
+      () => {
+        wait(1s)
+        send("official", "COMMIT")
+      },
+    )
+    expect issued.starts_with("OK issue=") and committed == "ERR stale"
+    expect send("official", "PREVIEW").contains("* rome eve fay qualifying main qualifying\n")
+    expect send("official", "COMMIT") == "OK"
   })
 }
 
