@@ -106,3 +106,8 @@ pub fn Issues.reissue(
 pub fn Issues.keeps_all_of(self, before: Issues) -> Bool {
   @rows.all_old_rows(before.rows, _ => false)
 }
+
+// Whether `rule` is true of each circuit whose issues aren't as they were in `before`.
+pub inline fn Issues.all_changed_circuits(self, before: Issues, rule: fn(Name) -> Bool) -> Bool {
+  @rows.all_changes(before.rows, (key, _, _) => rule(key.0))
+}

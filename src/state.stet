@@ -68,21 +68,27 @@ pub State is saved_state.Stored {
     proved require kept_issues
 
     // A commit goes by the revision to tell that the data is still what its preview was made from.
-    is_counted = after.circuits.all_changes(
+    // This pattern has to name every table, so that a new one can't be left out.
+    State { circuits, grades, players, tournaments, issues: issued } = after
+    is_counted = circuits.all_changes(
       before.circuits,
       (name, _, _) => after.revision(name) > before.revision(name),
     )
-      and after.grades.all_changes(
+      and grades.all_changes(
         before.grades,
         (key, _, _) => after.revision(key.0) > before.revision(key.0),
       )
-      and after.players.all_changes(
+      and players.all_changes(
         before.players,
         (key, _, _) => after.revision(key.0) > before.revision(key.0),
       )
-      and after.tournaments.all_changes(
+      and tournaments.all_changes(
         before.tournaments,
         (key, _, _) => after.revision(key.0) > before.revision(key.0),
+      )
+      and issued.all_changed_circuits(
+        before.issues,
+        name => after.revision(name) > before.revision(name),
       )
     kept_revision = tx.keeps_rule("any change to a circuit's data raises its revision", is_counted)
     proved require kept_revision

@@ -20,10 +20,23 @@ fn is_allowed(make_edit: fn(edit State) fails Rejection) -> Bool {
   tx.broken_rule is none
 }
 
+fn revise(edit state: State, circuit: Name) {
+  state.circuits.put(circuit, Circuit { settings: Settings { best: 1, days: 1 }, revision: 1 })
+}
+
 test "an issue can be followed by another, but not removed or replaced" {
-  expect is_allowed(state => state.issues.reissue("tour", "rome", 1, empty_issue(24)))
-  expect not is_allowed(state => { state.issues = Issues.new() })
+  expect is_allowed(state => {
+    revise(edit state, "tour")
+    state.issues.reissue("tour", "rome", 1, empty_issue(24))
+  })
+
   expect not is_allowed(state => {
+    revise(edit state, "tour")
+    state.issues = Issues.new()
+  })
+
+  expect not is_allowed(state => {
+    revise(edit state, "tour")
     state.issues = Issues.new()
     state.issues.publish("tour", "rome", empty_issue(24))
   })
@@ -44,16 +57,17 @@ test "a circuit's data can't change unless its revision goes up" {
     (Date { year: 2026, month: 6, day: 10 }, Date { year: 2026, month: 7, day: 1 })
   details = Details { grade: "open", deadline, last_day, draw: Draw { main: 1, qualifying: 0 } }
   (table_name, revised) =
-    (each("circuits", "grades", "players", "tournaments"), each("tour", "league"))
+    (each("circuits", "grades", "players", "issues", "tournaments"), each("tour", "league"))
   expect (revised == "tour") == is_allowed(state => {
     match table_name {
       "circuits" => state.circuits.put("tour", Circuit { settings, revision: 0 })
       "grades" =>
         state.grades.put(("tour", "open"), Scale { steps: [scoring.Step { place: 1, points: 1 }] })
       "players" => state.players.put(("tour", "ana"), Player {})
+      "issues" => state.issues.publish("tour", "lima", empty_issue(16))
       else => state.tournaments.put(("tour", "rome"), Tournament { details, roster: Roster() })
     }
 
-    state.circuits.put(Name.of(revised) else panic("not a name"), Circuit { settings, revision: 1 })
+    revise(edit state, Name.of(revised) else panic("not a name"))
   })
 }
