@@ -26,7 +26,7 @@ SPEC.md is a brief, so these were decided here. The owner may want them otherwis
 - A finish that's recorded late isn't a correction, so it's previewed only on request.
 - A preview leaves out a pair that the transaction itself enters or withdraws, but lists those that it shifts.
 - A preview is out of date if any of its columns would now differ, even just the published section.
-- A commit also gets `ERR stale` if another of the circuit's transactions is saved while its corrections are being checked.
+- A commit also gets `ERR stale` if another of the circuit's transactions is saved, or any of its lists is published or reissued, while the commit's corrections are being checked.
 - Reads don't see the session's own open transaction.
 - A list is published from the saved data as it is then, and not from the official's snapshot.
 - A grade's scale can't be changed. Add a new grade, and amend tournaments to use it.

@@ -156,13 +156,13 @@ They start from a parsed request. The numbers are those of the rules in NOTES.md
 - **Published lists (5).** No change alters or removes an issue, and only `PUBLISH` and `REISSUE` add one.
   A first publication is always accepted, and so is a reissue that names the latest issue while there's
   room, unless saving fails. The list that's then in force is the one derived from the saved data, and
-  nothing else has changed.
+  nothing else has changed but the circuit's revision, which counts its changes.
 - **Previews (6).** Each row is a real crossing, with the pair's section on the published list. A preview
   has every pair that changes section at a tournament, unless that tournament, the settings and its
   players' finishes in the period are all unchanged. That such a list stays the same is only tested.
 - **Corrections (6).** A transaction with a correction is saved only at a revision of the data whose preview
-  equals the last one that it replied with. Every change to a circuit's settings, grades, players or
-  tournaments raises its revision. No update but a correction takes a result away or changes its worth.
+  equals the last one that it replied with. Every change to a circuit's settings, grades, players,
+  tournaments or issues raises its revision. No update but a correction takes a result away or changes its worth.
 - **Who may write (7).** Signing in takes a token of that circuit. Only its officials save anything, and
   they touch no other circuit's rows. A transaction makes just the updates that were sent for it, in order
   and in one change of the store, and saves nothing once a refusal has aborted it.

@@ -22,10 +22,11 @@ pub fn publish(official: Official, name: Name) {
       )
     }
 
-    claim identical(state, State { ..old state, issues: state.issues })
+    claim keeps_all_but_issues(state, old state, official.circuit)
 
     issue = draw_up(state, official.circuit, name, tx.now, none)
     state.issues.publish(official.circuit, name, issue)
+    state.raise_revision(official.circuit)
   })
 }
 
@@ -45,11 +46,21 @@ pub fn reissue(official: Official, name: Name, replaced: IssueNumber, reason: Re
       )
     }
 
-    claim identical(state, State { ..old state, issues: state.issues })
+    claim keeps_all_but_issues(state, old state, official.circuit)
 
     issue = draw_up(state, official.circuit, name, tx.now, reason)
     state.issues.reissue(official.circuit, name, replaced, issue)
+    state.raise_revision(official.circuit)
   })
+}
+
+// Whether only the issues and this circuit's revision may have changed.
+spec fn keeps_all_but_issues(state: State, before: State, circuit: Name) -> Bool {
+  identical(state, State { ..before, issues: state.issues, circuits: state.circuits })
+    and state.circuits.row(circuit)?.settings == before.circuits.row(circuit)?.settings
+    and every other: Name {
+      other == circuit or state.circuits.row(other) == before.circuits.row(other)
+    }
 }
 
 spec fn is_known(state: State, circuit: Name, name: Name) -> Bool {

@@ -9,7 +9,7 @@ import ./rejection { Rejection }
 import ./roster { Pair, Roster }
 import ./scoring { Scale, Settings }
 
-// The revision counts the transactions that have been saved.
+// The revision goes up with each transaction that's saved, and each list that's issued.
 pub data Circuit { settings: Settings, revision: Int }
 
 // Players are registered, so that a misspelled name is refused and doesn't earn points.
@@ -115,6 +115,10 @@ pub fn State.circuit(self, name: Name) -> Circuit {
 
 // This is 0 before a circuit's first transaction.
 pub fn State.revision(self, circuit: Name) -> Int { @circuits.get(circuit)?.revision else 0 }
+
+pub inline fn State.raise_revision(edit self, circuit: Name) {
+  _ = @circuits.update(circuit, row => { row.revision += 1 })
+}
 
 pub fn State.scale(self, circuit: Name, grade: Name) -> Scale {
   @grades.get((circuit, grade)) else fail Rejection.no_grade

@@ -67,7 +67,7 @@ pub fn apply_all(edit state: State, circuit: Name, all: [Update]) {
 
   for update in all { apply(edit state, circuit, update) }
 
-  _ = state.circuits.update(circuit, row => { row.revision += 1 })
+  state.raise_revision(circuit)
 }
 
 // If this fails, discard the state, since part of the update may have been made.
