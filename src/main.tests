@@ -399,6 +399,14 @@ test "if a tournament can't be opened, the previous one isn't listed in its plac
   })
 }
 
+test "if a request for an issue is mistyped, a trial isn't listed in its place" {
+  with_season(() => {
+    expect send("official", "PUBLISH rome") == "OK issue=1"
+    _ = send("fan", "OPEN rome\nTRY ana cat")
+    expect send("fan", "ISSUE Rome\nLIST main") == "ERR bad_name\nERR no_view"
+  })
+}
+
 // ## Trials
 
 test "a trial pair takes the place of its players' pairs, and trials build on each other" {
