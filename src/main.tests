@@ -407,6 +407,35 @@ test "if a request for an issue is mistyped, a trial isn't listed in its place" 
   })
 }
 
+// Each verb with up to two arguments, which may be valid, unknown, malformed or of the wrong kind.
+fn lines_starting_with(verbs: [Str]) -> List<Text> {
+  words = ["", "rome", "lima", "Rome", "ana", "1", "0", "2026-06-10", "2026-02-30"]
+  verbs.flat_map(verb => words.flat_map(first => words.map(second => "{verb} {first} {second}")))
+}
+
+const questions = "LIST main\nRANKINGS 0 1\nPOINTS ana"
+
+test "after any request to open something, the answers don't depend on what was open before" {
+  with_season(() => {
+    expect send("official", "PUBLISH rome") == "OK issue=1"
+    for line in lines_starting_with(["DATE", "OPEN", "issue"]) {
+      _ = send("fan", "OPEN rome\nTRY ana cat")
+      expect "OK\n{send("fan", "{line}\n{questions}")}"
+        == send("newcomer", "USE tour\n{line}\n{questions}")
+    }
+  })
+}
+
+test "no other mistake closes what's open" {
+  with_season(() => {
+    _ = send("fan", "OPEN rome\nTRY ana cat")
+    answers = send("fan", questions)
+    for line in lines_starting_with(["TRY", "DROP", "LIST", "PAIR", "CHANGES", "PUBLISH"]) {
+      expect send("fan", "{line}\n{questions}").ends_with(answers)
+    }
+  })
+}
+
 // ## Trials
 
 test "a trial pair takes the place of its players' pairs, and trials build on each other" {
