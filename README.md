@@ -83,6 +83,7 @@ had open, including a transaction. `QUIT` closes the connection.
 | `CHANGES tournament` | a pair that a reissue would move, from, to. `differs=yes` means that a reissue would change something, if only points |
 
 The other questions are about the one thing that the session has open. Later commits don't change it.
+If a request to open another is refused, nothing is left open.
 
 | Request | Opens |
 |-|-|

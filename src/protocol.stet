@@ -11,7 +11,11 @@ import ./state { Details }
 import ./trial { Experiment }
 import ./updates { TournamentUpdate, Update }
 
-pub type Request = use(circuit: Name, token: Text?) | quit | command(Command)
+pub type Request =
+  | use(circuit: Name, token: Text?)
+  | quit
+  | command(Command)
+  | malformed_open(Rejection)  // It's refused, but still closes what the session had open.
 
 // What a session can do once it has chosen a circuit.
 pub type Command =
@@ -51,8 +55,20 @@ pub fn parse(line: [u8]) -> Request {
       else => fail Rejection.bad_use
     }
     "QUIT" => without_arguments(arguments, Request.quit)
+    "DATE" => opening(() => :date(only_date(arguments)))
+    "OPEN" => opening(() => :tournament(only_name(arguments)))
+    "ISSUE" => opening(() => match arguments {
+      [tournament] => :issue(name(tournament), none)
+      [tournament, issue] => :issue(name(tournament), issue_number(issue))
+      else => fail Rejection.arguments
+    })
     other => :command(parse_command(other, arguments))
   }
+}
+
+fn opening(parse_target: fn() -> Target fails Rejection) -> Request {
+  target = parse_target() catch Rejection(reason) { return :malformed_open(reason) }
+  :command(:open(target))
 }
 
 fn parse_command(verb: Str, arguments: [Str]) -> Command {
@@ -61,16 +77,6 @@ fn parse_command(verb: Str, arguments: [Str]) -> Command {
     "TOURNAMENTS" => without_arguments(arguments, Command.query(:tournaments))
     "FINISHES" => :query(:finishes(only_name(arguments)))
     "CHANGES" => :query(:changes(only_name(arguments)))
-    "DATE" => {
-      [day] = arguments else fail Rejection.arguments
-      :open(:date(date(day)))
-    }
-    "OPEN" => :open(:tournament(only_name(arguments)))
-    "ISSUE" => match arguments {
-      [tournament] => :open(:issue(name(tournament), none))
-      [tournament, issue] => :open(:issue(name(tournament), issue_number(issue)))
-      else => fail Rejection.arguments
-    }
     "RANKINGS" => :ask(:rankings(page(arguments)))
     "LIST" => {
       word = arguments.first() else fail Rejection.arguments
@@ -165,6 +171,11 @@ fn scale(words: [Str]) -> Scale {
 }
 
 fn date(word: Str) -> Date { Date.parse(word) else fail Rejection.bad_date }
+
+fn only_date(words: [Str]) -> Date {
+  [word] = words else fail Rejection.arguments
+  date(word)
+}
 
 fn only_name(words: [Str]) -> Name {
   [word] = words else fail Rejection.arguments

@@ -76,6 +76,10 @@ fn run_line(
       edit open = current else fail Rejection.no_session
       (open.run(command), :carry_on)
     }
+    :malformed_open(reason) => {
+      if edit current is some(open) { open.close_view() }
+      fail reason
+    }
   }
 }
 
