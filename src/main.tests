@@ -2,7 +2,7 @@
 import random
 import tasks
 import server/scenarios {
-  checkpoint, close, power_loss, send_sigterm, set_disk_fault, start, wait, write_bytes,
+  checkpoint, close, kill, power_loss, send_sigterm, set_disk_fault, start, wait, write_bytes,
 }
 import ./season_model { Change, event_count, Model }
 
@@ -698,6 +698,18 @@ test "a correction isn't saved if a list that it showed is being published or re
     expect issued.starts_with("OK issue=") and committed == "ERR stale"
     expect send("official", "PREVIEW").contains("* rome eve fay qualifying main qualifying\n")
     expect send("official", "COMMIT") == "OK"
+  })
+}
+
+test "a correction's preview is sent before it's saved, even if COMMIT has already arrived" {
+  with_season(() => {
+    set_disk_fault(:slow(2s))
+    reply = write_bytes("official", "BEGIN\nCORRECT oslo eve fay 1\nCOMMIT\n", 1s)
+    kill()
+    set_disk_fault(:ok)
+    start([])
+    expect send("later", "USE tour\nFINISHES oslo").contains("* 1 eve fay 100\n")
+    expect reply.bytes().utf8_lossy().contains("* rome eve fay qualifying main unpublished\n")
   })
 }
 
