@@ -21,6 +21,15 @@ pub const options: listener.Options = listener.Options {
 type Next = carry_on | hang_up
 
 pub fn handle_connection(edit connection: listener.Connection, tokens: config.Tokens) {
+  // Each reply has been sent off before the next request is run, so a preview is ahead of its
+  // commit.
+  claim before respond(_, _, _, _) {
+    after respond(_, _, _, _) returned _ {
+      listener.Connection.send returned _
+        and after listener.Connection.send(_, _) returned _ { listener.Connection.flush returned _ }
+    }
+  }
+
   var current: Session? = none
   loop {
     connection.mark_idle()  // A shutdown doesn't wait for a connection that is between requests.
