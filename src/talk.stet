@@ -39,6 +39,7 @@ pub fn handle_connection(edit connection: listener.Connection, tokens: config.To
     // allow(lost-edit): A transaction's draft is a copy of the state, and is never saved.
     (reply, next) = respond(edit current, connection.socket, tokens, line)
     connection.send("{reply}\n")
+    connection.flush()  // Otherwise it's held back while more requests are waiting.
     if next is :hang_up { return }
   }
 }
