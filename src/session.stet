@@ -54,6 +54,8 @@ pub fn Session.abort_transaction(edit self) {
   if edit @pending is some(pending) { pending.abort() }
 }
 
+pub fn Session.has_view(self) -> Bool { @opened is not none }
+
 pub fn Session.close_view(edit self) { @opened = none }
 
 // Returns the reply. The store is its only way to pass anything to another connection.
