@@ -12,6 +12,7 @@ import ./trial { Experiment }
 import ./updates { TournamentUpdate, Update }
 
 pub type Request =
+  | blank
   | use(circuit: Name, token: Text?)
   | quit
   | command(Command)
@@ -44,6 +45,8 @@ pub type Question =
   | pair(Pair)
 
 pub fn parse(line: [u8]) -> Request {
+  if line.trim().is_empty() { return :blank }
+
   text = line.utf8() else fail Rejection.unknown
   words = text.words().list()
   verb = words.first() else fail Rejection.unknown

@@ -34,16 +34,16 @@ pub fn handle_connection(edit connection: listener.Connection, tokens: config.To
   loop {
     connection.mark_idle()  // A shutdown doesn't wait for a connection that is between requests.
     line = connection.read_line(max_line_size)
-    if line.trim().is_empty() { continue }
 
     // allow(lost-edit): A transaction's draft is a copy of the state, and is never saved.
     (reply, next) = respond(edit current, connection.socket, tokens, line)
-    connection.send("{reply}\n")
+    connection.send(if reply.is_empty() { "" } else { "{reply}\n" })
     connection.flush()  // Otherwise it's held back while more requests are waiting.
     if next is :hang_up { return }
   }
 }
 
+// The reply to a blank line is empty.
 fn respond(
   edit current: Session?,
   socket: net.Conn,
@@ -71,6 +71,7 @@ fn run_line(
   line: [u8],
 ) -> (Text, Next) {
   match protocol.parse(line) {
+    :blank => ("", :carry_on)
     :quit => ("OK", :hang_up)
     :use(circuit, token) => {
       // If this is refused, the commands after it mustn't run on the previous circuit.

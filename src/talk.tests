@@ -28,3 +28,9 @@ fn keeps_view(pause: Duration, line: Str) -> Bool {
 test "a malformed request doesn't keep a snapshot for more than four hours" {
   expect not keeps_view(4h, "LIST wild")
 }
+
+test "whatever a client sends, a snapshot is kept for just four hours" {
+  line = each("", " \t", "INFO", "RANKINGS", "RANKINGS x", "POINTS Ana", "TRY ana bea", "BEGIN")
+  pause = each(4h - 1s, 4h)
+  expect keeps_view(pause, line) == (pause < 4h)
+}
