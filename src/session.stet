@@ -58,6 +58,12 @@ pub fn Session.has_view(self) -> Bool { @opened is not none }
 
 pub fn Session.close_view(edit self) { @opened = none }
 
+pub fn Session.close_expired_view(edit self) {
+  if @opened is some(open) and Clock.monotonic() - open.opened_at >= view_lifetime {
+    @opened = none
+  }
+}
+
 // Returns the reply. The store is its only way to pass anything to another connection.
 pub fn Session.run(edit self, command: Command) -> Text
     uses tasks, Clock, Log, Random, saved_state.Store {
@@ -97,10 +103,6 @@ pub fn Session.run(edit self, command: Command) -> Text
   // A preview counts as shown only if it's this command's reply.
   claim if @pending is some(pending) and pending.shown != (old @pending?.shown else []) {
     succeeds and result == replies.moves(pending.shown)
-  }
-
-  if @opened is some(open) and Clock.monotonic() - open.opened_at >= view_lifetime {
-    @opened = none
   }
 
   match command {

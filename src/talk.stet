@@ -70,6 +70,8 @@ fn run_line(
   tokens: config.Tokens,
   line: [u8],
 ) -> (Text, Next) {
+  if edit current is some(open) { open.close_expired_view() }
+
   match protocol.parse(line) {
     :blank => ("", :carry_on)
     :quit => ("OK", :hang_up)
