@@ -91,6 +91,21 @@ pub fn apply(edit state: State, circuit: Name, update: Update) {
     succeeds and state.circuits.row(circuit)?.settings == settings
   }
 
+  // What's added is saved as it was given.
+  claim if succeeds {
+    match update {
+      :add_grade(name, scale) => state.grades.row((circuit, name)) == scale
+      :add_players(players) => every player in players {
+        state.players.row((circuit, player)) is not none
+      }
+      :add_tournament(name, details) => state.tournaments.row((circuit, name)) is some(added)
+        and added.details == details
+        and added.roster.entries.is_empty()
+        and added.roster.finishes.is_empty()
+      :set_settings(_) | :at_tournament(_, _) => true
+    }
+  }
+
   // Only a correction can take away a result, or change what it's worth or how results are counted.
   claim if not update.is_correction() {
     identical(state.circuits, old state.circuits) and every player: Name {
