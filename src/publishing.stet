@@ -1,6 +1,7 @@
 // Publishes a tournament's list. It's derived in the same change that saves it, so it's never from
 // a session's snapshot or trial.
 import server/rules
+import server/saved_state
 import ./access { Official }
 import ./issues { Issue, IssueNumber, Reason }
 import ./names { Name }
@@ -8,6 +9,8 @@ import ./rankings
 import ./state { database, State }
 
 pub fn publish(official: Official, name: Name) {
+  claim if succeeds { saved_state.Database.change returned _ }
+
   database.change(rules.no_caller(), (state, tx) => {
     // Any tournament's list can be published once. It's then in force, and nothing else changes.
     claim succeeds
@@ -31,6 +34,8 @@ pub fn publish(official: Official, name: Name) {
 }
 
 pub fn reissue(official: Official, name: Name, replaced: IssueNumber, reason: Reason) {
+  claim if succeeds { saved_state.Database.change returned _ }
+
   database.change(rules.no_caller(), (state, tx) => {
     // The latest issue can always be followed while there's room, and nothing else changes.
     claim succeeds

@@ -52,6 +52,10 @@ pub fn Transaction.add(edit self, update: Update) -> List<Move>? {
     @updates == old @updates + [update] and (result is not none) == update.is_correction()
   }
 
+  claim if succeeds and result is some(moves) {
+    moves == preview.moves(@base, @draft, @official.circuit, @updates)
+  }
+
   // A preview counts as shown only if it's returned.
   claim @shown == if succeeds { result else old @shown } else { old @shown }
 
@@ -68,6 +72,10 @@ pub fn Transaction.add(edit self, update: Update) -> List<Move>? {
 // Returns what committing now would do, given all that others have saved since it began.
 pub fn Transaction.preview(edit self) -> List<Move> {
   claim @shown == if succeeds { result } else { old @shown }
+  claim if succeeds {
+    last Transaction.applied_to(_, saved) returned draft
+      and result == preview.moves(saved, draft, @official.circuit, @updates)
+  }
 
   @check_not_aborted()
   saved = database.state()

@@ -15,6 +15,11 @@ pub type View = date(Snapshot) | tournament(Trial) | published(EntryList)
 
 // Returns the view and the reply.
 pub fn open(saved: Frozen<State>, circuit: Name, target: Target) -> (View, Text) uses tasks {
+  // Unless it names an earlier issue, a client gets the published list that's in force.
+  claim if succeeds and target is :issue(name, none) {
+    result.0 is :published(list) and saved.issues.latest(circuit, name)?.list == list
+  }
+
   match target {
     :date(date) => (:date(Snapshot(saved, circuit, date)), "OK date={date}")
     :tournament(name) => {
