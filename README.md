@@ -132,9 +132,11 @@ or no reply, a write may have been, so look before you repeat it. The server han
 
 A circuit may have 50,000 players, 5,000 tournaments and 1,000 grades, and count up to 30 results over
 3,660 days. A tournament may have 256 entries, 256 finishes and 1,000 issues. Places go up to 1,000
-and points to 1,000,000. A line may have 4,096 bytes, and a transaction 10,000 updates, though
-saving that many at full tournaments holds up other clients for a second or two. A snapshot or an issue
-stays open for four hours.
+and points to 1,000,000. A line may have 4,096 bytes. A snapshot or an issue stays open for four hours.
+
+A transaction may have 10,000 updates, as long as the tournaments that it changes come to under 64 MB,
+or about 1,000 full ones. A larger one may get `ERR not_saved`, so split it. Saving that much, or
+publishing a list whose players each have thousands of results, holds up other writes for a few seconds.
 
 ## What's proved
 The proofs trust the store and the other libraries, and are about requests that finish without a panic.
@@ -157,13 +159,15 @@ They start from a parsed request. The numbers are those of the rules in NOTES.md
 - **Published lists (5).** No change alters or removes an issue, and only `PUBLISH` and `REISSUE` add one.
   A first publication is always accepted, and so is a reissue that names the latest issue while there's
   room, unless saving fails. The list that's then in force is the one derived from the saved data, and
-  nothing else has changed but the circuit's revision, which counts its changes.
+  nothing else has changed but the circuit's revision, which counts its changes. Unless it's given a
+  number, `ISSUE` opens the list that's in force.
 - **Previews (6).** Each row is a real crossing, with the pair's section on the published list. A preview
   has every pair that changes section at a tournament, unless that tournament, the settings and its
   players' finishes in the period are all unchanged. That such a list stays the same is only tested.
 - **Corrections (6).** A transaction with a correction is saved only at a revision of the data whose preview
   equals the last one that it replied with. Every change to a circuit's settings, grades, players,
-  tournaments or issues raises its revision. No update but a correction takes a result away or changes its worth.
+  tournaments or issues raises its revision. No update but a correction takes a result away or changes its
+  worth. Each reply is sent off before the next request is run, though nothing shows that it was read.
 - **Who may write (7).** Signing in takes a token of that circuit. Only its officials save anything, and
   they touch no other circuit's rows. A transaction makes just the updates that were sent for it, in order
   and in one change of the store, and saves nothing once a refusal has aborted it.
@@ -181,10 +185,12 @@ They start from a parsed request. The numbers are those of the rules in NOTES.md
 - That each of a player's results is found once, against a plain search of the saved finishes. Whole lists
   and previews are also compared with a plain model, on random seasons.
 - That valid updates and commits are accepted, and that a commit is stale only when it should be. Two
-  officials take random turns on the real server, against the same model. Fixed cases have them act at once.
+  officials take random turns on the real server, against the same model. Fixed cases have them act at once,
+  including a publication during a commit.
 - That transactions and reissues are whole, and survive crashes and disk faults.
 - That other clients get the same replies whether or not an official has tried pairings. Timing isn't compared.
-- That the rankings have every player, with shared ranks, and that a view closes after four hours.
+- That the rankings have every player, with shared ranks, and that a view closes after four hours, or when
+  a request to open another is refused.
 - Parsing, and the text of replies and their sending. test/largest.py runs the built server at its quotas.
 
 ## The code

@@ -15,7 +15,7 @@ pub const options: listener.Options = listener.Options {
   request_read_timeout: 30s,
   shutdown_timeout: 4s,
   files_per_connection: 0,
-  memory_per_connection: 4 << 20,  // for the largest rankings or entry list that it can have open
+  memory_per_connection: 4 << 20,  // At a circuit's quotas it can be more (see NOTES.md).
 }
 
 type Next = carry_on | hang_up
