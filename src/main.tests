@@ -3,6 +3,7 @@ import random
 import tasks
 import server/scenarios {
   checkpoint, close, kill, power_loss, send_sigterm, set_disk_fault, start, wait, write_bytes,
+  write_bytes_until,
 }
 import ./season_model { Change, event_count, Model }
 
@@ -20,8 +21,20 @@ fn with_server(scenario: fn()) {
 // Sends lines on the named connection, which stays open, and returns the replies. An error is cut
 // down to its code.
 fn send(connection: Str, lines: Str) -> Text {
-  replies = write_bytes(connection, "{lines}\n", 10s).bytes().utf8_lossy()
-  replies.lines().map(without_message).join("\n")
+  requests = lines.lines().count(line => not line.is_blank())
+  replies = write_bytes_until(
+    connection,
+    "{lines}\n",
+    10s,
+    so_far => reply_count(so_far.bytes()) >= requests,
+  )
+  replies.bytes().utf8_lossy().lines().map(without_message).join("\n")
+}
+
+// Counts the status lines that have arrived whole.
+fn reply_count(received: [u8]) -> Int {
+  whole_lines = received[..(received.find_last('\n') else 0)].utf8_lossy()
+  whole_lines.lines().count(line => not line.starts_with("* "))
 }
 
 fn without_message(line: Str) -> Text {
