@@ -726,6 +726,77 @@ test "a correction's preview is sent before it's saved, even if COMMIT has alrea
   })
 }
 
+// ## Late finishes
+
+// Starts the server with a season that leaves out ana and bea's result at doha, so cat and dee have
+// rome's one place in the main draw. Only "official" is connected.
+fn with_missing_finish(scenario: fn()) {
+  with_server(() => {
+    add_short_season()
+    scenario()
+  })
+}
+
+fn add_short_season() {
+  expect send("official", "USE tour {tour_token}") == "OK"
+  commit(
+    "official",
+    """
+      SETTINGS 4 365
+      GRADE open 1:100 2:80 3:60 5:40
+      PLAYER ana bea cat dee
+      TOURNAMENT doha open 2026-02-10 2026-03-01 16 8
+      FINISH doha cat dee 2
+      TOURNAMENT rome open 2026-06-10 2026-07-01 1 1
+      ENTER rome ana bea
+      ENTER rome cat dee
+      """,
+  )
+}
+
+const late_win = "BEGIN\nFINISH doha ana bea 1"
+
+const late_win_preview = """
+  * rome ana bea qualifying main qualifying
+  * rome cat dee main qualifying main
+  OK total=2
+  """
+
+test "a finish that upsets a published list isn't saved until it has been previewed" {
+  with_missing_finish(() => {
+    expect send("official", "PUBLISH rome") == "OK issue=1"
+    expect send("official", "{late_win}\nCOMMIT\nCOMMIT") == "OK\nOK\nERR stale\nERR stale"
+    expect send("official", "FINISHES doha") == "* 2 cat dee 80\nOK total=1"
+    expect send("official", "PREVIEW\nCOMMIT") == "{late_win_preview}\nOK"
+    expect send("official", "FINISHES doha") == "* 1 ana bea 100\n* 2 cat dee 80\nOK total=2"
+    expect send("official", "ISSUE rome\nLIST main").ends_with("\n* 1 cat dee 160\nOK total=1")
+  })
+}
+
+test "a finish that moves nobody needs no preview, and nor does a withdrawal" {
+  with_missing_finish(() => {
+    expect send("official", "PUBLISH rome") == "OK issue=1"
+    expect send("official", "BEGIN\nFINISH doha ana bea 3\nCOMMIT") == "OK\nOK\nOK"
+    expect send("official", "BEGIN\nWITHDRAW rome cat dee\nCOMMIT") == "OK\nOK\nOK"
+  })
+}
+
+test "a finish that only moves pairs on an unpublished list needs no preview" {
+  has_other_list = each(false, true)
+  with_missing_finish(() => {
+    if has_other_list { expect send("official", "PUBLISH doha") == "OK issue=1" }
+    expect send("official", "{late_win}\nCOMMIT") == "OK\nOK\nOK"
+  })
+}
+
+test "a finish has to be previewed again if the list has been published since" {
+  with_missing_finish(() => {
+    expect send("official", "{late_win}\nPREVIEW").count(" unpublished\n") == 2
+    expect send("colleague", "USE tour {second_token}\nPUBLISH rome") == "OK\nOK issue=1"
+    expect send("official", "COMMIT\nPREVIEW\nCOMMIT") == "ERR stale\n{late_win_preview}\nOK"
+  })
+}
+
 // ## Against a model
 
 // Starts the server with a random season, in which enough has happened for pairs to cross cutoffs.
