@@ -797,6 +797,68 @@ test "a finish has to be previewed again if the list has been published since" {
   })
 }
 
+// Has "official" commit while the colleague's request is still on its way to the disk, and returns
+// the two replies.
+fn commit_during(request: Str) -> (Text, Text) {
+  set_disk_fault(:slow(2s))
+  tasks.all(
+    () => send("colleague", request),
+    () => {
+      wait(1s)
+      send("official", "COMMIT")
+    },
+  )
+}
+
+test "a finish is checked against a list that's published during its commit" {
+  has_other_list = each(false, true)
+  (place, expected) = each((1, "ERR stale"), (3, "OK"))
+  with_missing_finish(() => {
+    expect send("colleague", "USE tour {second_token}") == "OK"
+    if has_other_list { expect send("colleague", "PUBLISH doha") == "OK issue=1" }
+    expect send("official", "BEGIN\nFINISH doha ana bea {place}") == "OK\nOK"
+    expect commit_during("PUBLISH rome") == ("OK issue=1", expected)
+    expect send("colleague", "FINISHES doha").contains("ana bea") == (expected == "OK")
+    if expected != "OK" {
+      expect send("official", "PREVIEW\nCOMMIT") == "{late_win_preview}\nOK"
+    }
+  })
+}
+
+test "another commit at the same moment makes a finish stale only if it then needs a new preview" {
+  (mine, theirs, expected) = each(
+    ("FINISH doha ana bea 3", "PLAYER eve", "OK"),
+    ("FINISH doha ana bea 3", "CORRECT doha cat dee 1", "OK"),
+    ("FINISH doha ana bea 3", "CORRECT doha cat dee 5", "ERR stale"),
+    ("FINISH doha ana bea 1\nPREVIEW", "PLAYER eve", "OK"),
+    ("FINISH doha ana bea 1\nPREVIEW", "WITHDRAW rome cat dee", "OK"),
+    ("FINISH doha ana bea 1\nPREVIEW", "AMEND rome open 2026-06-10 2026-07-01 1 0", "ERR stale"),
+  )
+  with_missing_finish(() => {
+    expect not send("official", "PUBLISH rome\nBEGIN\n{mine}").contains("ERR")
+    expect not send("colleague", "USE tour {second_token}\nBEGIN\n{theirs}").contains("ERR")
+    expect commit_during("COMMIT") == ("OK", expected)
+  })
+}
+
+test "with a finish, it's the whole transaction's preview that has to have been sent" {
+  with_missing_finish(() => {
+    expect send("official", "PUBLISH rome") == "OK issue=1"
+    expect send("official", "BEGIN\nFINISH doha ana bea 3\nWITHDRAW rome cat dee\nCOMMIT\nROLLBACK")
+      == "OK\nOK\nOK\nERR stale\nOK"
+
+    // The preview gains rows at a list that isn't published.
+    expect send("official", "{late_win}\nPREVIEW") == "OK\nOK\n{late_win_preview}"
+    expect send("colleague", "USE tour {second_token}") == "OK"
+    commit(
+      "colleague",
+      "TOURNAMENT lima open 2026-07-10 2026-08-01 1 1\nENTER lima ana bea\nENTER lima cat dee",
+    )
+    expect send("official", "COMMIT") == "ERR stale"
+    expect send("official", "PREVIEW\nCOMMIT").ends_with("\nOK total=4\nOK")
+  })
+}
+
 // ## Against a model
 
 // Starts the server with a random season, in which enough has happened for pairs to cross cutoffs.
@@ -859,7 +921,8 @@ fn Pending.commit(edit self, edit saved: Model) {
   match saved.after_all(@changes) {
     none => expect is_clash(reply)
     some(next) => {
-      if @changes.any(change => change.is_correction()) and saved.preview(next) != @shown {
+      preview = saved.preview(next)
+      if season_model.needs_preview(@changes, preview) and preview != @shown {
         expect reply == "ERR stale"
         return
       }
@@ -879,7 +942,7 @@ fn expect_list(opening: Str, rows: [season_model.Row]) {
     == List.filled_by(rows.size, at => "* {at + 1} {rows[at].0} {rows[at].1}").join("\n")
 }
 
-test "however two officials take turns, a correction is saved just when its last preview is still true" (
+test "however two officials take turns, a commit is stale just when it needs a new preview" (
   seed: u64,
 ) {
   set_time_limit(120s)
@@ -905,6 +968,44 @@ test "however two officials take turns, a correction is saved just when its last
 
     for n, event in saved.events { expect_list("OPEN t{n}", saved.list(event)) }
     for n, rows in saved.published { expect_list("ISSUE t{n}", rows) }
+  })
+}
+
+// Above, most transactions that have a finish need a preview for a correction anyway.
+test "without a correction, a commit is stale just when a finish would upset a published list unseen" (
+  seed: u64,
+) {
+  set_time_limit(120s)
+  with_random_season(seed, (edit saved, edit rng) => {
+    // Some lists are published before any result has been recorded.
+    for n in 0..event_count {
+      for (team, _) in copy saved.events[n].places {
+        void: Change = :void(n, team)
+        commit("official", void.line())
+        saved = saved.after(void) else panic("it has that finish")
+      }
+    }
+
+    for n in 0..event_count {
+      if rng.below(3) == 0 { continue }
+      expect send("official", "PUBLISH t{n}") == "OK issue=1"
+      saved.publish(n)
+    }
+
+    var officials = [begin("official", saved), begin("colleague", saved)]
+    for _ in 0..200 {
+      edit pending = officials[rng.below(2)]
+      match rng.below(12) {
+        0 => pending.preview(saved)
+        1 | 2 => pending.commit(edit saved)
+        else => {
+          change = pending.draft().random_change(edit rng)
+          if not change.is_correction() { pending.add(change) }
+        }
+      }
+    }
+
+    for n, event in saved.events { expect_list("OPEN t{n}", saved.list(event)) }
   })
 }
 

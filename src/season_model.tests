@@ -81,6 +81,15 @@ pub fn Model.preview(self, after: Model) -> Text {
   reply + "OK total={total}"
 }
 
+// Whether these changes can be saved only once their preview has been sent.
+pub fn needs_preview(changes: [Change], preview: Str) -> Bool {
+  has_published_row =
+    preview.lines().any(line => line.starts_with("* ") and not line.ends_with(" unpublished"))
+  changes.any(
+    change => change.is_correction() or (change is :finish(_, _, _) and has_published_row)
+  )
+}
+
 fn Team.text(self) -> Text { "p{@low} p{@high}" }
 
 fn Event.text(self) -> Text {
