@@ -122,6 +122,10 @@ that a script can't save all but its bad line. A commit is confirmed once it's o
 pair's section on the published list, or `unpublished`. If a transaction with a correction would no
 longer do what was last shown, `COMMIT` replies `ERR stale` and leaves it open. Send `PREVIEW`, and commit again.
 
+`FINISH` replies just `OK`, but its transaction needs a preview too if, at the commit, the whole
+transaction's preview has a row at a tournament with a published list. Unless that preview is the last
+one that it was sent, `COMMIT` replies `ERR stale` in the same way.
+
 Outside a transaction, `PUBLISH tournament` saves its list as issue 1, and
 `REISSUE tournament number reason…` follows that issue with the next.
 
@@ -137,6 +141,8 @@ and points to 1,000,000. A line may have 4,096 bytes. A snapshot or an issue sta
 A transaction may have 10,000 updates, as long as the tournaments that it changes come to under 64 MB,
 or about 1,000 full ones. A larger one may get `ERR not_saved`, so split it. Saving that much, or
 publishing a list whose players each have thousands of results, holds up other writes for a few seconds.
+Committing a finish ranks each published list that it could count for. If the circuit changes meanwhile,
+that's done again while other writes wait: 13 s for 20 full lists whose players each have 700 results.
 
 ## What's proved
 The proofs trust the store and the other libraries, and are about requests that finish without a panic.
@@ -168,6 +174,9 @@ They start from a parsed request. The numbers are those of the rules in NOTES.md
   equals the last one that it replied with. Every change to a circuit's settings, grades, players,
   tournaments or issues raises its revision. No update but a correction takes a result away or changes its
   worth. Each reply is sent off before the next request is run, though nothing shows that it was read.
+- **Late finishes (8).** A transaction with a finish is saved only if its last preview has every pair that
+  it takes across a cutoff at a tournament with a published list. That goes by the data that it's saved
+  on, or by data of the same revision. It has the same exception as previews, for a list with unchanged inputs.
 - **Who may write (7).** Signing in takes a token of that circuit. Only its officials save anything, and
   they touch no other circuit's rows. A transaction makes just the updates that were sent for it, in order
   and in one change of the store, and saves nothing once a refusal has aborted it.

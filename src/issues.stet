@@ -50,6 +50,13 @@ pub fn Issues.in_force(self, circuit: Name, tournament: Name) -> Issue? {
   @get(circuit, tournament, @count(circuit, tournament))
 }
 
+// Whether the circuit has published any list.
+pub fn Issues.has_any(self, circuit: Name) -> Bool {
+  claim result or every tournament: Name { @latest_number(circuit, tournament) == 0 }
+
+  @rows.count_under(circuit) > 0
+}
+
 // Whether this issue is now in force, under the next number, and no other tournament's has changed.
 pub spec fn Issues.follows(
   self,

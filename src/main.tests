@@ -515,7 +515,7 @@ test "a published list and its results stay as they were until it's reissued" {
   with_season(() => {
     expect send("official", "OPEN rome\nTRY ana cat\nPUBLISH rome").ends_with("\nOK issue=1")
     expect send("fan", "CHANGES rome") == "OK total=0 issue=1 differs=no"
-    commit("official", "WITHDRAW rome cat dee\nFINISH oslo gia hal 2")
+    commit("official", "WITHDRAW rome cat dee\nFINISH oslo gia hal 2\nPREVIEW")
     expect send("official", "PUBLISH rome") == "ERR published"
     expect send("fan", "ISSUE rome")
       .starts_with("OK date=2026-06-10 main=2 qualifying=1 reserve=1 issue=1 at=")

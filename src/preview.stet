@@ -16,19 +16,31 @@ pub type Published = no_list | listed(Section?)
 
 pub data Move { tournament: Name, crossing: Crossing, published: Published }
 
+// Which tournaments to look at.
+pub type Scope = all | published
+
 // `after` is `before` with `made` applied. The moves are in order of tournament, and then of the
 // new list. A pair that's being entered or withdrawn isn't one, though those that it shifts are.
-pub fn moves(before: State, after: State, circuit: Name, made: [Update]) -> List<Move> {
+pub fn moves(
+  before: State,
+  after: State,
+  circuit: Name,
+  made: [Update],
+  scope: Scope = :all,
+) -> List<Move> {
   // Each move is a real one.
   claim if succeeds {
-    every move in result { is_true(move, before, after, circuit) }
+    every move in result {
+      is_true(move, before, after, circuit) and scope.covers(after, circuit, move.tournament)
+    }
   }
 
   // None is left out, at any tournament whose list is drawn up from something that has changed.
   spec is_explained = updates.account_for(before, after, circuit, made)
   claim if succeeds and is_explained {
     every name: Name {
-      has_same_inputs(before, after, circuit, name)
+      not scope.covers(after, circuit, name)
+        or has_same_inputs(before, after, circuit, name)
         or has_all_at(result, before, after, circuit, name)
     }
   }
@@ -39,11 +51,14 @@ pub fn moves(before: State, after: State, circuit: Name, made: [Update]) -> List
     invariant every name: Name {
       not is_explained
         or _rest.rows_left().get((circuit, name)) is not none
+        or not scope.covers(after, circuit, name)
         or has_same_inputs(before, after, circuit, name)
         or has_all_at(found, before, after, circuit, name)
     }
 
     name = row.key().1
+    if scope is :published and after.issues.count(circuit, name) == 0 { continue }
+
     prove before.tournaments.row((circuit, name)) == row.value()
     if not row.read(tournament => reach.may_change_list(name, tournament)) {
       prove if is_explained { has_same_inputs(before, after, circuit, name) }

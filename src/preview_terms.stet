@@ -1,6 +1,10 @@
 // The terms that the claims about a preview use. None of this runs.
 part of preview
 
+pub spec fn Scope.covers(self, state: State, circuit: Name, name: Name) -> Bool {
+  self is :all or state.issues.latest_number(circuit, name) > 0
+}
+
 // Whether a move gives the pair's sections on the two derived lists, and on the published one.
 spec fn is_true(move: Move, before: State, after: State, circuit: Name) -> Bool {
   Crossing { pair, before: from, after: to } = move.crossing
@@ -30,6 +34,16 @@ pub spec fn has_all_at(
         and from != to {
       found.any(move => move.tournament == name and move.crossing.pair == pair)
     }
+  }
+}
+
+// Whether the moves have all the crossings at each tournament with a published list, unless nothing
+// that its list is drawn up from has changed.
+pub spec fn has_all_published(found: [Move], before: State, after: State, circuit: Name) -> Bool {
+  every name: Name {
+    after.issues.latest_number(circuit, name) == 0
+      or has_same_inputs(before, after, circuit, name)
+      or has_all_at(found, before, after, circuit, name)
   }
 }
 

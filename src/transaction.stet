@@ -85,8 +85,8 @@ pub fn Transaction.preview(edit self) -> List<Move> {
   @shown
 }
 
-// Returns once the updates are on disk. A correction is saved only if it moves just the pairs that
-// were last shown. Otherwise this fails with `:stale`.
+// Returns once the updates are on disk. If they need a preview, they're saved only if they move
+// just the pairs that were last shown. Otherwise this fails with `:stale`.
 pub fn Transaction.commit(self) {
   // It's saved in one change, unless a request was refused.
   claim Transaction.save.calls.size <= 1
@@ -102,13 +102,53 @@ pub fn Transaction.commit(self) {
     }
   }
 
+  // A revision is given to `save` only if the official has been shown every pair that would then
+  // cross a cutoff at a tournament with a published list.
+  claim before Transaction.save(_, revision) {
+    if revision is not none {
+      last Transaction.applied_to(_, saved) returned draft
+        and revision == saved.revision(@official.circuit)
+        and preview.has_all_published(@shown, saved, draft, @official.circuit)
+    }
+  }
+
   @check_not_aborted()
-  if not @updates.any(update => update.is_correction()) { return @save(none) }
+  saved = database.state()
+  if not @has_correction() and not @may_have_late_finish(saved) { return @save(none) }
 
   // The preview may be long, so it's made outside the change, where it holds up no other writer.
-  saved = database.state()
-  if @moves_between(saved, @applied_to(saved)) != @shown { fail Rejection.stale }
+  draft = @applied_to(saved)
+  if not long_work.run(() => @has_shown_enough(saved, draft)) { fail Rejection.stale }
+  prove @has_shown_enough(saved, draft)
+  prove if @has_correction() {
+    preview.moves(saved, draft, @official.circuit, @updates) == @shown
+  }
+
+  prove preview.has_all_published(@shown, saved, draft, @official.circuit)
   @save(saved.revision(@official.circuit))
+}
+
+fn Transaction.has_correction(self) -> Bool { @updates.any(update => update.is_correction()) }
+
+// This is quick, so that loading past seasons costs no preview until something is published.
+fn Transaction.may_have_late_finish(self, saved: State) -> Bool {
+  saved.issues.has_any(@official.circuit) and @updates.any(update => update.is_finish())
+}
+
+// Whether the last preview is still right, or none is needed. A correction always needs one, and a
+// finish does if any pair crosses a cutoff at a tournament with a published list.
+fn Transaction.has_shown_enough(self, before: State, after: State) -> Bool {
+  claim if succeeds and result and @updates.any(update => update.is_correction()) {
+    preview.moves(before, after, @official.circuit, @updates) == @shown
+  }
+
+  claim if succeeds and result and updates.account_for(before, after, @official.circuit, @updates) {
+    preview.has_all_published(@shown, before, after, @official.circuit)
+  }
+
+  needs_preview = @has_correction()
+    or not preview.moves(before, after, @official.circuit, @updates, :published).is_empty()
+  not needs_preview or preview.moves(before, after, @official.circuit, @updates) == @shown
 }
 
 fn Transaction.save(self, previewed_revision: Int?) {
@@ -116,8 +156,8 @@ fn Transaction.save(self, previewed_revision: Int?) {
   claim if succeeds { saved_state.Database.change returned _ }
 
   database.change(rules.no_caller(), (state, _) => {
-    claim if succeeds and previewed_revision is some(revision) {
-      (old state).revision(@official.circuit) == revision
+    claim if succeeds and @updates.any(update => update.is_correction()) {
+      previewed_revision == (old state).revision(@official.circuit)
     }
 
     claim if succeeds {
@@ -126,11 +166,26 @@ fn Transaction.save(self, previewed_revision: Int?) {
 
     claim state.differs_only_in(old state, @official.circuit)
 
-    if previewed_revision is some(revision) and revision != state.revision(@official.circuit) {
-      fail Rejection.stale
+    // At any other revision, no finish is saved that takes a pair across a cutoff at a tournament
+    // with a published list, unless its official has been shown that pair.
+    claim if succeeds
+        and previewed_revision != (old state).revision(@official.circuit)
+        and any update in @updates { update is :at_tournament(_, :finish(_)) } {
+      preview.has_all_published(@shown, old state, state, @official.circuit)
+    }
+
+    is_checked = previewed_revision == state.revision(@official.circuit)
+    if not is_checked and @has_correction() { fail Rejection.stale }
+
+    // A finish isn't refused just because another change got in first, so it's checked again here.
+    unchecked: State? = if not is_checked and @may_have_late_finish(state) {
+      copy state
+    } else {
+      none
     }
 
     updates.apply_all(edit state, @official.circuit, @updates)
+    if unchecked is some(before) and not @has_shown_enough(before, state) { fail Rejection.stale }
   })
 }
 

@@ -35,6 +35,8 @@ pub fn Update.is_correction(self) -> Bool {
   }
 }
 
+pub fn Update.is_finish(self) -> Bool { self is :at_tournament(_, :finish(_)) }
+
 // Whether no grade's scale has changed, and each tournament that no update names is as it was, or
 // is new and has no finishes. A preview relies on that.
 pub spec fn account_for(before: State, after: State, circuit: Name, made: [Update]) -> Bool {
