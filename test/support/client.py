@@ -9,10 +9,13 @@ PORT = int(os.environ["PORT"])
 
 
 class Server:
+    def __init__(self, **settings):
+        self.settings = settings
+
     def __enter__(self):
         self.process = subprocess.Popen(
             [os.environ["PROGRAM"], "--listen", f"127.0.0.1:{PORT}"],
-            env={**os.environ, "TOKENS": f"tour:{TOKEN}", "DATA": "data"},
+            env={**os.environ, "TOKENS": f"tour:{TOKEN}", "DATA": "data", **self.settings},
             stdout=subprocess.PIPE,
         )
         assert self.process.stdout.readline().startswith(b"listening on"), "it didn't start"
@@ -33,6 +36,10 @@ class Client:
         self.lines = self.socket.makefile(encoding="utf-8")
         if use:
             self.ok(f"USE {use}")
+
+    def close(self):
+        self.lines.close()
+        self.socket.close()
 
     def reply(self):
         """Returns the next reply's rows, each as a list of words, and its status line."""
