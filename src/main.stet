@@ -32,11 +32,11 @@ data Options is cli.Cli {
   listen: net.Address,  // where clients connect
 }
 
-fn run_listener(address: net.Address, tokens: config.Tokens) {
+fn run_listener(address: net.Address, limits: listener.Options, tokens: config.Tokens) {
   has_listened = listener.serve(
     address.host,
     address.port,
-    talk.options,
+    limits,
     port => Console.line("listening on {address.line_with_port(port)}"),
     connection => talk.handle_connection(edit connection, tokens),
     talk.send_goodbye,
@@ -46,7 +46,9 @@ fn run_listener(address: net.Address, tokens: config.Tokens) {
 
 // The exit code is 2 for a bad setting, 3 if the data is in use, 4 if it's damaged, and 1 for any
 // other failure.
-fn main() {
+fn main() { run_server(talk.options) }
+
+fn run_server(limits: listener.Options) {
   system.private_file_modes()  // so that this machine's other users can't read what it saves
   options = cli.read<Options>("rankings")
   tokens = config.tokens_from_env("TOKENS")
@@ -55,6 +57,6 @@ fn main() {
   }
 
   with saved_state.Store = database.open() {
-    database.upkeep().run(() => run_listener(options.listen, tokens))
+    database.upkeep().run(() => run_listener(options.listen, limits, tokens))
   }
 }

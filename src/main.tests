@@ -13,9 +13,10 @@ const tour_token = "first-token-for-the-tour"
 const second_token = "second-token-for-the-tour"
 const league_token = "only-token-for-the-league"
 
+const all_tokens: Text = "TOKENS=tour:{tour_token},tour:{second_token},league:{league_token}"
+
 fn with_server(scenario: fn()) {
-  tokens = "TOKENS=tour:{tour_token},tour:{second_token},league:{league_token}"
-  scenarios.run(main, settings: [tokens, "--listen", "127.0.0.1:8090"], scenario)
+  scenarios.run(main, settings: [all_tokens, "--listen", "127.0.0.1:8090"], scenario)
 }
 
 // Sends lines on the named connection, which stays open, and returns the replies. An error is cut
@@ -159,6 +160,130 @@ test "a shutdown doesn't wait for an idle client" {
     send_sigterm()
     expect since.exit_codes() == [0]
     expect checkpoint().at - since.at < 1000
+  })
+}
+
+// ## Room for officials
+
+// Starts a server where this many connections fit, with two circuits and nobody connected.
+fn with_places(places: Int, scenario: fn()) {
+  scenarios.run(
+    () => {
+      run_server(listener.Options { ..talk.options, max_connections: places }) catch _ { return 1 }
+      0
+    },
+    settings: [all_tokens, "--listen", "127.0.0.1:8090"],
+    () => {
+      add_short_season()
+      expect send("official", "USE league {league_token}") == "OK"
+      commit("official", "SETTINGS 1 7")
+      leave("official")
+      scenario()
+    },
+  )
+}
+
+fn leave(connection: Str) {
+  close(connection)
+  wait(100ms)
+}
+
+// Returns the reply to one line, followed by " closed" if the server hung up.
+fn outcome(connection: Str, line: Str) -> Text {
+  reply = write_bytes(connection, "{line}\n", 200ms)
+  status = without_message(reply.bytes().utf8_lossy().trim())
+  if reply.is_closed() { "{status} closed" } else { status }
+}
+
+// One who's lost has sent a line, but has no circuit.
+type Role = newcomer | lost | visitor | official
+
+// The outcome of a line where there's room, and the client's role once it has been sent.
+fn with_room(role: Role, line: Str) -> (Text, Role) {
+  same: Role = if role is :newcomer { :lost } else { role }
+  match line {
+    "" => ("", same)
+    "RESET" => (if same is :lost { "ERR no_session" } else { "ERR no_view" }, same)
+    "QUIT" => ("OK closed", same)
+    "HELLO" => ("ERR unknown closed", same)
+    "USE" => ("ERR bad_use closed", same)
+    "USE tour" | "USE league" => ("OK", :visitor)
+    "USE nowhere" => ("ERR no_circuit", :lost)
+    else => if line.ends_with(tour_token) { ("OK", :official) } else { ("ERR denied closed", role) }
+  }
+}
+
+test "whoever comes and goes, visitors get just their places, and officials the rest" (seed: u64) {
+  set_time_limit(120s)
+  var rng = random.new(seed)
+  sizes = [(1, 1), (2, 1), (5, 3), (15, 8), (16, 8), (17, 9), (19, 11)]
+  (places, for_visitors) = sizes[rng.below(sizes.size)]
+  lines: List<Text> = [
+    "",
+    "RESET",
+    "QUIT",
+    "HELLO",
+    "USE",
+    "USE tour",
+    "USE league",
+    "USE nowhere",
+    "USE tour {tour_token}",
+    "USE tour {league_token}",
+  ]
+  with_places(places, () => {
+    var roles = List.filled(places, Role.newcomer)
+    for _ in 0..120 {
+      n = rng.below(places)
+      line = lines[rng.below(lines.size)]
+      (reply, role) = with_room(roles[n], line)
+      roles[n] = role
+      is_too_many = roles.count(other => other is :lost | :visitor) > for_visitors
+      expected: Text = if is_too_many { "ERR busy closed" } else { reply }
+      expect outcome("client-{n}", line) == expected
+      if expected.ends_with(" closed") or rng.below(12) == 0 {
+        leave("client-{n}")
+        roles[n] = :newcomer
+      }
+    }
+  })
+}
+
+test "of visitors who arrive at once, just as many get in as there are places for" {
+  with_places(5, () => {
+    replies = simulate(only: [], () => tasks.map_index(5, n => send("fan-{n}", "USE tour")))
+    expect replies.sorted() == ["ERR busy", "ERR busy", "OK", "OK", "OK"]
+    for n in 0..2 { expect send("official-{n}", "USE tour {tour_token}") == "OK" }
+  })
+}
+
+test "a visitor's place is free again when the server ends their connection" {
+  (unfinished_bytes, pause) = each((0, 16m), (3, 1m), (5000, 1s))
+  with_places(2, () => {
+    expect outcome("fan", "USE tour") == "OK"
+    expect outcome("early", "USE tour") == "ERR busy closed"
+    _ = write_bytes("fan", "x".repeat(unfinished_bytes), 1s)
+    wait(pause)
+    expect outcome("later", "USE tour") == "OK"
+  })
+}
+
+test "connections with no first line give way to officials, and those admitted don't" {
+  with_places(5, () => {
+    expect send("official", "USE tour {tour_token}\nBEGIN\nPLAYER eve") == "OK\nOK\nOK"
+    _ = send("fan", "USE tour\nOPEN rome\nTRY ana cat")
+    _ = write_bytes("silent", "", 100ms)
+    _ = write_bytes("slow", "USE to", 100ms)
+    expect outcome("blank", "") == ""
+    wait(6s)
+    for n in 0..2 {
+      expect outcome("official-{n}", "USE tour {tour_token}") == "OK"
+    }
+
+    wait(6s)
+    expect send("sixth", "USE tour {tour_token}") == "ERR busy"
+    expect send("fan", "LIST main") == "* 1 ana cat 80\nOK total=1"
+    expect send("blank", "USE tour") == "OK"
+    expect send("official", "COMMIT") == "OK"
   })
 }
 
