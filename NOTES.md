@@ -7,7 +7,6 @@ SPEC.md is a brief, so these were decided here. The owner may want them otherwis
 - **Do new settings reach back?** Yes. They apply to every date, so changing them is previewed as a correction is. Published lists keep what they had.
 - **What does a preview compare?** Each list as it would be derived without the transaction, and with it. That covers every tournament, even one that has been played.
 - **Must a preview be acknowledged?** No. It's sent before its correction is saved, but a script can send `COMMIT` without reading it. The alternative is for `COMMIT` to quote a code from the preview.
-- **How much may visitors use?** They need no token and have no quota, so a crowd can slow every ranking and preview, or take all the connections and leave none for an official. The alternatives are a limit for each address, or a separate port for officials.
 - **How many clients should fit?** As many as half of the memory limit holds at 4 MB each. At a circuit's quotas a client can hold 8 MB, or 13 MB with a reply unread, so in a crowd there some connections are reset instead of getting `ERR busy`. Allowing for that would turn away ordinary circuits' visitors several times sooner.
 - **Are officials trusted with the server?** Yes. Their quotas don't keep one circuit from filling the memory that all share, since an issue can take 2 MB and a tournament can have 1,000. And an open transaction keeps an old version of the data for as long as its connection lasts.
 
@@ -20,6 +19,7 @@ SPEC.md is a brief, so these were decided here. The owner may want them otherwis
 6. A correction isn't saved until its official has been shown every pair that it takes across a cutoff.
 7. Only a circuit's officials change its data. Their transactions are saved whole or not at all, and nobody's trial pairings are saved or seen by anyone else.
 8. No finish is saved that takes a pair across a cutoff at a tournament with a published list, until its official has been shown that pair.
+9. Visitors never hold the places kept for officials.
 
 ## Other rules
 - A result is dated by its tournament's last day, and counts on that day and the `days` - 1 after it. So one that ends on an entry deadline counts for that list.
@@ -35,4 +35,5 @@ SPEC.md is a brief, so these were decided here. The owner may want them otherwis
 - A list is published from the saved data as it is then, and not from the official's snapshot.
 - A grade's scale can't be changed. Add a new grade, and amend tournaments to use it.
 - Players, grades and tournaments can't be renamed or removed. Each circuit has its own.
-- Commands may be in either case, and blank lines are ignored.
+- Commands may be in either case. A blank line gets no reply, unless it makes one visitor too many.
+- With the visitors' places full, `ERR busy` also replaces the reply to a first `QUIT`, a malformed `USE`, or a short token that wasn't checked because of too many wrong ones. A line that's too long still gets `ERR too_long`.

@@ -134,6 +134,13 @@ src/rejection.stet lists the refusals. After `ERR not_saved` nothing was saved. 
 or no reply, a write may have been, so look before you repeat it. The server hangs up after
 `unconfirmed`, `unknown`, `denied`, `bad_use`, `too_long` and `busy`, and after 15 silent minutes.
 
+Of the connections that fit, visitors may hold all but eight, counting all circuits together. Where fewer
+than sixteen fit, they may hold half, rounded up. Officials may use any free place. A connection is a
+visitor from its first line until it ends, except while it's signed in as an official. A line that would
+make one visitor too many gets `ERR busy`, though a wrong token still gets `ERR denied`. On a full server,
+connections that haven't finished a first line give way to newcomers within five seconds, and no others do.
+A crowd can still slow everyone's answers.
+
 A circuit may have 50,000 players, 5,000 tournaments and 1,000 grades, and count up to 30 results over
 3,660 days. A tournament may have 256 entries, 256 finishes and 1,000 issues. Places go up to 1,000
 and points to 1,000,000. A line may have 4,096 bytes. A snapshot or an issue stays open for four hours.
@@ -183,6 +190,9 @@ They start from a parsed request. The numbers are those of the rules in NOTES.md
 - **Trials and snapshots (7).** The code that runs them can't reach the store or another connection. No
   command that saves is given anything from a trial. A trial never changes its snapshot, and one that's
   refused changes nothing.
+- **Room for officials (9).** The count of visitors never passes its limit, and takes another whenever it's
+  below it. A connection goes on to a second or later line only if it's signed in or holds a visitor's
+  place. Giving a place back is only tested, as is that the count and the listener agree on how many fit.
 
 ## What's checked as it runs
 - The store checks each change against two of the proved rules: that issues stay as they are, and that
@@ -196,6 +206,8 @@ They start from a parsed request. The numbers are those of the rules in NOTES.md
 - That valid updates and commits are accepted, and that a commit is stale only when it should be. Two
   officials take random turns on the real server, against the same model. Fixed cases have them act at once,
   including a publication during a commit.
+- That just the right lines get `ERR busy`, as clients come, sign in and go at random. test/crowd.py fills
+  the built server with visitors, and then signs officials in.
 - That transactions and reissues are whole, and survive crashes and disk faults.
 - That other clients get the same replies whether or not an official has tried pairings. Timing isn't compared.
 - That the rankings have every player, with shared ranks, and that a view closes after four hours, or when
@@ -207,5 +219,6 @@ They start from a parsed request. The numbers are those of the rules in NOTES.md
 - **Saved data:** state and issues are the tables, updates changes them, and rankings and preview derive from them.
 - **A session:** transaction, publishing and access for officials, and view, snapshot and trial for anyone.
 - **The wire:** talk runs a connection, protocol parses its lines, and replies words the answers.
+  visitors counts the connections that aren't signed in.
 - **Checks:** claims sit on the functions that they're about, and preview_terms defines those of a preview.
   season_model.tests is the plain model.

@@ -14,6 +14,7 @@ import ./publishing
 import ./state { database }
 import ./talk
 import ./transaction
+import ./visitors { Crowd, Visitors }
 
 // Only the code behind PUBLISH and REISSUE can add an issue.
 claim never uses issues.Issues.publish except [publishing.publish]
@@ -56,7 +57,7 @@ fn run_server(limits: listener.Options) {
     fail config.exit_error(2, "a circuit's name in TOKENS has 1 to 40 of a-z, 0-9 and -")
   }
 
-  with saved_state.Store = database.open() {
+  with saved_state.Store = database.open(), Visitors = Crowd(limits.effective_max_connections()) {
     database.upkeep().run(() => run_listener(options.listen, limits, tokens))
   }
 }

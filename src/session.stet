@@ -32,7 +32,7 @@ pub type Session {
     @circuit == old @circuit and identical(@official, old @official)
   }
 
-pub spec fn Session.is_official(self) -> Bool { @official is not none }
+pub fn Session.is_official(self) -> Bool { @official is not none }
 
 // Whether it has no transaction that could be committed.
 pub spec fn Session.is_aborted(self) -> Bool { @pending?.is_aborted else true }

@@ -7,6 +7,7 @@ import ./access
 import ./protocol
 import ./rejection { Rejection }
 import ./session { Session }
+import ./visitors { Pass, Visitors }
 
 const max_line_size = 4096
 
@@ -18,7 +19,8 @@ pub const options: listener.Options = listener.Options {
   memory_per_connection: 4 << 20,  // At a circuit's quotas it can be more (see NOTES.md).
 }
 
-type Next = carry_on | hang_up
+// `deny` hangs up after a wrong token, which is reported even if there's no room for a visitor.
+type Next = carry_on | hang_up | deny
 
 pub fn handle_connection(edit connection: listener.Connection, tokens: config.Tokens) {
   // Each reply has been sent off before the next request is run, so a preview is ahead of its
@@ -30,16 +32,41 @@ pub fn handle_connection(edit connection: listener.Connection, tokens: config.To
     }
   }
 
-  var current: Session? = none
+  // No connection gets to wait for another line until it has been counted for the last one.
+  claim before listener.Connection.read_line(_, _) {
+    after respond(_, _, _, _) returned _ { update_pass returned _ }
+  }
+
+  var current: Session? = none, pass: Pass? = none
   loop {
     connection.mark_idle()  // A shutdown doesn't wait for a connection that is between requests.
     line = connection.read_line(max_line_size)
 
     // allow(lost-edit): A transaction's draft is a copy of the state, and is never saved.
     (reply, next) = respond(edit current, connection.socket, tokens, line)
+    if next is not :deny { update_pass(edit pass, current) }
     connection.send(if reply.is_empty() { "" } else { "{reply}\n" })
     connection.flush()  // Otherwise it's held back while more requests are waiting.
-    if next is :hang_up { return }
+    if next is not :carry_on { return }
+  }
+}
+
+// Fails with `:full` if this would be one visitor too many. That can wait until the line has been
+// run, since one that makes a new visitor is a first line or a USE, and neither saves anything.
+fn update_pass(edit pass: Pass?, current: Session?) {
+  claim if succeeds {
+    (pass is none) == (current is some(open) and open.is_official())
+  }
+
+  // Nobody who has been admitted is turned away.
+  claim if fails {
+    old (pass is none) and not (current is some(open) and open.is_official())
+  }
+
+  if current is some(open) and open.is_official() {
+    pass = none
+  } else if pass is none {
+    pass = some(Visitors.admit() else fail listener.EndReason.full)
   }
 }
 
@@ -101,7 +128,11 @@ fn run_line(
 fn refuse(reason: Rejection) -> (Text, Next) {
   (
     "ERR {reason.name} {reason.message}",
-    if reason is :unknown | :denied | :bad_use { :hang_up } else { :carry_on },
+    match reason {
+      :denied => :deny
+      :unknown | :bad_use => :hang_up
+      else => :carry_on
+    },
   )
 }
 
