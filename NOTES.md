@@ -1,14 +1,7 @@
 # Notes
 
 ## Open questions
-SPEC.md is a brief, so these were decided here. The owner may want them otherwise.
-- **How is a tie between pairs broken?** The pair that entered first goes first.
-- **Does the server's clock close entries?** No. Dates are only data, so an official can record a late entry or withdrawal, load past seasons, and publish before the deadline.
-- **Do new settings reach back?** Yes. They apply to every date, so changing them is previewed as a correction is. Published lists keep what they had.
-- **What does a preview compare?** Each list as it would be derived without the transaction, and with it. That covers every tournament, even one that has been played.
-- **Must a preview be acknowledged?** No. It's sent before its correction is saved, but a script can send `COMMIT` without reading it. The alternative is for `COMMIT` to quote a code from the preview.
-- **How many clients should fit?** As many as half of the memory limit holds at 4 MB each. At a circuit's quotas a client can hold 8 MB, or 13 MB with a reply unread, so in a crowd there some connections are reset instead of getting `ERR busy`. Allowing for that would turn away ordinary circuits' visitors several times sooner.
-- **Are officials trusted with the server?** Yes. Their quotas don't keep one circuit from filling the memory that all share, since an issue can take 2 MB and a tournament can have 1,000. And an open transaction keeps an old version of the data for as long as its connection lasts.
+None.
 
 ## Rules that must always hold
 1. A player's counted results are their best ones within the circuit's rolling period, and no more of them than the circuit allows.
@@ -26,8 +19,12 @@ SPEC.md is a brief, so these were decided here. The owner may want them otherwis
 - A deadline is before its tournament's last day, so a tournament never counts toward its own list.
 - Of a player's results with equal points, the later one counts first. On one day it's the lower finish, and then the partner and the tournament whose names sort last.
 - Players with equal points share a rank. The rankings include registered players who have none.
-- A pair that withdraws and enters again goes behind those it's tied with, and so does a trial pair.
+- A tie between pairs goes to the earlier entry. A pair that withdraws and enters again goes behind those it's tied with, and so does a trial pair.
 - A pair can finish without having entered, and pairs can share a place. To finish with another partner than the one entered, a player has to withdraw first.
+- No clock closes entries. Dates are only data, so an official can record a late entry or withdrawal, load past seasons, and publish before the deadline.
+- `SETTINGS best days` applies to every date. Published lists keep what they had.
+- A preview compares each list as it would be derived without the transaction and with it, at every tournament, even one that has been played.
+- A preview needn't be acknowledged. It's sent before its transaction is saved, but a script can send `COMMIT` without reading it.
 - A preview leaves out a pair that the transaction itself enters or withdraws, but lists those that it shifts.
 - A preview is out of date if any of its columns would now differ, even just the published section.
 - A commit with a correction also gets `ERR stale` if another of the circuit's transactions is saved, or any of its lists is published or reissued, while it's being checked. One with a finish and no correction is checked again instead, on the data that it would be saved on.

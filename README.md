@@ -134,6 +134,10 @@ src/rejection.stet lists the refusals. After `ERR not_saved` nothing was saved. 
 or no reply, a write may have been, so look before you repeat it. The server hangs up after
 `unconfirmed`, `unknown`, `denied`, `bad_use`, `too_long` and `busy`, and after 15 silent minutes.
 
+As many connections fit as half of the memory limit (`STET_MEMORY`) holds at 4 MB each, if there are file
+descriptors for them. At a circuit's quotas a client can hold 8 MB, or 13 MB with a reply unread, so a
+crowd there may see resets instead of `ERR busy`.
+
 Of the connections that fit, visitors may hold all but eight, counting all circuits together. Where fewer
 than sixteen fit, they may hold half, rounded up. Officials may use any free place. A connection is a
 visitor from its first line until it ends, except while it's signed in as an official. A line that would
@@ -150,6 +154,9 @@ or about 1,000 full ones. A larger one may get `ERR not_saved`, so split it. Sav
 publishing a list whose players each have thousands of results, holds up other writes for a few seconds.
 Committing a finish ranks each published list that it could count for. If the circuit changes meanwhile,
 that's done again while other writes wait: 13 s for 20 full lists whose players each have 700 results.
+
+Officials are trusted with the server's memory. Their quotas don't keep one circuit from filling it, since
+an issue can take 2 MB, and an open transaction keeps an old version of the data while its connection lasts.
 
 ## What's proved
 The proofs trust the store and the other libraries, and are about requests that finish without a panic.

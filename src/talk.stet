@@ -16,7 +16,7 @@ pub const options: listener.Options = listener.Options {
   request_read_timeout: 30s,
   shutdown_timeout: 4s,
   files_per_connection: 0,
-  memory_per_connection: 4 << 20,  // At a circuit's quotas it can be more (see NOTES.md).
+  memory_per_connection: 4 << 20,  // At a circuit's quotas it can be more (see README.md).
 }
 
 // `deny` hangs up after a wrong token, which is reported even if there's no room for a visitor.
