@@ -76,4 +76,16 @@ with Server() as server:
     assert whole_list(fan) == expected
     assert sum(int(row[-1]) for row in fan.ok(f"PAIR {pairs[0]}")) == 60_000_000
     assert len(fan.ok("CHANGES final")) == 3
+
+    # The largest transaction of late finishes gives the top pair its thirtieth result back.
+    official = Client(f"tour {TOKEN}")
+    late = [f"FINISH {event} {pair} {n + 1}" for event in events[30:70] for n, pair in enumerate(pairs)]
+    official.stage(late[:10_000])
+    assert official.ask("COMMIT")[1].startswith("ERR stale")
+    assert official.ok("PREVIEW") == [
+        ["final", *pairs[0].split(), "reserve", "main", "main"],
+        ["final", *pairs[32].split(), "main", "qualifying", "qualifying"],
+        ["final", *pairs[64].split(), "qualifying", "reserve", "reserve"],
+    ]
+    official.ok("COMMIT")
     server.stop()
