@@ -26,7 +26,7 @@ pub fn moves(
   after: State,
   circuit: Name,
   made: [Update],
-  scope: Scope = :all,
+  scope: Scope,
 ) -> List<Move> {
   // Each move is a real one.
   claim if succeeds {

@@ -59,7 +59,7 @@ test "lists and previews agree with a plain model" (seed: u64) {
       made.push(parsed(change.line()))
     }
 
-    expect replies.moves(moves(saved, draft, "tour", made)) == model.preview(next)
+    expect replies.moves(moves(saved, draft, "tour", made, :all)) == model.preview(next)
     saved = draft
     model = next
     for n, event in model.events { expect real_list(saved, n) == model.list(event) }

@@ -53,7 +53,7 @@ pub fn Transaction.add(edit self, update: Update) -> List<Move>? {
   }
 
   claim if succeeds and result is some(moves) {
-    moves == preview.moves(@base, @draft, @official.circuit, @updates)
+    moves == preview.moves(@base, @draft, @official.circuit, @updates, :all)
   }
 
   // A preview counts as shown only if it's returned.
@@ -74,7 +74,7 @@ pub fn Transaction.preview(edit self) -> List<Move> {
   claim @shown == if succeeds { result } else { old @shown }
   claim if succeeds {
     last Transaction.applied_to(_, saved) returned draft
-      and result == preview.moves(saved, draft, @official.circuit, @updates)
+      and result == preview.moves(saved, draft, @official.circuit, @updates, :all)
   }
 
   @check_not_aborted()
@@ -98,7 +98,7 @@ pub fn Transaction.commit(self) {
     if @updates.any(update => update.is_correction()) {
       last Transaction.applied_to(_, saved) returned draft
         and revision == saved.revision(@official.circuit)
-        and preview.moves(saved, draft, @official.circuit, @updates) == @shown
+        and preview.moves(saved, draft, @official.circuit, @updates, :all) == @shown
     }
   }
 
@@ -121,7 +121,7 @@ pub fn Transaction.commit(self) {
   if not long_work.run(() => @has_shown_enough(saved, draft)) { fail Rejection.stale }
   prove @has_shown_enough(saved, draft)
   prove if @has_correction() {
-    preview.moves(saved, draft, @official.circuit, @updates) == @shown
+    preview.moves(saved, draft, @official.circuit, @updates, :all) == @shown
   }
 
   prove preview.has_all_published(@shown, saved, draft, @official.circuit)
@@ -139,7 +139,7 @@ fn Transaction.may_have_late_finish(self, saved: State) -> Bool {
 // finish does if any pair crosses a cutoff at a tournament with a published list.
 fn Transaction.has_shown_enough(self, before: State, after: State) -> Bool {
   claim if succeeds and result and @updates.any(update => update.is_correction()) {
-    preview.moves(before, after, @official.circuit, @updates) == @shown
+    preview.moves(before, after, @official.circuit, @updates, :all) == @shown
   }
 
   claim if succeeds and result and updates.account_for(before, after, @official.circuit, @updates) {
@@ -148,7 +148,7 @@ fn Transaction.has_shown_enough(self, before: State, after: State) -> Bool {
 
   needs_preview = @has_correction()
     or not preview.moves(before, after, @official.circuit, @updates, :published).is_empty()
-  not needs_preview or preview.moves(before, after, @official.circuit, @updates) == @shown
+  not needs_preview or preview.moves(before, after, @official.circuit, @updates, :all) == @shown
 }
 
 fn Transaction.save(self, previewed_revision: Int?) {
@@ -207,8 +207,8 @@ fn Transaction.applied_to(self, saved: State) -> State {
 
 fn Transaction.moves_between(self, before: State, after: State) -> List<Move> {
   claim if succeeds {
-    result == preview.moves(before, after, @official.circuit, @updates)
+    result == preview.moves(before, after, @official.circuit, @updates, :all)
   }
 
-  long_work.run(() => preview.moves(before, after, @official.circuit, @updates))
+  long_work.run(() => preview.moves(before, after, @official.circuit, @updates, :all))
 }
