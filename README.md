@@ -198,8 +198,9 @@ They start from a parsed request. The numbers are those of the rules in NOTES.md
   command that saves is given anything from a trial. A trial never changes its snapshot, and one that's
   refused changes nothing.
 - **Room for officials (9).** The count of visitors never passes its limit, and takes another whenever it's
-  below it. A connection goes on to a second or later line only if it's signed in or holds a visitor's
-  place. Giving a place back is only tested, as is that the count and the listener agree on how many fit.
+  below it. A connection reads another line only if the last left it signed in, or with a visitor's place.
+  That it keeps the place until it ends, and no longer, is only tested, as is that the count and the listener
+  agree on how many fit.
 
 ## What's checked as it runs
 - The store checks each change against two of the proved rules: that issues stay as they are, and that
