@@ -7,20 +7,24 @@ None.
 1. A player's counted results are their best ones within the circuit's rolling period, and no more of them than the circuit allows.
 2. A pair's points are exactly the sum of its two players' counted results, each of which can be listed.
 3. Nobody appears in two pairs at one tournament.
-4. No pair is listed below a pair with fewer points, and no entered pair is left off the list.
+4. No entered pair is left off the list, and none is listed below a pair with fewer points, unless that pair is wild and in a better section.
 5. A published entry list changes only through an explicit reissue.
 6. A correction isn't saved until its official has been shown every pair that it takes across a cutoff.
 7. Only a circuit's officials change its data. Their transactions are saved whole or not at all, and nobody's trial pairings are saved or seen by anyone else.
 8. No finish is saved that takes a pair across a cutoff at a tournament with a published list, until its official has been shown that pair.
 9. Visitors never hold the places kept for officials.
+10. A pair with a card is listed in that section or a better one, no section has more pairs than places, and granting a card never moves any pair to a worse section.
 
 ## Other rules
 - A result is dated by its tournament's last day, and counts on that day and the `days` - 1 after it. So one that ends on an entry deadline counts for that list.
 - A deadline is before its tournament's last day, so a tournament never counts toward its own list.
 - Of a player's results with equal points, the later one counts first. On one day it's the lower finish, and then the partner and the tournament whose names sort last.
 - Players with equal points share a rank. The rankings include registered players who have none.
-- A tie between pairs goes to the earlier entry. A pair that withdraws and enters again goes behind those it's tied with, and so does a trial pair.
+- A tie between pairs goes to the earlier entry, unless a card puts the later one in a better section. A pair that withdraws and enters again goes behind those it's tied with, and so does a trial pair.
 - A pair can finish without having entered, and pairs can share a place. To finish with another partner than the one entered, a player has to withdraw first.
+- `GRANT` and `REVOKE` don't ask whether the players are registered, so a misspelled name gets `ERR no_entry` or `ERR no_card`. The section may be in either case.
+- A qualifying card that its pair doesn't need still counts as granted, so `GRANT` can't give its place to another pair, and `HOLD` can't release it.
+- `CHANGES` compares the marks, and each section's size and empty places. So it says `differs=yes` if an empty place has gone to the other section, even where no row or `held=` would change. Holds and cards that leave all of those as they were make no difference.
 - No clock closes entries. Dates are only data, so an official can record a late entry or withdrawal, load past seasons, and publish before the deadline.
 - `SETTINGS best days` applies to every date. Published lists keep what they had.
 - A preview compares each list as it would be derived without the transaction and with it, at every tournament, even one that has been played.
