@@ -2,13 +2,24 @@
 import server/store
 import ./names { Name }
 import ./paging { Page, PageSize }
-import ./roster { are_four_players, max_pairs, Pair, Roster }
+import ./roster { are_four_players, Held, max_pairs, nothing_held, Pair, Roster }
 import ./scoring { Standing }
 
 pub type DrawSize = Int where 0 <= it <= max_pairs
 
 // How many pairs go straight to the main draw, and how many to the qualifying round.
 pub data Draw { main: DrawSize, qualifying: DrawSize }
+
+pub fn Draw.can_hold(self, held: Held) -> Bool {
+  held.main <= @main and held.qualifying <= @qualifying
+}
+
+// The places that are left once some have been set aside.
+pub fn Draw.without(self, held: Held) -> Draw {
+  require @can_hold(held)
+
+  Draw { main: @main - held.main, qualifying: @qualifying - held.qualifying }
+}
 
 pub type Section = main | qualifying | reserve
 
@@ -44,8 +55,11 @@ pub fn Entrant.new(pair: Pair, standing_of: fn(Name) -> Standing) -> Entrant {
   Entrant { pair, first: standing_of(pair.first), second: standing_of(pair.second) }
 }
 
-pub type EntryList { pub readonly draw: Draw, pub readonly entrants: List<Entrant> }
-  where entrants.size <= max_pairs
+pub type EntryList {
+  pub readonly draw: Draw,
+  pub readonly entrants: List<Entrant>,
+  pub readonly empty: Held = nothing_held,  // the held places that haven't been granted
+} where entrants.size <= max_pairs and draw.can_hold(empty)
   // Nobody is listed twice.
   claim every i in 0..@entrants.size {
     every j in 0..i { are_four_players(@entrants[i].pair, @entrants[j].pair) }
@@ -54,6 +68,8 @@ pub type EntryList { pub readonly draw: Draw, pub readonly entrants: List<Entran
 pub EntryList is store.Row
 
 pub fn EntryList.new(roster: Roster, draw: Draw, standing_of: fn(Name) -> Standing) -> EntryList {
+  require draw.can_hold(roster.held)
+
   // It has the entered pairs and no others, and none is below a pair with fewer points.
   claim result.entrants.size == roster.entries.size
   claim every pair in roster.entries { result.entrants.any(entrant => entrant.pair == pair) }
@@ -78,7 +94,7 @@ pub fn EntryList.new(roster: Roster, draw: Draw, standing_of: fn(Name) -> Standi
       and entrant.second == standing_of(entrant.pair.second)
   }
 
-  claim result.draw == draw
+  claim result.draw == draw and result.empty == roster.held
 
   var entrants = List<Entrant>()
   for done, pair in roster.entries {
@@ -93,13 +109,18 @@ pub fn EntryList.new(roster: Roster, draw: Draw, standing_of: fn(Name) -> Standi
   }
 
   entrants.sort_by(entrant => -entrant.points())
-  EntryList { draw, entrants }
+  EntryList { draw, entrants, empty: roster.held }
+}
+
+// An empty place has no position.
+pub fn EntryList.section_at(self, position: Size) -> Section {
+  @draw.without(@empty).section_at(position)
 }
 
 // Returns the positions of the pairs in one section.
 pub fn EntryList.positions_in(self, section: Section) -> List<Size> {
-  spec first_cutoff = min(@draw.main, @entrants.size)
-  spec second_cutoff = min(@draw.main + @draw.qualifying, @entrants.size)
+  spec first_cutoff = min(@draw.main - @empty.main, @entrants.size)
+  spec second_cutoff = min(first_cutoff + @draw.qualifying - @empty.qualifying, @entrants.size)
   claim result == match section {
     :main => range_list(0, first_cutoff)
     :qualifying => range_list(first_cutoff, second_cutoff)
@@ -108,7 +129,7 @@ pub fn EntryList.positions_in(self, section: Section) -> List<Size> {
 
   var positions = List<Size>()
   for position in 0..@entrants.size {
-    if @draw.section_at(position) == section { positions.push(position) }
+    if @section_at(position) == section { positions.push(position) }
   }
 
   positions
@@ -134,10 +155,10 @@ pub fn EntryList.position_of(self, pair: Pair) -> Size? {
 pub fn EntryList.section_of(self, pair: Pair) -> Section? {
   claim (result is none) == @entrants.all(entrant => entrant.pair != pair)
   claim every at in 0..@entrants.size {
-    if @entrants[at].pair == pair { result == @draw.section_at(at) }
+    if @entrants[at].pair == pair { result == @section_at(at) }
   }
 
-  @draw.section_at(try @position_of(pair))
+  @section_at(try @position_of(pair))
 }
 
 pub fn EntryList.standing(self, player: Name) -> Standing? {

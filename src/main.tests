@@ -984,6 +984,101 @@ test "with a finish, it's the whole transaction's preview that has to have been 
   })
 }
 
+// ## Wild cards
+
+// Starts the server with five pairs entered at "rome", which has two places in each section:
+//
+//     main        ana bea 200
+//     main        cat dee 160
+//     qualifying  eva fay 120
+//     qualifying  gia hal 80
+//     reserve     ida joy 0
+fn with_five_pairs(scenario: fn()) {
+  with_server(() => {
+    expect send("official", "USE tour {tour_token}") == "OK"
+    commit(
+      "official",
+      """
+        SETTINGS 4 365
+        GRADE open 1:100 2:80 3:60 5:40
+        PLAYER ana bea cat dee eva fay gia hal ida joy
+        TOURNAMENT doha open 2026-02-10 2026-03-01 16 8
+        FINISH doha ana bea 1
+        FINISH doha cat dee 2
+        FINISH doha eva fay 3
+        FINISH doha gia hal 5
+        TOURNAMENT rome open 2026-06-10 2026-07-01 2 2
+        ENTER rome ana bea
+        ENTER rome cat dee
+        ENTER rome eva fay
+        ENTER rome gia hal
+        ENTER rome ida joy
+        """,
+    )
+    expect send("fan", "USE tour") == "OK"
+    scenario()
+  })
+}
+
+test "a held place stays empty until it's released" {
+  with_five_pairs(() => {
+    expect send("official", "BEGIN\nHOLD rome 1 0\nCOMMIT") == """
+      OK
+      * rome cat dee main qualifying unpublished
+      * rome gia hal qualifying reserve unpublished
+      OK total=2
+      OK
+      """
+    expect send("fan", "OPEN rome\nLIST qualifying") == """
+      OK date=2026-06-10 main=1 qualifying=2 reserve=2 held=1
+      * 2 cat dee 160
+      * 3 eva fay 120
+      OK total=2
+      """
+    expect send("fan", "PAIR cat dee").ends_with("\nOK points=160 position=2 section=qualifying")
+    commit("official", "HOLD rome 0 0")
+    expect send("fan", "OPEN rome") == "OK date=2026-06-10 main=2 qualifying=2 reserve=1"
+  })
+}
+
+test "an issue keeps its empty places, and a change to them alone is one that a reissue would make" {
+  with_five_pairs(() => {
+    commit("official", "HOLD rome 1 0\nAMEND rome open 2026-06-10 2026-07-01 8 8")
+    expect send("official", "PUBLISH rome\nCHANGES rome")
+      == "OK issue=1\nOK total=0 issue=1 differs=no"
+    for held in ["0 0", "2 0", "0 1"] {
+      commit("official", "HOLD rome {held}")
+      expect send("fan", "CHANGES rome") == "OK total=0 issue=1 differs=yes"
+      expect send("fan", "ISSUE rome")
+        .starts_with("OK date=2026-06-10 main=5 qualifying=0 reserve=0 held=1 issue=1 at=")
+    }
+  })
+}
+
+// Sends each update in a transaction of its own, which is rolled back.
+fn expect_refusals(refusals: [(Str, Str)]) {
+  for (update, code) in refusals {
+    expect send("official", "BEGIN\n{update}\nROLLBACK") == "OK\nERR {code}\nOK"
+  }
+}
+
+test "a section can't hold more places than it has" {
+  with_five_pairs(() => {
+    commit("official", "HOLD rome 1 2")
+    expect_refusals([
+      ("HOLD rome 3 0", "bad_hold"),
+      ("HOLD rome 0 3", "bad_hold"),
+      ("HOLD rome 256 256", "bad_hold"),
+      ("AMEND rome open 2026-06-10 2026-07-01 0 2", "bad_hold"),
+      ("AMEND rome open 2026-06-10 2026-07-01 2 1", "bad_hold"),
+      ("HOLD rome 257 0", "bad_number"),
+      ("HOLD rome 0 -1", "bad_number"),
+      ("HOLD rome 1", "arguments"),
+      ("HOLD lima 0 0", "no_tournament"),
+    ])
+  })
+}
+
 // ## Against a model
 
 // Starts the server with a random season, in which enough has happened for pairs to cross cutoffs.
@@ -1026,7 +1121,7 @@ fn Pending.add(edit self, change: Change) {
 }
 
 fn is_clash(reply: Str) -> Bool {
-  reply is "ERR exists" | "ERR taken" | "ERR no_entry" | "ERR no_finish"
+  reply is "ERR exists" | "ERR taken" | "ERR no_entry" | "ERR no_finish" | "ERR bad_hold"
 }
 
 fn Pending.preview(edit self, saved: Model) {

@@ -5,7 +5,7 @@ import ./issues { IssueNumber, Reason }
 import ./names { Name }
 import ./paging { Page, PageSize }
 import ./rejection { Rejection }
-import ./roster { Finish, Pair }
+import ./roster { Finish, Held, HeldCount, Pair }
 import ./scoring { BestCount, PeriodDays, Place, Points, Scale, Settings, Step }
 import ./state { Details }
 import ./trial { Experiment }
@@ -132,6 +132,7 @@ fn parse_update(verb: Str, arguments: [Str]) -> Update {
     "CORRECT" => at_tournament(arguments, rest => :correct(finish(rest)))
     "VOID" => at_tournament(arguments, rest => :void(pair(rest)))
     "AMEND" => at_tournament(arguments, rest => :amend(details(rest)))
+    "HOLD" => at_tournament(arguments, rest => :hold(held(rest)))
     else => fail Rejection.unknown
   }
 }
@@ -205,6 +206,14 @@ fn details(words: [Str]) -> Details {
   }
 
   Details { grade: name(grade), deadline, last_day, draw }
+}
+
+fn held(words: [Str]) -> Held {
+  [main, qualifying] = words else fail Rejection.arguments
+  Held {
+    main: HeldCount.of(number(main)) else fail Rejection.bad_number,
+    qualifying: HeldCount.of(number(qualifying)) else fail Rejection.bad_number,
+  }
 }
 
 fn page(words: [Str]) -> Page {

@@ -101,7 +101,9 @@ fn result_rows(standing: Standing) -> List<Text> {
 
 pub fn list_heading(deadline: Date, list: EntryList) -> Text {
   sizes = Section.all.map(section => "{section.name}={list.positions_in(section).size}")
-  "OK date={deadline} {sizes.join(" ")}"
+  heading = "OK date={deadline} {sizes.join(" ")}"
+  empty = list.empty.main + list.empty.qualifying
+  if empty > 0 { "{heading} held={empty}" } else { heading }
 }
 
 pub fn issue_heading(number: Int, issue: Issue) -> Text {
@@ -119,7 +121,7 @@ pub fn list_page(list: EntryList, section: Section, page: Page) -> Text {
 pub fn pair_points(entrant: Entrant, list: read EntryList?) -> Text {
   var summary = "points={entrant.points()}"
   if list is some(open) and open.position_of(entrant.pair) is some(position) {
-    summary.add(" position={position + 1} section={open.draw.section_at(position).name}")
+    summary.add(" position={position + 1} section={open.section_at(position).name}")
   }
 
   listing(result_rows(entrant.first) + result_rows(entrant.second), summary)

@@ -33,10 +33,20 @@ pub fn are_four_players(a: Pair, b: Pair) -> Bool {
 
 pub data Finish { pair: Pair, place: Place }
 
-// The entries are in the order that they came. A pair can have a finish and no entry, as a wild
-// card does, or any pair at a tournament from before the circuit used this server.
-pub type Roster { pub readonly entries: List<Pair> = [], pub readonly finishes: List<Finish> = [] }
-  where entries.size <= max_pairs and finishes.size <= max_pairs
+pub type HeldCount = Int where 0 <= it <= max_pairs
+
+// Numbers of places that are for wild cards.
+pub data Held { main: HeldCount, qualifying: HeldCount }
+
+pub const nothing_held = Held { main: 0, qualifying: 0 }
+
+// The entries are in the order that they came. A pair can have a finish and no entry, as at a
+// tournament from before the circuit used this server.
+pub type Roster {
+  pub readonly entries: List<Pair> = [],
+  pub readonly finishes: List<Finish> = [],
+  pub readonly held: Held = nothing_held,
+} where entries.size <= max_pairs and finishes.size <= max_pairs
   // Nobody is entered twice, finishes twice, or is entered with one partner and finishes with
   // another.
   claim every i in 0..@entries.size {
@@ -113,12 +123,17 @@ pub fn Roster.enter_in_place_of_others(edit self, pair: Pair) {
   @enter(pair)
 }
 
+// ## Wild cards
+
+pub fn Roster.hold(edit self, held: Held) { @held = held }
+
 // ## Finishes
 
 pub fn Roster.without_finishes(self) -> Roster {
   claim result.entries == @entries and result.finishes.is_empty()
+  claim result.held == @held
 
-  Roster { entries: @entries }
+  Roster { ..self, finishes: [] }
 }
 
 spec fn Roster.has_finish_for(self, pair: Pair) -> Bool {

@@ -15,6 +15,8 @@ pub data Event {
   qualifying: Int,
   entries: List<Team> = [],
   places: List<(Team, Int)> = [],
+  held_main: Int = 0,
+  held_qualifying: Int = 0,
 }
 
 // A pair, its points and its section.
@@ -43,8 +45,8 @@ pub fn Model.list(self, event: Event) -> List<Row> {
   })
 
   var rows = List<Row>()
-  for (section, room) in [("main", event.main), ("qualifying", event.qualifying), ("reserve", 99)] {
-    for _ in 0..min(room, waiting.size) {
+  for (section, size) in [("main", event.main), ("qualifying", event.qualifying), ("reserve", 99)] {
+    for _ in 0..min(size - event.ungranted(section), waiting.size) {
       var top = 0
       for at, (_, points) in waiting {
         if points > waiting[top].1 { top = at }
@@ -56,6 +58,14 @@ pub fn Model.list(self, event: Event) -> List<Row> {
   }
 
   rows
+}
+
+pub fn Event.ungranted(self, section: Str) -> Int {
+  match section {
+    "main" => @held_main
+    "qualifying" => @held_qualifying
+    else => 0
+  }
 }
 
 pub fn Model.publish(edit self, n: Int) { @published[n] = @list(@events[n]) }
@@ -102,6 +112,8 @@ fn Event.has_two_pairs_with_one_player(self) -> Bool {
   Set.of(teams.map(team => team.low) + teams.map(team => team.high)).size < 2 * teams.size
 }
 
+fn Event.has_bad_hold(self) -> Bool { @held_main > @main or @held_qualifying > @qualifying }
+
 // ## Changes
 
 // All but the first name an event by its number.
@@ -113,6 +125,7 @@ pub type Change =
   | finish(Int, Team, place: Int)
   | correct(Int, Team, place: Int)
   | void(Int, Team)
+  | hold(Int, main: Int, qualifying: Int)
 
 pub fn Change.line(self) -> Text {
   match self {
@@ -123,11 +136,12 @@ pub fn Change.line(self) -> Text {
     :finish(n, team, place) => "FINISH t{n} {team.text()} {place}"
     :correct(n, team, place) => "CORRECT t{n} {team.text()} {place}"
     :void(n, team) => "VOID t{n} {team.text()}"
+    :hold(n, main, qualifying) => "HOLD t{n} {main} {qualifying}"
   }
 }
 
 pub fn Change.is_correction(self) -> Bool {
-  self is :settings(_, _) | :amend(_, _) | :correct(_, _, _) | :void(_, _)
+  self is :settings(_, _) | :amend(_, _) | :correct(_, _, _) | :void(_, _) | :hold(_, _, _)
 }
 
 pub fn Model.after_all(self, changes: [Change]) -> Model? {
@@ -145,6 +159,8 @@ pub fn Model.after(self, change: Change) -> Model? {
       ..event,
       entries: @events[n].entries,
       places: @events[n].places,
+      held_main: @events[n].held_main,
+      held_qualifying: @events[n].held_qualifying,
     }
     :enter(n, team) => {
       if @events[n].entries.has(team) { return none }
@@ -158,9 +174,12 @@ pub fn Model.after(self, change: Change) -> Model? {
     :correct(n, team, place) =>
       next.events[n].places[try @events[n].find_finish(team)] = (team, place)
     :void(n, team) => _ = next.events[n].places.remove(try @events[n].find_finish(team))
+    :hold(n, main, qualifying) =>
+      (next.events[n].held_main, next.events[n].held_qualifying) = (main, qualifying)
   }
 
-  if next.events.any(event => event.has_two_pairs_with_one_player()) { none } else { next }
+  is_wrong = next.events.any(event => event.has_two_pairs_with_one_player() or event.has_bad_hold())
+  if is_wrong { none } else { next }
 }
 
 fn Event.find_finish(self, team: Team) -> Size? { @places.find_where(((each, _)) => each == team) }
@@ -201,12 +220,13 @@ pub fn Model.random_change(self, edit rng: random.Rng) -> Change {
   if rng.below(2) == 0 and rng.choice(known) is some(chosen) { team = chosen }
 
   place = 1 + rng.below(4)
-  match rng.below(14) {
+  match rng.below(16) {
     0 => :amend(n, random_event(edit rng))
     1 => :withdraw(n, team)
     2 => :void(n, team)
     3..=5 => :correct(n, team, place)
     6..=9 => :finish(n, team, place)
-    else => :enter(n, team)
+    10..=13 => :enter(n, team)
+    else => :hold(n, rng.below(@events[n].main + 2), rng.below(@events[n].qualifying + 2))
   }
 }

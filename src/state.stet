@@ -19,7 +19,7 @@ pub data Player {}
 pub data Details { grade: Name, deadline: Date, last_day: Date, draw: Draw }
   where deadline < last_day
 
-pub data Tournament { details: Details, roster: Roster }
+pub data Tournament { details: Details, roster: Roster } where details.draw.can_hold(roster.held)
 
 // Finds a player's finishes by date. A key is (circuit, player, last day, position in `finishes`).
 pub data TournamentIndexes { finisher: store.Index<(Name, Name, Date, Int)> }

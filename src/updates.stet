@@ -2,7 +2,7 @@
 import ./names { Name }
 import ./rankings
 import ./rejection { Rejection }
-import ./roster { Finish, Pair, Roster }
+import ./roster { Finish, Held, Pair, Roster }
 import ./scoring { Result, Scale, Settings }
 import ./state { Circuit, Details, Player, State, Tournament }
 
@@ -25,11 +25,13 @@ pub type TournamentUpdate =
   | correct(Finish)
   | void(Pair)
   | amend(Details)
+  | hold(Held)
 
-// Whether it can change what a result that's already recorded is worth.
+// Whether it can change what a result that's already recorded is worth, or how places are given.
 pub fn Update.is_correction(self) -> Bool {
   match self {
     :set_settings(_) | :at_tournament(_, :correct(_) | :void(_) | :amend(_)) => true
+    :at_tournament(_, :hold(_)) => true
     :add_grade(_, _) | :add_players(_) | :add_tournament(_, _) => false
     :at_tournament(_, :enter(_) | :withdraw(_) | :finish(_)) => false
   }
@@ -178,7 +180,12 @@ fn updated(state: State, circuit: Name, name: Name, update: TournamentUpdate) ->
     :void(pair) => tournament.roster.void(pair)
     :amend(details) => {
       _ = state.scale(circuit, details.grade)
+      if not details.draw.can_hold(tournament.roster.held) { fail Rejection.bad_hold }
       tournament.details = details
+    }
+    :hold(held) => {
+      if not tournament.details.draw.can_hold(held) { fail Rejection.bad_hold }
+      tournament.roster.hold(held)
     }
   }
 
