@@ -1,8 +1,8 @@
-// An entry list: a tournament's pairs in order of points, with the results behind those points.
+// An entry list: a tournament's pairs by section and points, with the results behind those points.
 import server/store
 import ./names { Name }
 import ./paging { Page, PageSize }
-import ./roster { are_four_players, Held, max_pairs, nothing_held, Pair, Roster }
+import ./roster { are_four_players, CardSection, Held, max_pairs, nothing_held, Pair, Roster }
 import ./scoring { Standing }
 
 pub type DrawSize = Int where 0 <= it <= max_pairs
@@ -42,7 +42,8 @@ pub proof fn cutoffs_are_fair(draw: Draw, higher: Size, lower: Size) {
   claim (draw.section_at(lower) is :reserve) == (lower >= draw.main + draw.qualifying)
 }
 
-pub data Entrant { pair: Pair, first: Standing, second: Standing }
+// A pair is wild if it holds a card for the section that it's in.
+pub data Entrant { pair: Pair, first: Standing, second: Standing, is_wild: Bool = false }
   where first.player == pair.first and second.player == pair.second
 
 pub fn Entrant.points(self) -> Int {
@@ -70,20 +71,23 @@ pub EntryList is store.Row
 pub fn EntryList.new(roster: Roster, draw: Draw, standing_of: fn(Name) -> Standing) -> EntryList {
   require draw.can_hold(roster.held)
 
-  // It has the entered pairs and no others, and none is below a pair with fewer points.
+  // It has the entered pairs and no others, and none is below a pair with fewer points, unless that
+  // pair is wild and in a better section.
   claim result.entrants.size == roster.entries.size
   claim every pair in roster.entries { result.entrants.any(entrant => entrant.pair == pair) }
   claim every lower in 0..result.entrants.size {
     every higher in 0..lower {
       result.entrants[higher].points() >= result.entrants[lower].points()
+        or result.is_wild_above(higher, lower)
     }
   }
 
-  // Pairs with the same points stay in the order that they entered.
+  // Pairs with the same points stay in the order that they entered, with the same exception.
   claim every lower in 0..result.entrants.size {
     every higher in 0..lower {
       if result.entrants[higher].points() == result.entrants[lower].points() {
         appears_before(roster.entries, result.entrants[higher].pair, result.entrants[lower].pair)
+          or result.is_wild_above(higher, lower)
       }
     }
   }
@@ -94,7 +98,7 @@ pub fn EntryList.new(roster: Roster, draw: Draw, standing_of: fn(Name) -> Standi
       and entrant.second == standing_of(entrant.pair.second)
   }
 
-  claim result.draw == draw and result.empty == roster.held
+  claim result.draw == draw and result.empty == roster.ungranted()
 
   var entrants = List<Entrant>()
   for done, pair in roster.entries {
@@ -109,7 +113,41 @@ pub fn EntryList.new(roster: Roster, draw: Draw, standing_of: fn(Name) -> Standi
   }
 
   entrants.sort_by(entrant => -entrant.points())
-  EntryList { draw, entrants, empty: roster.held }
+  EntryList { draw, entrants: in_sections(entrants, roster, draw), empty: roster.ungranted() }
+}
+
+// Puts pairs that are in order of points into their sections, and marks the wild ones.
+//
+// The main draw has its card holders, and its places that aren't held go to the best of the others.
+// One of those may have a qualifying card, whose place then goes to the next pair. So the pairs
+// without a card always get as many places, in the two sections together, as aren't held.
+fn in_sections(take ranked: List<Entrant>, roster: Roster, draw: Draw) -> List<Entrant> {
+  open = draw.without(roster.held)
+  var main = List<Entrant>(), qualifying = List<Entrant>(), reserves = List<Entrant>()
+  var without_main_card = 0, without_card = 0  // how many of the pairs so far
+  for entrant in take ranked {
+    card = roster.card_of(entrant.pair)
+    if card is some(:main) {
+      main.push(Entrant { ..entrant, is_wild: true })
+    } else if without_main_card < open.main {
+      main.push(entrant)
+    } else if card is some(:qualifying) {
+      qualifying.push(Entrant { ..entrant, is_wild: true })
+    } else if without_card < open.main + open.qualifying {
+      qualifying.push(entrant)
+    } else {
+      reserves.push(entrant)
+    }
+
+    if card is not some(:main) { without_main_card += 1 }
+    if card is none { without_card += 1 }
+  }
+
+  main + qualifying + reserves
+}
+
+spec fn EntryList.is_wild_above(self, higher: Size, lower: Size) -> Bool {
+  @entrants[higher].is_wild and Int(@section_at(higher)) < Int(@section_at(lower))
 }
 
 // An empty place has no position.

@@ -1055,6 +1055,37 @@ test "an issue keeps its empty places, and a change to them alone is one that a 
   })
 }
 
+test "a qualifying card doesn't keep a pair out of the main draw, and catches it if it falls" {
+  with_five_pairs(() => {
+    commit("official", "HOLD rome 0 1")
+    expect send("official", "BEGIN\nGRANT rome cat dee qualifying\nCOMMIT")
+      == "OK\n* rome gia hal reserve qualifying unpublished\nOK total=1\nOK"
+    expect send("fan", "OPEN rome\nLIST main").ends_with("\n* 2 cat dee 160\nOK total=2")
+    expect send("fan", "PAIR cat dee").ends_with("\nOK points=160 position=2 section=main")
+    expect_refusals([("GRANT rome ida joy qualifying", "full"), ("HOLD rome 0 0", "bad_hold")])
+    expect send("official", "BEGIN\nVOID doha cat dee\nCOMMIT") == """
+      OK
+      * rome eva fay qualifying main unpublished
+      * rome cat dee main qualifying unpublished
+      OK total=2
+      OK
+      """
+    expect send("fan", "OPEN rome\nLIST qualifying")
+      .ends_with("\n* 3 gia hal 80\n* 4 cat dee 0 wild\nOK total=2")
+  })
+}
+
+test "a card that isn't needed still marks its pair, though not on the list that's published" {
+  with_five_pairs(() => {
+    expect send("official", "PUBLISH rome\nBEGIN") == "OK issue=1\nOK"
+    expect send("official", "HOLD rome 1 0").ends_with("\nOK total=2")
+    expect send("official", "GRANT rome ana bea main\nCOMMIT") == "OK total=0\nOK"
+    expect send("fan", "CHANGES rome") == "OK total=0 issue=1 differs=yes"
+    expect send("fan", "OPEN rome\nLIST main").contains("\n* 1 ana bea 200 wild\n")
+    expect send("fan", "ISSUE rome\nLIST main").contains("\n* 1 ana bea 200\n")
+  })
+}
+
 // Sends each update in a transaction of its own, which is rolled back.
 fn expect_refusals(refusals: [(Str, Str)]) {
   for (update, code) in refusals {
@@ -1076,6 +1107,29 @@ test "a section can't hold more places than it has" {
       ("HOLD rome 1", "arguments"),
       ("HOLD lima 0 0", "no_tournament"),
     ])
+  })
+}
+
+test "a card takes an entry and a held place, and can be taken back" {
+  with_five_pairs(() => {
+    commit("official", "HOLD rome 1 0\nGRANT rome ida joy MAIN")
+    expect_refusals([
+      ("HOLD rome 3 0", "bad_hold"),
+      ("HOLD rome 0 0", "bad_hold"),
+      ("AMEND rome open 2026-06-10 2026-07-01 0 2", "bad_hold"),
+      ("HOLD rome 257 0", "bad_number"),
+      ("GRANT rome gia hal reserve", "arguments"),
+      ("GRANT rome gia hal", "arguments"),
+      ("GRANT rome ana cat main", "no_entry"),
+      ("GRANT rome ana zoe main", "no_entry"),
+      ("GRANT rome ida joy qualifying", "exists"),
+      ("GRANT rome gia hal main", "full"),
+      ("GRANT rome gia hal qualifying", "full"),
+      ("REVOKE rome ana bea", "no_card"),
+      ("REVOKE rome ana zoe", "no_card"),
+    ])
+    expect send("official", "BEGIN\nREVOKE rome ida joy\nROLLBACK")
+      == "OK\n* rome ida joy main reserve unpublished\nOK total=1\nOK"
   })
 }
 
@@ -1121,7 +1175,8 @@ fn Pending.add(edit self, change: Change) {
 }
 
 fn is_clash(reply: Str) -> Bool {
-  reply is "ERR exists" | "ERR taken" | "ERR no_entry" | "ERR no_finish" | "ERR bad_hold"
+  reply is "ERR exists" | "ERR taken" | "ERR no_entry" | "ERR no_finish"
+    or reply is "ERR bad_hold" | "ERR full" | "ERR no_card"
 }
 
 fn Pending.preview(edit self, saved: Model) {
@@ -1159,7 +1214,12 @@ fn expect_list(opening: Str, rows: [season_model.Row]) {
   listed =
     send("fan", "{opening}\n{whole_list}").lines().filter(line => line.starts_with("* ")).join("\n")
   expect listed
-    == List.filled_by(rows.size, at => "* {at + 1} {rows[at].0} {rows[at].1}").join("\n")
+    == List
+      .filled_by(rows.size, at => {
+        (pair, points, _, is_wild) = rows[at]
+        "* {at + 1} {pair} {points}{if is_wild { " wild" } else { "" }}"
+      })
+      .join("\n")
 }
 
 test "however two officials take turns, a commit is stale just when it needs a new preview" (

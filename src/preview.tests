@@ -17,11 +17,11 @@ fn after_line(state: State, line: Str) -> State? {
   next
 }
 
-fn real_list(state: State, n: Int) -> List<(Text, Int, Text)> {
+fn real_list(state: State, n: Int) -> List<season_model.Row> {
   list = rankings.list_for(state, "tour", state.tournament("tour", "t{n}"))
   list.entrants.map(entrant => {
     section: Text = list.section_of(entrant.pair)?.name else "out"
-    ("{entrant.pair.first} {entrant.pair.second}", entrant.points(), section)
+    ("{entrant.pair.first} {entrant.pair.second}", entrant.points(), section, entrant.is_wild)
   })
 }
 

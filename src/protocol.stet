@@ -5,7 +5,7 @@ import ./issues { IssueNumber, Reason }
 import ./names { Name }
 import ./paging { Page, PageSize }
 import ./rejection { Rejection }
-import ./roster { Finish, Held, HeldCount, Pair }
+import ./roster { Card, CardSection, Finish, Held, HeldCount, Pair }
 import ./scoring { BestCount, PeriodDays, Place, Points, Scale, Settings, Step }
 import ./state { Details }
 import ./trial { Experiment }
@@ -133,6 +133,8 @@ fn parse_update(verb: Str, arguments: [Str]) -> Update {
     "VOID" => at_tournament(arguments, rest => :void(pair(rest)))
     "AMEND" => at_tournament(arguments, rest => :amend(details(rest)))
     "HOLD" => at_tournament(arguments, rest => :hold(held(rest)))
+    "GRANT" => at_tournament(arguments, rest => :grant(card(rest)))
+    "REVOKE" => at_tournament(arguments, rest => :revoke(pair(rest)))
     else => fail Rejection.unknown
   }
 }
@@ -214,6 +216,12 @@ fn held(words: [Str]) -> Held {
     main: HeldCount.of(number(main)) else fail Rejection.bad_number,
     qualifying: HeldCount.of(number(qualifying)) else fail Rejection.bad_number,
   }
+}
+
+fn card(words: [Str]) -> Card {
+  [_, _, word] = words else fail Rejection.arguments
+  section = CardSection.from_name(word.lower_ascii()) else fail Rejection.arguments
+  Card { pair: pair(words[..2]), section }
 }
 
 fn page(words: [Str]) -> Page {

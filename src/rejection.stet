@@ -36,4 +36,5 @@ pub table Rejection | message: Str {
   stale             | "the last preview is out of date, so PREVIEW and then COMMIT again"
   bad_use           | "USE takes a circuit's name, and an official's token"
   bad_hold          | "a section can't hold more places than it has, or fewer than its cards"
+  no_card           | "that pair has no wild card there"
 }

@@ -114,7 +114,8 @@ pub fn issue_heading(number: Int, issue: Issue) -> Text {
 pub fn list_page(list: EntryList, section: Section, page: Page) -> Text {
   paged(list.positions_in(section), page, position => {
     entrant = list.entrants[position]
-    "{position + 1} {both(entrant.pair)} {entrant.points()}"
+    row = "{position + 1} {both(entrant.pair)} {entrant.points()}"
+    if entrant.is_wild { "{row} wild" } else { row }
   })
 }
 
@@ -122,6 +123,7 @@ pub fn pair_points(entrant: Entrant, list: read EntryList?) -> Text {
   var summary = "points={entrant.points()}"
   if list is some(open) and open.position_of(entrant.pair) is some(position) {
     summary.add(" position={position + 1} section={open.section_at(position).name}")
+    if open.entrants[position].is_wild { summary.add(" wild=yes") }
   }
 
   listing(result_rows(entrant.first) + result_rows(entrant.second), summary)

@@ -40,13 +40,19 @@ pub data Held { main: HeldCount, qualifying: HeldCount }
 
 pub const nothing_held = Held { main: 0, qualifying: 0 }
 
+pub type CardSection = main | qualifying
+
+// A wild card, which gives an entered pair one of a section's held places.
+pub data Card { pair: Pair, section: CardSection }
+
 // The entries are in the order that they came. A pair can have a finish and no entry, as at a
 // tournament from before the circuit used this server.
 pub type Roster {
   pub readonly entries: List<Pair> = [],
   pub readonly finishes: List<Finish> = [],
   pub readonly held: Held = nothing_held,
-} where entries.size <= max_pairs and finishes.size <= max_pairs
+  pub readonly cards: List<Card> = [],
+} where entries.size <= max_pairs and finishes.size <= max_pairs and cards.size <= max_pairs
   // Nobody is entered twice, finishes twice, or is entered with one partner and finishes with
   // another.
   claim every i in 0..@entries.size {
@@ -58,6 +64,13 @@ pub type Roster {
   claim every pair in @entries {
     every finish in @finishes { pair == finish.pair or are_four_players(pair, finish.pair) }
   }
+  // Each card belongs to an entry that has no other, and takes a place that's held.
+  claim every card in @cards { @entries.has(card.pair) }
+  claim every i in 0..@cards.size {
+    every j in 0..i { @cards[i].pair != @cards[j].pair }
+  }
+  claim @cards.count(card => card.section is :main) <= @held.main
+  claim @cards.count(card => card.section is :qualifying) <= @held.qualifying
 
 pub Roster is store.Row
 
@@ -99,6 +112,7 @@ pub fn Roster.withdraw(edit self, pair: Pair) {
 
   at = @entries.find(pair) else fail Rejection.no_entry
   _ = @entries.remove(at)
+  @cards.retain(card => card.pair != pair)
 }
 
 // Enters a pair, and withdraws any others that its players were in.
@@ -120,18 +134,51 @@ pub fn Roster.enter_in_place_of_others(edit self, pair: Pair) {
 
   if @entries.has(pair) { return }
   @entries.retain(entry => not entry.overlaps(pair))
+  @cards.retain(card => not card.pair.overlaps(pair))
   @enter(pair)
 }
 
 // ## Wild cards
 
-pub fn Roster.hold(edit self, held: Held) { @held = held }
+pub fn Roster.card_of(self, pair: Pair) -> CardSection? {
+  @cards.first_where(card => card.pair == pair)?.section
+}
+
+fn Roster.granted(self, section: CardSection) -> Int {
+  @cards.count(card => card.section == section)
+}
+
+// The held places that no card has taken.
+pub fn Roster.ungranted(self) -> Held {
+  Held { main: @held.main - @granted(:main), qualifying: @held.qualifying - @granted(:qualifying) }
+}
+
+pub fn Roster.hold(edit self, held: Held) {
+  if held.main < @granted(:main) or held.qualifying < @granted(:qualifying) {
+    fail Rejection.bad_hold
+  }
+
+  @held = held
+}
+
+pub fn Roster.grant(edit self, card: Card) {
+  if not @entries.has(card.pair) { fail Rejection.no_entry }
+  if @card_of(card.pair) is not none { fail Rejection.exists }
+  places = if card.section is :main { @held.main } else { @held.qualifying }
+  if @granted(card.section) >= places { fail Rejection.full }
+  @cards.push(card)
+}
+
+pub fn Roster.revoke(edit self, pair: Pair) {
+  if @card_of(pair) is none { fail Rejection.no_card }
+  @cards.retain(card => card.pair != pair)
+}
 
 // ## Finishes
 
 pub fn Roster.without_finishes(self) -> Roster {
   claim result.entries == @entries and result.finishes.is_empty()
-  claim result.held == @held
+  claim result.held == @held and result.cards == @cards
 
   Roster { ..self, finishes: [] }
 }

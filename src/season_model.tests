@@ -17,10 +17,11 @@ pub data Event {
   places: List<(Team, Int)> = [],
   held_main: Int = 0,
   held_qualifying: Int = 0,
+  cards: Map<Team, Text> = Map(),  // each holder's section
 }
 
-// A pair, its points and its section.
-pub type Row = (Text, Int, Text)
+// A pair, its points, its section and whether it's wild.
+pub type Row = (Text, Int, Text, Bool)
 
 pub data Model { best: Int, days: Int, events: List<Event>, published: Map<Int, List<Row>> = Map() }
 
@@ -41,19 +42,26 @@ fn Model.points(self, player: Int, today: Int) -> Int {
 
 pub fn Model.list(self, event: Event) -> List<Row> {
   var waiting = event.entries.map(team => {
-    (team.text(), @points(team.low, event.deadline) + @points(team.high, event.deadline))
+    (team, @points(team.low, event.deadline) + @points(team.high, event.deadline))
   })
 
   var rows = List<Row>()
   for (section, size) in [("main", event.main), ("qualifying", event.qualifying), ("reserve", 99)] {
-    for _ in 0..min(size - event.ungranted(section), waiting.size) {
+    // Its card holders go in first, and then the best of those who remain.
+    var placed = waiting.filter(((team, _)) => event.has_card(team, section))
+    waiting.retain(((team, _)) => not event.has_card(team, section))
+    while placed.size < size - event.ungranted(section) and not waiting.is_empty() {
       var top = 0
       for at, (_, points) in waiting {
         if points > waiting[top].1 { top = at }
       }
 
-      (pair, points) = waiting.remove(top)
-      rows.push((pair, points, section))
+      placed.push(waiting.remove(top))
+    }
+
+    placed.sort_by(((team, points)) => (-points, event.entries.find(team) else panic("entered")))
+    for (team, points) in placed {
+      rows.push((team.text(), points, section, event.has_card(team, section)))
     }
   }
 
@@ -61,11 +69,17 @@ pub fn Model.list(self, event: Event) -> List<Row> {
 }
 
 pub fn Event.ungranted(self, section: Str) -> Int {
-  match section {
+  held = match section {
     "main" => @held_main
     "qualifying" => @held_qualifying
     else => 0
   }
+
+  held - @cards.count((_, granted) => granted == section)
+}
+
+fn Event.has_card(self, team: Team, section: Str) -> Bool {
+  @cards.get(team) is some(granted) and granted == section
 }
 
 pub fn Model.publish(edit self, n: Int) { @published[n] = @list(@events[n]) }
@@ -79,8 +93,8 @@ fn Model.published_section(self, n: Int, pair: Str) -> Text {
 pub fn Model.preview(self, after: Model) -> Text {
   var reply = "", total = 0
   for n in 0..event_count {
-    for (pair, _, section) in after.list(after.events[n]) {
-      for (same, _, was) in @list(@events[n]) {
+    for (pair, _, section, _) in after.list(after.events[n]) {
+      for (same, _, was, _) in @list(@events[n]) {
         if same != pair or was == section { continue }
         reply.add("* t{n} {pair} {was} {section} {@published_section(n, pair)}\n")
         total += 1
@@ -112,7 +126,10 @@ fn Event.has_two_pairs_with_one_player(self) -> Bool {
   Set.of(teams.map(team => team.low) + teams.map(team => team.high)).size < 2 * teams.size
 }
 
-fn Event.has_bad_hold(self) -> Bool { @held_main > @main or @held_qualifying > @qualifying }
+fn Event.has_bad_hold(self) -> Bool {
+  not (0 <= @ungranted("main") and @held_main <= @main)
+    or not (0 <= @ungranted("qualifying") and @held_qualifying <= @qualifying)
+}
 
 // ## Changes
 
@@ -126,6 +143,8 @@ pub type Change =
   | correct(Int, Team, place: Int)
   | void(Int, Team)
   | hold(Int, main: Int, qualifying: Int)
+  | grant(Int, Team, section: Text)
+  | revoke(Int, Team)
 
 pub fn Change.line(self) -> Text {
   match self {
@@ -137,11 +156,14 @@ pub fn Change.line(self) -> Text {
     :correct(n, team, place) => "CORRECT t{n} {team.text()} {place}"
     :void(n, team) => "VOID t{n} {team.text()}"
     :hold(n, main, qualifying) => "HOLD t{n} {main} {qualifying}"
+    :grant(n, team, section) => "GRANT t{n} {team.text()} {section}"
+    :revoke(n, team) => "REVOKE t{n} {team.text()}"
   }
 }
 
 pub fn Change.is_correction(self) -> Bool {
-  self is :settings(_, _) | :amend(_, _) | :correct(_, _, _) | :void(_, _) | :hold(_, _, _)
+  self is :settings(_, _) | :amend(_, _) | :correct(_, _, _) | :void(_, _)
+    or self is :hold(_, _, _) | :grant(_, _, _) | :revoke(_, _)
 }
 
 pub fn Model.after_all(self, changes: [Change]) -> Model? {
@@ -161,12 +183,16 @@ pub fn Model.after(self, change: Change) -> Model? {
       places: @events[n].places,
       held_main: @events[n].held_main,
       held_qualifying: @events[n].held_qualifying,
+      cards: @events[n].cards,
     }
     :enter(n, team) => {
       if @events[n].entries.has(team) { return none }
       next.events[n].entries.push(team)
     }
-    :withdraw(n, team) => _ = next.events[n].entries.remove(try @events[n].entries.find(team))
+    :withdraw(n, team) => {
+      _ = next.events[n].entries.remove(try @events[n].entries.find(team))
+      _ = next.events[n].cards.swap_remove(team)
+    }
     :finish(n, team, place) => {
       if @events[n].find_finish(team) is not none { return none }
       next.events[n].places.push((team, place))
@@ -176,6 +202,11 @@ pub fn Model.after(self, change: Change) -> Model? {
     :void(n, team) => _ = next.events[n].places.remove(try @events[n].find_finish(team))
     :hold(n, main, qualifying) =>
       (next.events[n].held_main, next.events[n].held_qualifying) = (main, qualifying)
+    :grant(n, team, section) => {
+      if not @events[n].entries.has(team) or @events[n].cards.has(team) { return none }
+      next.events[n].cards[team] = section
+    }
+    :revoke(n, team) => _ = try next.events[n].cards.swap_remove(team)
   }
 
   is_wrong = next.events.any(event => event.has_two_pairs_with_one_player() or event.has_bad_hold())
@@ -220,13 +251,15 @@ pub fn Model.random_change(self, edit rng: random.Rng) -> Change {
   if rng.below(2) == 0 and rng.choice(known) is some(chosen) { team = chosen }
 
   place = 1 + rng.below(4)
-  match rng.below(16) {
+  match rng.below(21) {
     0 => :amend(n, random_event(edit rng))
     1 => :withdraw(n, team)
     2 => :void(n, team)
     3..=5 => :correct(n, team, place)
     6..=9 => :finish(n, team, place)
     10..=13 => :enter(n, team)
+    14..=17 => :grant(n, team, if rng.below(2) == 0 { "main" } else { "qualifying" })
+    18 => :revoke(n, team)
     else => :hold(n, rng.below(@events[n].main + 2), rng.below(@events[n].qualifying + 2))
   }
 }

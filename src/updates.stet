@@ -2,7 +2,7 @@
 import ./names { Name }
 import ./rankings
 import ./rejection { Rejection }
-import ./roster { Finish, Held, Pair, Roster }
+import ./roster { Card, Finish, Held, Pair, Roster }
 import ./scoring { Result, Scale, Settings }
 import ./state { Circuit, Details, Player, State, Tournament }
 
@@ -26,12 +26,14 @@ pub type TournamentUpdate =
   | void(Pair)
   | amend(Details)
   | hold(Held)
+  | grant(Card)
+  | revoke(Pair)
 
 // Whether it can change what a result that's already recorded is worth, or how places are given.
 pub fn Update.is_correction(self) -> Bool {
   match self {
     :set_settings(_) | :at_tournament(_, :correct(_) | :void(_) | :amend(_)) => true
-    :at_tournament(_, :hold(_)) => true
+    :at_tournament(_, :hold(_) | :grant(_) | :revoke(_)) => true
     :add_grade(_, _) | :add_players(_) | :add_tournament(_, _) => false
     :at_tournament(_, :enter(_) | :withdraw(_) | :finish(_)) => false
   }
@@ -187,6 +189,8 @@ fn updated(state: State, circuit: Name, name: Name, update: TournamentUpdate) ->
       if not tournament.details.draw.can_hold(held) { fail Rejection.bad_hold }
       tournament.roster.hold(held)
     }
+    :grant(card) => tournament.roster.grant(card)
+    :revoke(pair) => tournament.roster.revoke(pair)
   }
 
   tournament
