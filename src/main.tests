@@ -1133,6 +1133,48 @@ test "a card takes an entry and a held place, and can be taken back" {
   })
 }
 
+test "anyone can list the saved cards, in order of entry, and an amendment keeps them" {
+  with_five_pairs(() => {
+    commit(
+      "official",
+      """
+        HOLD rome 2 1
+        GRANT rome ida joy main
+        GRANT rome cat dee qualifying
+        AMEND rome open 2026-06-11 2026-07-01 3 1
+        """,
+    )
+    expect send("official", "BEGIN\nGRANT rome ana bea main\nWILDCARDS rome")
+      .ends_with("\n* cat dee qualifying\n* ida joy main\nOK total=2 main=2 qualifying=1")
+    expect send("fan", "WILDCARDS doha\nWILDCARDS lima\nWILDCARDS")
+      == "OK total=0 main=0 qualifying=0\nERR no_tournament\nERR arguments"
+  })
+}
+
+test "a card that's granted after publication is on the reissue, and survives a restart" {
+  with_five_pairs(() => {
+    commit("official", "HOLD rome 1 0")
+    expect send("official", "PUBLISH rome\nBEGIN") == "OK issue=1\nOK"
+    expect send("official", "GRANT rome joy ida main")
+      == "* rome ida joy reserve main reserve\nOK total=1"
+    expect send("official", "COMMIT\nREISSUE rome 1 A wild card") == "OK\nOK issue=2"
+    power_loss()
+    start([])
+    expect send("later", "USE tour\nWILDCARDS rome")
+      == "OK\n* ida joy main\nOK total=1 main=1 qualifying=0"
+    expect send("later", "ISSUE rome")
+      .starts_with("OK date=2026-06-10 main=2 qualifying=2 reserve=1 issue=2 ")
+    expect send("later", "LIST main\nPAIR ida joy") == """
+      * 1 ana bea 200
+      * 2 ida joy 0 wild
+      OK total=2
+      OK points=0 position=2 section=main wild=yes
+      """
+    expect send("later", "ISSUE rome 1")
+      .starts_with("OK date=2026-06-10 main=1 qualifying=2 reserve=2 held=1 issue=1 ")
+  })
+}
+
 // ## Against a model
 
 // Starts the server with a random season, in which enough has happened for pairs to cross cutoffs.
@@ -1247,6 +1289,7 @@ test "however two officials take turns, a commit is stale just when it needs a n
     }
 
     for n, event in saved.events { expect_list("OPEN t{n}", saved.list(event)) }
+    for n, event in saved.events { expect send("fan", "WILDCARDS t{n}") == event.wild_cards() }
     for n, rows in saved.published { expect_list("ISSUE t{n}", rows) }
   })
 }

@@ -33,7 +33,12 @@ pub type Command =
   | reissue(tournament: Name, replaced: IssueNumber, reason: Reason)
 
 // These read what has been saved.
-pub type Query = info | tournaments | finishes(tournament: Name) | changes(tournament: Name)
+pub type Query =
+  | info
+  | tournaments
+  | finishes(tournament: Name)
+  | wild_cards(tournament: Name)
+  | changes(tournament: Name)
 
 pub type Target = date(Date) | tournament(Name) | issue(tournament: Name, number: IssueNumber?)
 
@@ -79,6 +84,7 @@ fn parse_command(verb: Str, arguments: [Str]) -> Command {
     "INFO" => without_arguments(arguments, Command.query(:info))
     "TOURNAMENTS" => without_arguments(arguments, Command.query(:tournaments))
     "FINISHES" => :query(:finishes(only_name(arguments)))
+    "WILDCARDS" => :query(:wild_cards(only_name(arguments)))
     "CHANGES" => :query(:changes(only_name(arguments)))
     "RANKINGS" => :ask(:rankings(page(arguments)))
     "LIST" => {

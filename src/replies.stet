@@ -34,6 +34,7 @@ pub fn to_query(state: State, circuit: Name, query: Query) -> Text {
     :info => info(state, circuit)
     :tournaments => tournaments(state, circuit)
     :finishes(tournament) => finishes(state, circuit, tournament)
+    :wild_cards(tournament) => wild_cards(state, circuit, tournament)
     :changes(tournament) => changes(state, circuit, tournament)
   }
 }
@@ -67,6 +68,17 @@ fn finishes(state: State, circuit: Name, name: Name) -> Text {
     .sorted_by(finish => finish.place)
     .map(finish => "{finish.place} {both(finish.pair)} {scale.points_for(finish.place)}")
   listing(rows, "total={rows.size}")
+}
+
+// Lists the cards in the order that their pairs entered.
+fn wild_cards(state: State, circuit: Name, name: Name) -> Text {
+  entered = state.tournament(circuit, name).roster
+  rows = entered.entries.filter_map(pair => {
+    section = try entered.card_of(pair)
+    "{both(pair)} {section.name}"
+  })
+
+  listing(rows, "total={rows.size} main={entered.held.main} qualifying={entered.held.qualifying}")
 }
 
 // Lists the pairs that a reissue would move to another section.

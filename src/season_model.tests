@@ -78,6 +78,16 @@ pub fn Event.ungranted(self, section: Str) -> Int {
   held - @cards.count((_, granted) => granted == section)
 }
 
+// The reply to WILDCARDS.
+pub fn Event.wild_cards(self) -> Text {
+  var reply = ""
+  for team in @entries {
+    if @cards.get(team) is some(section) { reply.add("* {team.text()} {section}\n") }
+  }
+
+  reply + "OK total={@cards.size} main={@held_main} qualifying={@held_qualifying}"
+}
+
 fn Event.has_card(self, team: Team, section: Str) -> Bool {
   @cards.get(team) is some(granted) and granted == section
 }
