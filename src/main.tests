@@ -1175,6 +1175,85 @@ test "a card that's granted after publication is on the reissue, and survives a 
   })
 }
 
+const last_pair_is_wild = "HOLD rome 1 0\nGRANT rome ida joy main"
+
+test "a card belongs to one entry, in a trial and in the saved data" {
+  with_five_pairs(() => {
+    commit("official", last_pair_is_wild)
+    _ = send("fan", "OPEN rome")
+    expect send("fan", "TRY ida joy\nTRY hal ida\nTRY ida joy\nRESET") == """
+      OK total=0
+      * hal ida out reserve
+      * ida joy main out
+      * gia hal reserve out
+      OK total=3
+      * ida joy out reserve
+      * hal ida reserve out
+      OK total=2
+      * ida joy reserve main
+      * gia hal out reserve
+      OK total=2
+      """
+    expect send("fan", "DROP ida joy\nTRY ida joy\nWILDCARDS rome") == """
+      * ida joy main out
+      OK total=1
+      * ida joy out reserve
+      OK total=1
+      * ida joy main
+      OK total=1 main=1 qualifying=0
+      """
+    commit("official", "WITHDRAW rome ida joy\nENTER rome ida joy")
+    expect send("fan", "WILDCARDS rome\nOPEN rome")
+      == "OK total=0 main=1 qualifying=0\nOK date=2026-06-10 main=1 qualifying=2 reserve=2 held=1"
+  })
+}
+
+test "a late finish needs a preview just when it upsets the list with its wild cards" {
+  with_five_pairs(() => {
+    commit("official", last_pair_is_wild)
+    expect send("official", "PUBLISH rome") == "OK issue=1"
+    commit("official", "FINISH doha ida joy 1")
+    expect send(
+      "official",
+      "BEGIN\nTOURNAMENT baku open 2026-04-10 2026-05-01 16 8\nFINISH baku cat dee 5\nCOMMIT",
+    ) == "OK\nOK\nOK\nERR stale"
+    expect send("official", "PREVIEW\nCOMMIT") == """
+      * rome cat dee qualifying main qualifying
+      * rome ana bea main qualifying main
+      OK total=2
+      OK
+      """
+  })
+}
+
+test "a reissue would change nothing for a card that leaves no mark and no empty place" {
+  with_five_pairs(() => {
+    expect send("official", "PUBLISH rome") == "OK issue=1"
+    commit("official", "HOLD rome 0 1\nGRANT rome cat dee qualifying")
+    expect send("fan", "CHANGES rome") == "OK total=0 issue=1 differs=no"
+  })
+}
+
+test "when two officials want one held place at once, only one gets it" {
+  theirs = each("GRANT rome gia hal main", "HOLD rome 0 0")
+  with_five_pairs(() => {
+    commit("official", "HOLD rome 1 0")
+    expect not send("official", "BEGIN\nGRANT rome ida joy main").contains("ERR")
+    expect not send("colleague", "USE tour {second_token}\nBEGIN\n{theirs}").contains("ERR")
+    replies =
+      simulate(only: [], () => tasks.map(["official", "colleague"], who => send(who, "COMMIT")))
+    expect replies.count(reply => reply == "OK") == 1
+    expect send("fan", "WILDCARDS rome")
+      == if replies[0] == "OK" {
+        "* ida joy main\nOK total=1 main=1 qualifying=0"
+      } else if theirs == "HOLD rome 0 0" {
+        "OK total=0 main=0 qualifying=0"
+      } else {
+        "* gia hal main\nOK total=1 main=1 qualifying=0"
+      }
+  })
+}
+
 // ## Against a model
 
 // Starts the server with a random season, in which enough has happened for pairs to cross cutoffs.

@@ -42,6 +42,41 @@ fn publish_or_reissue(edit state: State, n: Int) {
   }
 }
 
+// Random seasons have few pairs and fewer cards, so this crowds one tournament with them.
+test "a list with many wild cards agrees with a plain model" (seed: u64) {
+  var rng = random.new(seed), saved = State.new()
+  var model = Model(edit rng)
+  model.events[0] = season_model.Event {
+    is_gold: true,
+    deadline: 9,
+    last_day: 10,
+    main: rng.below(4),
+    qualifying: rng.below(4),
+  }
+
+  updates.apply_all(edit saved, "tour", model.setup().map(parsed))
+  for _ in 0..80 {
+    low = 2 * rng.below(5)
+    team = season_model.Team { low, high: low + 1 }
+    change: season_model.Change = match rng.below(12) {
+      0 => :withdraw(0, team)
+      1 => :revoke(0, team)
+      2 => :hold(0, rng.below(4), rng.below(4))
+      3 | 4 => :finish(1 + rng.below(event_count - 1), team, 1 + rng.below(4))
+      5 | 6 => :grant(0, team, "main")
+      7 | 8 => :grant(0, team, "qualifying")
+      else => :enter(0, team)
+    }
+
+    (outcome, expected) = (after_line(saved, change.line()), model.after(change))
+    expect (outcome is none) == (expected is none)
+    saved = take outcome else continue
+    model = take expected else continue
+    expect real_list(saved, 0) == model.list(model.events[0])
+    expect replies.to_query(saved, "tour", :wild_cards("t0")) == model.events[0].wild_cards()
+  }
+}
+
 test "lists and previews agree with a plain model" (seed: u64) {
   set_time_limit(120s)
   var rng = random.new(seed), saved = State.new()
