@@ -88,4 +88,21 @@ with Server() as server:
         ["final", *pairs[64].split(), "qualifying", "reserve", "reserve"],
     ]
     official.ok("COMMIT")
+
+    # Every place is held, and every pair has a card. The worse half has those for the main draw.
+    cards = [[*pair.split(), "qualifying" if n < 128 else "main"] for n, pair in enumerate(pairs)]
+    # Each GRANT ranks the list twice, so they're sent while the deadline is before any result.
+    official.commit(["AMEND final g0 2026-01-01 2027-02-01 256 256", "HOLD final 256 256"])
+    assert fan.ask("OPEN final")[1] == "OK date=2026-01-01 main=0 qualifying=0 reserve=256 held=512"
+    official.commit([f"GRANT final {' '.join(card)}" for card in cards])
+    official.commit(["AMEND final g0 2027-01-01 2027-02-01 256 256"])
+    official.ok("REISSUE final 1 Wild cards")
+
+with Server() as server:
+    fan = Client("tour")
+    assert fan.ask("WILDCARDS final") == (cards[::-1], "OK total=256 main=256 qualifying=256")
+    assert " main=128 qualifying=128 reserve=0 held=256 issue=2 " in fan.ask("ISSUE final")[1]
+    assert whole_list(fan) == [
+        [str(n + 1), *row[1:], "wild"] for n, row in enumerate(expected[128:] + expected[:128])
+    ]
     server.stop()
