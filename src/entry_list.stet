@@ -1,8 +1,10 @@
 // An entry list: a tournament's pairs by section and points, with the results behind those points.
+part placing
+
 import server/store
 import ./names { Name }
 import ./paging { Page, PageSize }
-import ./roster { are_four_players, CardSection, Held, max_pairs, nothing_held, Pair, Roster }
+import ./roster { are_four_players, Card, CardSection, Held, max_pairs, nothing_held, Pair, Roster }
 import ./scoring { Standing }
 
 pub type DrawSize = Int where 0 <= it <= max_pairs
@@ -56,6 +58,10 @@ pub fn Entrant.new(pair: Pair, standing_of: fn(Name) -> Standing) -> Entrant {
   Entrant { pair, first: standing_of(pair.first), second: standing_of(pair.second) }
 }
 
+spec fn Entrant.has_standings_of(self, other: Entrant) -> Bool {
+  @pair == other.pair and @first == other.first and @second == other.second
+}
+
 pub type EntryList {
   pub readonly draw: Draw,
   pub readonly entrants: List<Entrant>,
@@ -68,7 +74,10 @@ pub type EntryList {
 
 pub EntryList is store.Row
 
-pub fn EntryList.new(roster: Roster, draw: Draw, standing_of: fn(Name) -> Standing) -> EntryList {
+// `entered` has the roster's pairs, in its order.
+pub fn EntryList.new(roster: Roster, draw: Draw, take entered: List<Entrant>) -> EntryList {
+  proved require entered.size == roster.entries.size
+    and every at, entrant in entered { entrant.pair == roster.entries[at] }
   require draw.can_hold(roster.held)
 
   // It has the entered pairs and no others, and none is below a pair with fewer points, unless that
@@ -94,56 +103,12 @@ pub fn EntryList.new(roster: Roster, draw: Draw, standing_of: fn(Name) -> Standi
 
   // Each pair has its own two players' standings, and the cutoffs are those that were given.
   claim every entrant in result.entrants {
-    entrant.first == standing_of(entrant.pair.first)
-      and entrant.second == standing_of(entrant.pair.second)
+    (old entered).any(same => entrant.has_standings_of(same))
   }
 
   claim result.draw == draw and result.empty == roster.ungranted()
 
-  var entrants = List<Entrant>()
-  for done, pair in roster.entries {
-    invariant entrants.size == done
-      and every at in 0..done { entrants[at].pair == roster.entries[at] }
-    invariant every entrant in entrants {
-      entrant.first == standing_of(entrant.pair.first)
-        and entrant.second == standing_of(entrant.pair.second)
-    }
-
-    entrants.push(Entrant(pair, standing_of))
-  }
-
-  entrants.sort_by(entrant => -entrant.points())
-  EntryList { draw, entrants: in_sections(entrants, roster, draw), empty: roster.ungranted() }
-}
-
-// Puts pairs that are in order of points into their sections, and marks the wild ones.
-//
-// The main draw has its card holders, and its places that aren't held go to the best of the others.
-// One of those may have a qualifying card, whose place then goes to the next pair. So the pairs
-// without a card always get as many places, in the two sections together, as aren't held.
-fn in_sections(take ranked: List<Entrant>, roster: Roster, draw: Draw) -> List<Entrant> {
-  open = draw.without(roster.held)
-  var main = List<Entrant>(), qualifying = List<Entrant>(), reserves = List<Entrant>()
-  var without_main_card = 0, without_card = 0  // how many of the pairs so far
-  for entrant in take ranked {
-    card = roster.card_of(entrant.pair)
-    if card is some(:main) {
-      main.push(Entrant { ..entrant, is_wild: true })
-    } else if without_main_card < open.main {
-      main.push(entrant)
-    } else if card is some(:qualifying) {
-      qualifying.push(Entrant { ..entrant, is_wild: true })
-    } else if without_card < open.main + open.qualifying {
-      qualifying.push(entrant)
-    } else {
-      reserves.push(entrant)
-    }
-
-    if card is not some(:main) { without_main_card += 1 }
-    if card is none { without_card += 1 }
-  }
-
-  main + qualifying + reserves
+  in_sections(by_points(entered), roster, draw)
 }
 
 spec fn EntryList.is_wild_above(self, higher: Size, lower: Size) -> Bool {

@@ -5,12 +5,14 @@ import ./scoring { Points, Result }
 fn list_of(points: [Points], draw: Draw) -> EntryList {
   var roster = Roster()
   for n in 0..points.size { roster.enter(pair(n)) }
-  EntryList(roster, draw, player => {
+  entered = roster.entries.map(each => Entrant(each, player => {
     n = player[1..].to_int() else panic("not one of these players")
     date = Date { year: 2026, month: 1, day: 1 }
     earned = Result { tournament: "rio", date, partner: "zoe", place: 1, points: points[n] }
     Standing { player, counted: [earned] }
-  })
+  }))
+
+  EntryList(roster, draw, entered)
 }
 
 fn pair(n: Int) -> Pair { Pair("a{n}", "b{n}") }

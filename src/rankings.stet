@@ -1,6 +1,6 @@
 // Derives standings from the saved finishes. No points are saved, so none can be out of date.
 import time { Date }
-import ./entry_list { Draw, EntryList }
+import ./entry_list { Draw, Entrant, EntryList }
 import ./names { Name }
 import ./roster { Finish, Roster }
 import ./scoring { Result, Settings, Standing }
@@ -100,11 +100,33 @@ fn Rankings.result_at(self, name: Name, tournament: Tournament, at: Int, player:
 
 pub fn Rankings.rank(self, roster: Roster, draw: Draw) -> EntryList {
   claim every entrant in result.entrants {
+    entrant.first == @standing(entrant.pair.first)
+      and entrant.second == @standing(entrant.pair.second)
+  }
+
+  claim every entrant in result.entrants {
     is_within_rules(@state, @circuit, @settings, @today, entrant.first)
       and is_within_rules(@state, @circuit, @settings, @today, entrant.second)
   }
 
-  EntryList(roster, draw, player => @standing(player))
+  var entered = List<Entrant>()
+  for done, pair in roster.entries {
+    invariant entered.size == done
+      and every at in 0..done { entered[at].pair == roster.entries[at] }
+    invariant every entrant in entered {
+      entrant.first == @standing(entrant.pair.first)
+        and entrant.second == @standing(entrant.pair.second)
+    }
+
+    invariant every entrant in entered {
+      is_within_rules(@state, @circuit, @settings, @today, entrant.first)
+        and is_within_rules(@state, @circuit, @settings, @today, entrant.second)
+    }
+
+    entered.push(Entrant(pair, player => @standing(player)))
+  }
+
+  EntryList(roster, draw, entered)
 }
 
 // The list that a tournament would have if it were published now.

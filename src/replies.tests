@@ -7,7 +7,8 @@ type FewRows = Int where 1 <= it <= 4
 fn list_without_points(pair_count: Few, draw: Draw) -> EntryList {
   var entered = Roster()
   for n in 0..pair_count { entered.enter(Pair("a{n}", "b{n}")) }
-  EntryList(entered, draw, player => Standing { player, counted: [] })
+  entrants = entered.entries.map(pair => Entrant(pair, player => Standing { player, counted: [] }))
+  EntryList(entered, draw, entrants)
 }
 
 // Reads a section as a client would, going by the text of each reply.

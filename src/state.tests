@@ -1,10 +1,9 @@
 import ./entry_list { EntryList }
 import ./issues { Issue }
-import ./scoring { Standing }
+import ./scoring
 
 fn empty_issue(main: entry_list.DrawSize) -> Issue {
-  list =
-    EntryList(Roster(), Draw { main, qualifying: 0 }, player => Standing { player, counted: [] })
+  list = EntryList(Roster(), Draw { main, qualifying: 0 }, [])
   deadline = Date { year: 2026, month: 6, day: 10 }
   Issue { deadline, list, issued_at: Moment.epoch(), reason: none }
 }

@@ -71,7 +71,12 @@ pub fn apply_all(edit state: State, circuit: Name, all: [Update]) {
   claim if succeeds { apply.calls.size == all.size and apply never failed }
   claim before apply(_, at, update) { at == circuit and all.get(apply.calls.size) == update }
 
-  for update in all { apply(edit state, circuit, update) }
+  for update in all {
+    invariant state.revision(circuit) == (old state).revision(circuit)
+    invariant state.circuits.row(circuit) is not none or identical(state, old state)
+
+    apply(edit state, circuit, update)
+  }
 
   state.raise_revision(circuit)
 }
