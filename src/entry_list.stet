@@ -76,8 +76,7 @@ pub EntryList is store.Row
 
 // `entered` has the roster's pairs, in its order.
 pub fn EntryList.new(roster: Roster, draw: Draw, take entered: List<Entrant>) -> EntryList {
-  proved require entered.size == roster.entries.size
-    and every at, entrant in entered { entrant.pair == roster.entries[at] }
+  proved require are_entries_of(entered, roster)
   require draw.can_hold(roster.held)
 
   // It has the entered pairs and no others, and none is below a pair with fewer points, unless that
@@ -108,7 +107,22 @@ pub fn EntryList.new(roster: Roster, draw: Draw, take entered: List<Entrant>) ->
 
   claim result.draw == draw and result.empty == roster.ungranted()
 
+  // A pair with a card is in that section or a better one, and is wild just if it's in that one.
+  claim every position, entrant in result.entrants {
+    section = result.section_at(position)
+    has_main = roster.cards.has(Card { pair: entrant.pair, section: :main })
+    has_qualifying = roster.cards.has(Card { pair: entrant.pair, section: :qualifying })
+    (section is :main or not has_main)
+      and (section is not :reserve or not has_qualifying)
+      and entrant.is_wild == (has_main or (has_qualifying and section is :qualifying))
+  }
+
   in_sections(by_points(entered), roster, draw)
+}
+
+spec fn are_entries_of(entered: [Entrant], roster: Roster) -> Bool {
+  entered.size == roster.entries.size
+    and every at, entrant in entered { entrant.pair == roster.entries[at] }
 }
 
 spec fn EntryList.is_wild_above(self, higher: Size, lower: Size) -> Bool {
@@ -124,6 +138,11 @@ pub fn EntryList.section_at(self, position: Size) -> Section {
 pub fn EntryList.positions_in(self, section: Section) -> List<Size> {
   spec first_cutoff = min(@draw.main - @empty.main, @entrants.size)
   spec second_cutoff = min(first_cutoff + @draw.qualifying - @empty.qualifying, @entrants.size)
+
+  // No section has more pairs than places, even counting its empty ones.
+  claim section is not :main or result.size + @empty.main <= @draw.main
+  claim section is not :qualifying or result.size + @empty.qualifying <= @draw.qualifying
+
   claim result == match section {
     :main => range_list(0, first_cutoff)
     :qualifying => range_list(first_cutoff, second_cutoff)

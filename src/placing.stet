@@ -170,6 +170,11 @@ fn in_sections(take ranked: List<Entrant>, roster: Roster, draw: Draw) -> EntryL
     }
   }
 
+  claim every at in 0..given.size {
+    result.section_of(given[at].pair)
+      == section_for(cards[at], cards[..at], draw.without(roster.held))
+  }
+
   claim every entrant in result.entrants { given.any(same => entrant.has_standings_of(same)) }
 
   claim every position, entrant in result.entrants {
@@ -213,6 +218,50 @@ fn in_sections(take ranked: List<Entrant>, roster: Roster, draw: Draw) -> EntryL
   }
 
   EntryList { draw, entrants, empty: roster.ungranted() }
+}
+
+// Granting a card never moves any pair to a worse section. The rosters differ as `grant` leaves
+// them.
+pub proof fn a_card_moves_nobody_down(
+  before: Roster,
+  after: Roster,
+  card: Card,
+  draw: Draw,
+  entered: List<Entrant>,
+) {
+  require after.entries == before.entries
+    and after.held == before.held
+    and after.cards == before.cards + [card]
+  require draw.can_hold(before.held) and are_entries_of(entered, before)
+  require by_points(entered) returns _  // as it must, for either list to be drawn up
+
+  spec was = EntryList(before, draw, entered)
+  spec now = EntryList(after, draw, entered)
+  claim every pair in before.entries {
+    was.section_of(pair) is some(from) and now.section_of(pair) is some(to) and Int(to) <= Int(from)
+  }
+
+  spec ranked = by_points(entered)
+  prove is_ranking_of(ranked, before)
+  prove is_ranking_of(ranked, after)
+  spec cards = ranked.map(entrant => before.card_of(entrant.pair))
+  spec more = ranked.map(entrant => after.card_of(entrant.pair))
+  prove every at in 0..ranked.size { cards[at] is none or more[at] == cards[at] }
+  prove every at in 0..ranked.size {
+    Int(section_for(more[at], more[..at], draw.without(before.held)))
+      <= Int(section_for(cards[at], cards[..at], draw.without(before.held)))
+  } by {
+    more_cards_leave_fewer_without(cards[..at], more[..at])
+  }
+
+  prove every at in 0..ranked.size {
+    was.section_of(ranked[at].pair)
+      == section_for(cards[at], cards[..at], draw.without(before.held))
+  }
+
+  prove every at in 0..ranked.size {
+    now.section_of(ranked[at].pair) == section_for(more[at], more[..at], draw.without(before.held))
+  }
 }
 
 // ## Lemmas
@@ -288,4 +337,16 @@ proof fn counted_come_first(placed: [Placed], counts: fn(Placed) -> Bool) {
   claim every at, each in placed { counts(each) == (at < placed.count(counts)) }
 
   if placed.size > 0 { counted_come_first(placed[..placed.size - 1], counts) }
+}
+
+proof fn more_cards_leave_fewer_without(cards: [CardSection?], more: [CardSection?]) {
+  require more.size == cards.size
+  require every at in 0..cards.size { cards[at] is none or more[at] == cards[at] }
+  decreases cards.size
+  claim more.count(card => card is not some(:main)) <= cards.count(card => card is not some(:main))
+  claim more.count(card => card is none) <= cards.count(card => card is none)
+
+  if cards.size > 0 {
+    more_cards_leave_fewer_without(cards[..cards.size - 1], more[..cards.size - 1])
+  }
 }

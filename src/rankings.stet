@@ -137,10 +137,16 @@ pub fn list_for(state: State, circuit: Name, tournament: Tournament) -> EntryLis
   // It has the tournament's own entries and cutoffs.
   claim if succeeds {
     result.draw == tournament.details.draw
+      and result.empty == tournament.roster.ungranted()
       and result.entrants.size == tournament.roster.entries.size
       and every pair in tournament.roster.entries {
         result.entrants.any(entrant => entrant.pair == pair)
       }
+  }
+
+  // It's placed by the tournament's own holds and cards.
+  claim if succeeds {
+    result == on(state, circuit, deadline).rank(tournament.roster, tournament.details.draw)
   }
 
   // Each player has their standing at the deadline, under the circuit's own settings.
