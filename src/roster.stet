@@ -96,7 +96,7 @@ pub fn Roster.enter(edit self, pair: Pair) {
   claim succeeds
     == (old @allows(pair) and not (old @entries).has(pair) and old @entries.size < max_pairs)
   claim @entries == if succeeds { old @entries + [pair] } else { old @entries }
-  claim @finishes == old @finishes
+  claim @finishes == old @finishes and @held == old @held and @cards == old @cards
 
   if @entries.has(pair) { fail Rejection.exists }
   @check_no_other_partner(pair)
@@ -109,6 +109,9 @@ pub fn Roster.withdraw(edit self, pair: Pair) {
   claim succeeds == (old @entries).has(pair)
   claim @entries == (old @entries).filter(entry => entry != pair)
   claim @finishes == old @finishes
+
+  // It loses its card, whose place stays held.
+  claim @cards == (old @cards).filter(card => card.pair != pair) and @held == old @held
 
   at = @entries.find(pair) else fail Rejection.no_entry
   _ = @entries.remove(at)
@@ -132,6 +135,11 @@ pub fn Roster.enter_in_place_of_others(edit self, pair: Pair) {
   claim if old @finishes.is_empty() and others.size < max_pairs { succeeds }
   claim @finishes == old @finishes
 
+  // Just the pairs that are still entered keep their cards.
+  claim @held == old @held and every card: Card {
+    @cards.has(card) == ((old @cards).has(card) and @entries.has(card.pair))
+  }
+
   if @entries.has(pair) { return }
   @entries.retain(entry => not entry.overlaps(pair))
   @cards.retain(card => not card.pair.overlaps(pair))
@@ -141,6 +149,8 @@ pub fn Roster.enter_in_place_of_others(edit self, pair: Pair) {
 // ## Wild cards
 
 pub fn Roster.card_of(self, pair: Pair) -> CardSection? {
+  claim every section: CardSection { (result == section) == @cards.has(Card { pair, section }) }
+
   @cards.first_where(card => card.pair == pair)?.section
 }
 
@@ -150,10 +160,20 @@ fn Roster.granted(self, section: CardSection) -> Int {
 
 // The held places that no card has taken.
 pub fn Roster.ungranted(self) -> Held {
+  claim result.main + @cards.count(card => card.section is :main) == @held.main
+  claim result.qualifying + @cards.count(card => card.section is :qualifying) == @held.qualifying
+
   Held { main: @held.main - @granted(:main), qualifying: @held.qualifying - @granted(:qualifying) }
 }
 
 pub fn Roster.hold(edit self, held: Held) {
+  // Any numbers will do that leave each card its place.
+  claim succeeds
+    == (held.main >= (old @cards).count(card => card.section is :main)
+      and held.qualifying >= (old @cards).count(card => card.section is :qualifying))
+  claim @held == if succeeds { held } else { old @held }
+  claim @entries == old @entries and @finishes == old @finishes and @cards == old @cards
+
   if held.main < @granted(:main) or held.qualifying < @granted(:qualifying) {
     fail Rejection.bad_hold
   }
@@ -162,6 +182,15 @@ pub fn Roster.hold(edit self, held: Held) {
 }
 
 pub fn Roster.grant(edit self, card: Card) {
+  // An entered pair without a card can always have an ungranted place.
+  spec free = (old self).ungranted()
+  claim succeeds
+    == ((old @entries).has(card.pair)
+      and (old @cards).all(other => other.pair != card.pair)
+      and (if card.section is :main { free.main } else { free.qualifying }) > 0)
+  claim @cards == if succeeds { old @cards + [card] } else { old @cards }
+  claim @entries == old @entries and @finishes == old @finishes and @held == old @held
+
   if not @entries.has(card.pair) { fail Rejection.no_entry }
   if @card_of(card.pair) is not none { fail Rejection.exists }
   places = if card.section is :main { @held.main } else { @held.qualifying }
@@ -170,6 +199,11 @@ pub fn Roster.grant(edit self, card: Card) {
 }
 
 pub fn Roster.revoke(edit self, pair: Pair) {
+  // Any card can be taken back, and its pair keeps its place in line.
+  claim succeeds == (old @cards).any(card => card.pair == pair)
+  claim @cards == (old @cards).filter(card => card.pair != pair)
+  claim @entries == old @entries and @finishes == old @finishes and @held == old @held
+
   if @card_of(pair) is none { fail Rejection.no_card }
   @cards.retain(card => card.pair != pair)
 }

@@ -16,13 +16,16 @@ pub type Trial {
 pub type Experiment = try_pair(Pair) | drop_pair(Pair) | reset
 
 pub fn open(state: Frozen<State>, circuit: Name, name: Name) -> Trial {
-  // It starts with the tournament's saved entries and cutoffs, on a snapshot of its deadline.
+  // It starts with the tournament's saved entries, cutoffs, holds and cards, on a snapshot of its
+  // deadline.
   claim if succeeds {
     state.tournaments.row((circuit, name)) is some(tournament)
       and identical(result.snapshot.state, state)
       and result.snapshot.circuit == circuit
       and result.snapshot.date == tournament.details.deadline
       and result.saved.entries == tournament.roster.entries
+      and result.saved.held == tournament.roster.held
+      and result.saved.cards == tournament.roster.cards
       and result.tried == result.saved
       and result.list == rankings.on(state, circuit, tournament.details.deadline)
         .rank(result.tried, tournament.details.draw)

@@ -113,6 +113,7 @@ pub fn apply(edit state: State, circuit: Name, update: Update) {
         and added.details == details
         and added.roster.entries.is_empty()
         and added.roster.finishes.is_empty()
+        and added.roster.held == roster.nothing_held
       :set_settings(_) | :at_tournament(_, _) => true
     }
   }
@@ -169,6 +170,16 @@ fn updated(state: State, circuit: Name, name: Name, update: TournamentUpdate) ->
           was.roster.finishes.map(each => if each.pair == finish.pair { finish } else { each })
         :void(pair) => was.roster.finishes.filter(each => each.pair != pair)
         else => was.roster.finishes
+      }
+  }
+
+  // Only these updates change the holds and the cards, so an amendment keeps both.
+  claim if succeeds and state.tournaments.row((circuit, name)) is some(was) {
+    result.roster.held == if update is :hold(held) { held } else { was.roster.held }
+      and result.roster.cards == match update {
+        :grant(card) => was.roster.cards + [card]
+        :revoke(pair) | :withdraw(pair) => was.roster.cards.filter(card => card.pair != pair)
+        else => was.roster.cards
       }
   }
 
