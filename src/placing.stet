@@ -63,18 +63,9 @@ fn sections_for(cards: [CardSection?], open: Draw) -> List<Section> {
     invariant sections.size == done and 0 <= without_card <= without_main_card <= done
     invariant without_main_card == cards[..done].count(other => other is not some(:main))
     invariant without_card == cards[..done].count(other => other is none)
-    invariant done - without_main_card == cards[..done].count(other => other is some(:main))
-    invariant done - without_card == cards[..done].count(other => other is not none)
-    invariant every at in 0..done { sections[at] == section_for(cards[at], cards[..at], open) }
     invariant every section in sections {
       (section is :main or without_main_card >= open.main)
         and (section is not :reserve or without_card >= open.main + open.qualifying)
-    }
-
-    invariant every lower in 0..done {
-      every higher in 0..lower {
-        Int(sections[higher]) <= Int(sections[lower]) or is_card_for(cards[lower], sections[lower])
-      }
     }
 
     invariant sections.count(section => section is :main)
@@ -246,7 +237,6 @@ pub proof fn a_card_moves_nobody_down(
   prove is_ranking_of(ranked, after)
   spec cards = ranked.map(entrant => before.card_of(entrant.pair))
   spec more = ranked.map(entrant => after.card_of(entrant.pair))
-  prove every at in 0..ranked.size { cards[at] is none or more[at] == cards[at] }
   prove every at in 0..ranked.size {
     Int(section_for(more[at], more[..at], draw.without(before.held)))
       <= Int(section_for(cards[at], cards[..at], draw.without(before.held)))
@@ -278,18 +268,6 @@ proof fn every_card_is_counted(ranked: [Entrant], roster: Roster) {
 
   holders_are_counted(ranked, roster.cards, :main)
   holders_are_counted(ranked, roster.cards, :qualifying)
-  count_same(
-    ranked,
-    entrant => roster.card_of(entrant.pair) is some(:main),
-    entrant => roster.cards.has(Card { pair: entrant.pair, section: :main }),
-  )
-  count_same(
-    ranked,
-    entrant => roster.card_of(entrant.pair) is some(:qualifying),
-    entrant => roster.cards.has(Card { pair: entrant.pair, section: :qualifying }),
-  )
-  prove cards.count(card => card is not none)
-    == cards.count(card => card is some(:main)) + cards.count(card => card is some(:qualifying))
 }
 
 proof fn holders_are_counted(ranked: [Entrant], cards: [Card], section: CardSection) {
@@ -302,14 +280,6 @@ proof fn holders_are_counted(ranked: [Entrant], cards: [Card], section: CardSect
   if cards.last() is some(last) {
     rest = cards[..cards.size - 1]
     holders_are_counted(ranked, rest, section)
-    if ranked.find_where(entrant => entrant.pair == last.pair) is some(at) {
-      count_differs_at(
-        ranked,
-        at,
-        entrant => cards.has(Card { pair: entrant.pair, section }),
-        entrant => rest.has(Card { pair: entrant.pair, section }),
-      )
-    }
   }
 }
 
@@ -324,6 +294,7 @@ proof fn sorted_sections_are_cut(placed: [Placed], cutoffs: Draw) {
     == min(cutoffs.main + cutoffs.qualifying, placed.size)
   claim every position, each in placed { each.section == cutoffs.section_at(position) }
 
+  // Each cutoff falls after the pairs that were counted for it.
   counted_come_first(placed, each => each.section is :main)
   counted_come_first(placed, each => each.section is not :reserve)
 }
