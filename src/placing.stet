@@ -145,6 +145,7 @@ fn place(take ranked: List<Entrant>, roster: Roster, draw: Draw) -> List<Placed>
   placed
 }
 
+// Lists the ranked pairs by section. The sort is stable, so each section stays in order of rank.
 fn in_sections(take ranked: List<Entrant>, roster: Roster, draw: Draw) -> EntryList {
   proved require is_ranking_of(ranked, roster)
   require draw.can_hold(roster.held)

@@ -46,6 +46,12 @@ pub fn moves(
   }
 
   reach = Reach(before, after, circuit, made)
+
+  // The reach covers the changed results of every tournament, and not just of those it names.
+  prove if is_explained {
+    every name: Name { reach.has_changes_at(before, after, (circuit, name)) }
+  }
+
   var found = List<Move>()
   for row in before.tournaments.all().under(circuit) {
     invariant every name: Name {
