@@ -80,7 +80,8 @@ had open, including a transaction. `QUIT` closes the connection.
 | `INFO` | a grade and its scale. The settings follow `OK` |
 | `TOURNAMENTS` | name, grade, deadline, last day, sizes of the main draw and of qualifying, issues so far |
 | `FINISHES tournament` | place, pair, each player's points |
-| `CHANGES tournament` | a pair that a reissue would move, from, to. `differs=yes` means that a reissue would change something, if only points |
+| `WILDCARDS tournament` | a pair with a card, in order of entry, and the card's section. The places held follow `OK` |
+| `CHANGES tournament` | a pair that a reissue would move, from, to. `differs=yes` means that a reissue would change something, if only points, a `wild` mark or `held=` |
 
 The other questions are about the one thing that the session has open. Later commits don't change it.
 If a request to open another is refused, nothing is left open.
@@ -94,7 +95,7 @@ If a request to open another is refused, nothing is left open.
 | Request | Each row |
 |-|-|
 | `RANKINGS [skip [count]]` | rank, player, points |
-| `LIST section [skip [count]]` | position, pair, points |
+| `LIST section [skip [count]]` | position, pair, points, and `wild` for a wild pair |
 | `POINTS player`, `PAIR pair` | a counted result: player, tournament, date, partner, place, points |
 | `TRY pair`, `DROP pair`, `RESET` | a pair that this moves, from, to |
 
@@ -116,6 +117,8 @@ that a script can't save all but its bad line. A commit is confirmed once it's o
 | `ENTER tournament pair`, `WITHDRAW tournament pair` | Change its entries |
 | `FINISH tournament pair place` | Record a finish |
 | `CORRECT tournament pair place` †, `VOID tournament pair` † | Change or remove one |
+| `HOLD tournament main qualifying` † | Set how many of each section's places are for wild cards. Both start at 0 |
+| `GRANT tournament pair section` †, `REVOKE tournament pair` † | Give an entered pair a card for `main` or `qualifying`, or take it back |
 | `PREVIEW` | List every pair that the transaction would take across a cutoff, at any tournament |
 
 † These are corrections, and reply with a preview. Its rows are: tournament, pair, from, to, and the
@@ -128,6 +131,24 @@ one that it was sent, `COMMIT` replies `ERR stale` in the same way.
 
 Outside a transaction, `PUBLISH tournament` saves its list as issue 1, and
 `REISSUE tournament number reason…` follows that issue with the next.
+
+### Wild cards
+A held place stays empty until it's granted, or released by `HOLD`. The other places are filled in the
+main draw and then in qualifying: first with that section's card holders who aren't yet placed, and then
+with the best remaining pairs. So a pair with a qualifying card can reach the main draw on points. It
+keeps the card, and its qualifying place goes to the next pair. Each section is in order of points and
+then of entry, and an empty place has no row or position.
+
+A pair is wild if it holds a card for the section that it's in, needed or not. Its `PAIR` reply then ends
+in `wild=yes`. While held places are ungranted, `OPEN` and `ISSUE` give their number as `held=N`. An issue
+keeps the marks and empty places that it was published with.
+
+`GRANT` is refused with `no_entry`, then `exists` if the pair has a card there, and then `full` if the
+section has no ungranted held place. `REVOKE` is refused with `no_card`. `AMEND` keeps holds and cards, and
+it or `HOLD` gets `ERR bad_hold` if a section would hold more places than it has, or fewer than its cards.
+
+A card belongs to one entry. A pair that withdraws loses it for good, and its place is ungranted again. A
+trial starts with the saved holds and cards, and a pair that it takes out loses its card until `RESET`.
 
 ### Errors and limits
 src/rejection.stet lists the refusals. After `ERR not_saved` nothing was saved. After `ERR unconfirmed`
@@ -150,8 +171,9 @@ A circuit may have 50,000 players, 5,000 tournaments and 1,000 grades, and count
 and points to 1,000,000. A line may have 4,096 bytes. A snapshot or an issue stays open for four hours.
 
 A transaction may have 10,000 updates, as long as the tournaments that it changes come to under 64 MB,
-or about 1,000 full ones. A larger one may get `ERR not_saved`, so split it. Saving that much, or
-publishing a list whose players each have thousands of results, holds up other writes for a few seconds.
+or about 1,000 full ones (900 if every pair has a card). A larger one may get `ERR not_saved`, so split it.
+Saving that much, or publishing a list whose players each have thousands of results, holds up other writes
+for a few seconds.
 Committing a finish ranks each published list that it could count for. If the circuit changes meanwhile,
 that's done again while other writes wait: 13 s for 20 full lists whose players each have 700 results.
 
@@ -173,9 +195,16 @@ They start from a parsed request. The numbers are those of the rules in NOTES.md
 - **One pair each (3).** Nobody is in two pairs among a tournament's entries and finishes, in a trial or on
   a list. A roster always takes two free players while there's room, and any entry or finish can be taken
   back. Entering, withdrawing, finishing, correcting and voiding leave the other pairs as they were, in order.
-- **Order (4).** A list has all the entered pairs and no others, by points and then in order of entry, with
-  the tournament's own cutoffs. Following `next` through the three sections, at any one page size, reaches
-  each position once. Turning those into rows of text is only tested.
+- **Order (4).** A list has all the entered pairs and no others, by points and then in order of entry, except
+  that a wild pair may be above those in a worse section. Its cutoffs are the tournament's own, less the
+  ungranted places. Following `next` through the three sections, at any one page size, reaches each position
+  once. Turning those into rows of text is only tested.
+- **Wild cards (10).** A pair with a card is listed in that section or a better one, and is marked wild just
+  if it's in that one. No section has more pairs than places, even counting its empty ones. With the same
+  entries, points and holds, one more card moves no pair to a worse section. Each card belongs to an entered
+  pair that has no other, and no section has more cards than held places. Only `HOLD` changes a tournament's
+  holds, and only `GRANT`, `REVOKE` and `WITHDRAW` its cards. A trial starts with both, and a pair that leaves
+  a roster loses its card. Which refusal a request gets, and what `WILDCARDS` and `CHANGES` say, is only tested.
 - **Published lists (5).** No change alters or removes an issue, and only `PUBLISH` and `REISSUE` add one.
   A first publication is always accepted, and so is a reissue that names the latest issue while there's
   room, unless saving fails. The list that's then in force is the one derived from the saved data, and
@@ -207,6 +236,7 @@ They start from a parsed request. The numbers are those of the rules in NOTES.md
   revisions go up.
 - Each result that the index finds is checked to be that player's, at that circuit. The proof of counting
   relies on this. If it isn't, the connection ends and nothing is saved.
+- No tournament holds more places than it has. `HOLD` and `AMEND` refuse that, and its type checks it again.
 
 ## What's only tested
 - That each of a player's results is found once, against a plain search of the saved finishes. Whole lists
@@ -220,10 +250,11 @@ They start from a parsed request. The numbers are those of the rules in NOTES.md
 - That other clients get the same replies whether or not an official has tried pairings. Timing isn't compared.
 - That the rankings have every player, with shared ranks, and that a view closes after four hours, or when
   a request to open another is refused.
+- That data from before there were wild cards opens with its issues intact, by test/old_data.py.
 - Parsing, and the text of replies and their sending. test/largest.py runs the built server at its quotas.
 
 ## The code
-- **The rules,** which do no input or output: scoring, roster, entry_list and paging.
+- **The rules,** which do no input or output: scoring, roster, entry_list with its part placing, and paging.
 - **Saved data:** state and issues are the tables, updates changes them, and rankings and preview derive from them.
 - **A session:** transaction, publishing and access for officials, and view, snapshot and trial for anyone.
 - **The wire:** talk runs a connection, protocol parses its lines, and replies words the answers.
