@@ -204,7 +204,7 @@ They start from a parsed request. The numbers are those of the rules in NOTES.md
   entries, points and holds, one more card moves no pair to a worse section. Each card belongs to an entered
   pair that has no other, and no section has more cards than held places. Only `HOLD` changes a tournament's
   holds, and only `GRANT`, `REVOKE` and `WITHDRAW` its cards. A trial starts with both, and a pair that leaves
-  a roster loses its card. Which refusal a request gets, and what `WILDCARDS` and `CHANGES` say, is only tested.
+  a roster loses its card. Which refusal a request gets, and what `WILDCARDS` and `CHANGES` say, are only tested.
 - **Published lists (5).** No change alters or removes an issue, and only `PUBLISH` and `REISSUE` add one.
   A first publication is always accepted, and so is a reissue that names the latest issue while there's
   room, unless saving fails. The list that's then in force is the one derived from the saved data, and

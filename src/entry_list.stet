@@ -106,18 +106,22 @@ pub fn EntryList.new(roster: Roster, draw: Draw, take entered: List<Entrant>) ->
   }
 
   claim result.draw == draw and result.empty == roster.ungranted()
+  claim result.honors_cards_of(roster)
 
-  // A pair with a card is in that section or a better one, and is wild just if it's in that one.
-  claim every position, entrant in result.entrants {
-    section = result.section_at(position)
+  in_sections(by_points(entered), roster, draw)
+}
+
+// Whether each pair with a card is in that section or a better one, and is wild just if it's in
+// that one.
+pub spec fn EntryList.honors_cards_of(self, roster: Roster) -> Bool {
+  every position, entrant in @entrants {
+    section = @section_at(position)
     has_main = roster.cards.has(Card { pair: entrant.pair, section: :main })
     has_qualifying = roster.cards.has(Card { pair: entrant.pair, section: :qualifying })
     (section is :main or not has_main)
       and (section is not :reserve or not has_qualifying)
       and entrant.is_wild == (has_main or (has_qualifying and section is :qualifying))
   }
-
-  in_sections(by_points(entered), roster, draw)
 }
 
 spec fn are_entries_of(entered: [Entrant], roster: Roster) -> Bool {

@@ -99,6 +99,9 @@ fn Rankings.result_at(self, name: Name, tournament: Tournament, at: Int, player:
 }
 
 pub fn Rankings.rank(self, roster: Roster, draw: Draw) -> EntryList {
+  claim result.draw == draw
+    and result.empty == roster.ungranted()
+    and result.honors_cards_of(roster)
   claim every entrant in result.entrants {
     entrant.first == @standing(entrant.pair.first)
       and entrant.second == @standing(entrant.pair.second)
