@@ -1,7 +1,7 @@
 # Notes
 
 ## Open questions
-None.
+- `REPLACE` doesn't say what happens if the substitute already has a pair at that tournament, or if the old pair already has a finish there. Either would put a player in two pairs, so rule 3 wins and it gets `ERR taken`. Should a pair that has finished be replaceable? For now its finish has to be voided first.
 
 ## Rules that must always hold
 1. A player's counted results are their best ones within the circuit's rolling period, and no more of them than the circuit allows.
@@ -14,6 +14,8 @@ None.
 8. No finish is saved that takes a pair across a cutoff at a tournament with a published list, until its official has been shown that pair.
 9. Visitors never hold the places kept for officials.
 10. A pair with a card is listed in that section or a better one, no section has more pairs than places, and granting a card never moves any pair to a worse section.
+11. A replacement keeps the entry's place in the order of entry, and its wild card.
+12. A replacement changes no other entry, and nobody's results.
 
 ## Other rules
 - A result is dated by its tournament's last day, and counts on that day and the `days` - 1 after it. So one that ends on an entry deadline counts for that list.
@@ -21,7 +23,9 @@ None.
 - Of a player's results with equal points, the later one counts first. On one day it's the lower finish, and then the partner and the tournament whose names sort last.
 - Players with equal points share a rank. The rankings include registered players who have none.
 - A tie between pairs goes to the earlier entry, unless a card puts the later one in a better section. A pair that withdraws and enters again goes behind those it's tied with, and so does a trial pair.
-- A pair can finish without having entered, and pairs can share a place. To finish with another partner than the one entered, a player has to withdraw first.
+- A pair can finish without having entered, and pairs can share a place. To finish with another partner than the one entered, a player has to withdraw first, or have that partner replaced.
+- Replacing a player with their own partner gets `ERR same_player`, since a pair is two different players.
+- `REPLACE` goes by the pair that the leaving player is in at the commit, even if another official has changed their partner since it was sent.
 - `GRANT` and `REVOKE` don't ask whether the players are registered, so a misspelled name gets `ERR no_entry` or `ERR no_card`. The section may be in either case.
 - A qualifying card that its pair doesn't need still counts as granted, so `GRANT` can't give its place to another pair, and `HOLD` can't release it.
 - `CHANGES` compares the marks, and each section's size and empty places. So it says `differs=yes` if an empty place has gone to the other section, even where no row or `held=` would change. Holds and cards that leave all of those as they were make no difference.
@@ -29,7 +33,7 @@ None.
 - `SETTINGS best days` applies to every date. Published lists keep what they had.
 - A preview compares each list as it would be derived without the transaction and with it, at every tournament, even one that has been played.
 - A preview needn't be acknowledged. It's sent before its transaction is saved, but a script can send `COMMIT` without reading it.
-- A preview leaves out a pair that the transaction itself enters or withdraws, but lists those that it shifts.
+- A preview leaves out a pair that the transaction itself enters or withdraws, and the old and new pairs of a replacement, but lists those that it shifts.
 - A preview is out of date if any of its columns would now differ, even just the published section.
 - A commit with a correction also gets `ERR stale` if another of the circuit's transactions is saved, or any of its lists is published or reissued, while it's being checked. One with a finish and no correction is checked again instead, on the data that it would be saved on.
 - Reads don't see the session's own open transaction.
