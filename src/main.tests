@@ -1254,6 +1254,171 @@ test "when two officials want one held place at once, only one gets it" {
   })
 }
 
+// ## Replacements
+
+// Starts the server with five pairs entered at "rome", of which two are tied. Kim and lou have 60
+// points each and zoe has none, and those three aren't entered.
+//
+//     main        ana bea 200
+//     main        cat dee 120
+//     qualifying  eva fay 120
+//     qualifying  gia hal 80
+//     reserve     ida joy 0
+fn with_substitutes(scenario: fn()) {
+  with_server(() => {
+    expect send("official", "USE tour {tour_token}") == "OK"
+    commit(
+      "official",
+      """
+        SETTINGS 4 365
+        GRADE open 1:100 2:80 3:60 5:40
+        PLAYER ana bea cat dee eva fay gia hal ida joy kim lou zoe
+        TOURNAMENT doha open 2026-02-10 2026-03-01 16 8
+        FINISH doha ana bea 1
+        FINISH doha cat dee 3
+        FINISH doha eva fay 3
+        FINISH doha kim lou 3
+        FINISH doha gia hal 5
+        TOURNAMENT rome open 2026-06-10 2026-07-01 2 2
+        ENTER rome ana bea
+        ENTER rome cat dee
+        ENTER rome eva fay
+        ENTER rome gia hal
+        ENTER rome ida joy
+        """,
+    )
+    expect send("fan", "USE tour") == "OK"
+    scenario()
+  })
+}
+
+// Expects the list of `with_substitutes`, with this pair in the place of cat and dee.
+fn expect_in_second_place(pair: Str) {
+  expect send("fan", "OPEN rome\n{whole_list}") == """
+    OK date=2026-06-10 main=2 qualifying=2 reserve=1
+    * 1 ana bea 200
+    * 2 {pair} 120
+    OK total=2
+    * 3 eva fay 120
+    * 4 gia hal 80
+    OK total=2
+    * 5 ida joy 0
+    OK total=1
+    """
+}
+
+test "a pair with a substitute stays ahead of those it's tied with, and results don't move" {
+  with_substitutes(() => {
+    expect send("official", "BEGIN\nREPLACE rome cat kim\nCOMMIT") == "OK\nOK\nOK"
+    expect_in_second_place("dee kim")
+    expect send("fan", "PAIR kim dee\nPOINTS cat") == """
+      * dee doha 2026-03-01 cat 3 60
+      * kim doha 2026-03-01 lou 3 60
+      OK points=120 position=2 section=main
+      * cat doha 2026-03-01 dee 3 60
+      OK points=60
+      """
+  })
+}
+
+test "a replacement after publication needs no preview, and leaves the published list alone" {
+  with_substitutes(() => {
+    expect send("official", "PUBLISH rome\nBEGIN\nREPLACE rome ana zoe\nCOMMIT")
+      == "OK issue=1\nOK\nOK\nOK"
+    expect send("fan", "CHANGES rome") == """
+      * eva fay qualifying main
+      * bea zoe out qualifying
+      * ana bea main out
+      OK total=3 issue=1 differs=yes
+      """
+    expect send("fan", "OPEN rome\nLIST qualifying")
+      .ends_with("\n* 3 bea zoe 100\n* 4 gia hal 80\nOK total=2")
+    expect send("fan", "ISSUE rome\nLIST main")
+      .ends_with("\n* 1 ana bea 200\n* 2 cat dee 120\nOK total=2")
+  })
+}
+
+test "a card goes with its entry to the new pair, and survives a restart" {
+  with_substitutes(() => {
+    commit("official", last_pair_is_wild)
+    commit("official", "REPLACE rome ida zoe")
+    power_loss()
+    start([])
+    expect send("later", "USE tour {tour_token}\nWILDCARDS rome")
+      == "OK\n* joy zoe main\nOK total=1 main=1 qualifying=0"
+    expect send("later", "OPEN rome\nLIST main")
+      .ends_with("\n* 1 ana bea 200\n* 2 joy zoe 0 wild\nOK total=2")
+    expect send("later", "BEGIN\nREVOKE rome ida joy") == "OK\nERR no_card"
+  })
+}
+
+test "both players can be replaced, and are then free to enter again" {
+  with_substitutes(() => {
+    commit("official", "REPLACE rome cat kim\nREPLACE rome dee lou\nENTER rome cat dee")
+    expect send("fan", "OPEN rome\nLIST main\nLIST qualifying").ends_with("""
+      * 1 ana bea 200
+      * 2 kim lou 120
+      OK total=2
+      * 3 eva fay 120
+      * 4 cat dee 120
+      OK total=2
+      """)
+  })
+}
+
+test "a preview of a replacement lists just the pairs that it shifts" {
+  with_substitutes(() => {
+    expect send("official", "BEGIN\nREPLACE rome ana zoe\nPREVIEW\nROLLBACK")
+      == "OK\nOK\n* rome eva fay qualifying main unpublished\nOK total=1\nOK"
+    expect_in_second_place("cat dee")
+  })
+}
+
+test "a replacement takes a transaction, and two registered players of whom the first is entered" {
+  with_substitutes(() => {
+    expect send("official", "REPLACE rome cat kim") == "ERR no_transaction"
+    expect_refusals([
+      ("REPLACE rome cat", "arguments"),
+      ("REPLACE rome cat kim lou", "arguments"),
+      ("REPLACE rome cat Kim", "bad_name"),
+      ("REPLACE rome kim kim", "same_player"),
+      ("REPLACE oslo nobody nobody", "same_player"),
+      ("REPLACE oslo cat kim", "no_tournament"),
+      ("REPLACE oslo cat nobody", "no_tournament"),
+      ("REPLACE rome cat nobody", "no_player"),
+      ("REPLACE rome nobody kim", "no_player"),
+      ("REPLACE rome kim nobody", "no_player"),
+      ("REPLACE rome kim lou", "no_entry"),
+      ("REPLACE rome kim ana", "no_entry"),
+      ("REPLACE doha cat zoe", "no_entry"),
+    ])
+  })
+}
+
+test "a replacement puts nobody in two pairs, or twice in one" {
+  with_substitutes(() => {
+    commit("official", "FINISH rome ana bea 1\nFINISH rome kim lou 2")
+    expect_refusals([
+      ("REPLACE rome cat dee", "same_player"),
+      ("REPLACE rome cat eva", "taken"),  // Eva is entered with fay.
+      ("REPLACE rome cat kim", "taken"),  // Kim finished with lou.
+      ("REPLACE rome ana zoe", "taken"),  // Bea finished with ana.
+    ])
+    commit("official", "VOID rome ana bea")
+    commit("official", "REPLACE rome ana zoe\nFINISH rome bea zoe 1")
+  })
+}
+
+test "a player can be replaced at a full tournament" {
+  with_substitutes(() => {
+    entries = List.filled_by(256, n => "PLAYER a{n + 1} b{n + 1}\nENTER oslo a{n + 1} b{n + 1}")
+    commit("official", "TOURNAMENT oslo open 2026-06-10 2026-07-01 32 32\n{entries.join("\n")}")
+    commit("official", "REPLACE oslo a1 zoe")
+    expect send("fan", "OPEN oslo\nLIST main 0 1")
+      == "OK date=2026-06-10 main=32 qualifying=32 reserve=192\n* 1 b1 zoe 0\nOK total=32 next=1"
+  })
+}
+
 // ## Against a model
 
 // Starts the server with a random season, in which enough has happened for pairs to cross cutoffs.

@@ -134,6 +134,7 @@ fn parse_update(verb: Str, arguments: [Str]) -> Update {
     }
     "ENTER" => at_tournament(arguments, rest => :enter(pair(rest)))
     "WITHDRAW" => at_tournament(arguments, rest => :withdraw(pair(rest)))
+    "REPLACE" => at_tournament(arguments, replacement)
     "FINISH" => at_tournament(arguments, rest => :finish(finish(rest)))
     "CORRECT" => at_tournament(arguments, rest => :correct(finish(rest)))
     "VOID" => at_tournament(arguments, rest => :void(pair(rest)))
@@ -197,6 +198,13 @@ fn only_name(words: [Str]) -> Name {
 fn pair(words: [Str]) -> Pair {
   [one, other] = words else fail Rejection.arguments
   Pair(name(one), name(other))
+}
+
+fn replacement(words: [Str]) -> TournamentUpdate {
+  [one, other] = words else fail Rejection.arguments
+  (leaving, joining) = (name(one), name(other))
+  if leaving == joining { fail Rejection.same_player }
+  :replace(leaving, joining)
 }
 
 fn finish(words: [Str]) -> Finish {

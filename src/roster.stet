@@ -118,6 +118,22 @@ pub fn Roster.withdraw(edit self, pair: Pair) {
   @cards.retain(card => card.pair != pair)
 }
 
+// Changes one player of an entry, which keeps its place in line and its card.
+pub fn Roster.replace(edit self, leaving: Name, joining: Name) {
+  at = @entries.find_where(entry => entry.has(leaving)) else fail Rejection.no_entry
+  was = @entries[at]
+  pair = Pair(if was.first == leaving { was.second } else { was.first }, joining)
+
+  // If the old pair has a finish here, the player who stays would be in two pairs.
+  if @entries.any(entry => entry.has(joining))
+      or @finishes.any(finish => finish.pair.overlaps(pair)) {
+    fail Rejection.taken
+  }
+
+  if @cards.find_where(card => card.pair == was) is some(held) { @cards[held].pair = pair }
+  @entries[at] = pair
+}
+
 // Enters a pair, and withdraws any others that its players were in.
 pub fn Roster.enter_in_place_of_others(edit self, pair: Pair) {
   claim if succeeds { @entries.has(pair) }

@@ -21,6 +21,7 @@ pub type Update =
 pub type TournamentUpdate =
   | enter(Pair)
   | withdraw(Pair)
+  | replace(leaving: Name, joining: Name)
   | finish(Finish)
   | correct(Finish)
   | void(Pair)
@@ -35,7 +36,7 @@ pub fn Update.is_correction(self) -> Bool {
     :set_settings(_) | :at_tournament(_, :correct(_) | :void(_) | :amend(_)) => true
     :at_tournament(_, :hold(_) | :grant(_) | :revoke(_)) => true
     :add_grade(_, _) | :add_players(_) | :add_tournament(_, _) => false
-    :at_tournament(_, :enter(_) | :withdraw(_) | :finish(_)) => false
+    :at_tournament(_, :enter(_) | :withdraw(_) | :replace(_, _) | :finish(_)) => false
   }
 }
 
@@ -190,6 +191,11 @@ fn updated(state: State, circuit: Name, name: Name, update: TournamentUpdate) ->
       tournament.roster.enter(pair)
     }
     :withdraw(pair) => tournament.roster.withdraw(pair)
+    :replace(leaving, joining) => {
+      state.check_player(circuit, leaving)
+      state.check_player(circuit, joining)
+      tournament.roster.replace(leaving, joining)
+    }
     :finish(finish) => {
       state.check_pair(circuit, finish.pair)
       tournament.roster.record(finish)
