@@ -1419,6 +1419,57 @@ test "a player can be replaced at a full tournament" {
   })
 }
 
+const with_kim = "REPLACE rome cat kim"
+
+// Has the two officials each begin a transaction with one update.
+fn begin_both(mine: Str, theirs: Str) {
+  expect send("official", "BEGIN\n{mine}") == "OK\nOK"
+  expect send("colleague", "USE tour {second_token}\nBEGIN\n{theirs}") == "OK\nOK\nOK"
+}
+
+test "of two officials who replace the same player, the second is refused at the commit" {
+  with_substitutes(() => {
+    begin_both(with_kim, "REPLACE rome cat lou")
+    expect send("official", "COMMIT") == "OK"
+    expect send("colleague", "COMMIT") == "ERR no_entry"
+    expect_in_second_place("dee kim")
+  })
+}
+
+test "two officials can each replace one of a pair's players at once" {
+  with_substitutes(() => {
+    begin_both(with_kim, "REPLACE rome dee lou")
+    replies =
+      simulate(only: [], () => tasks.map(["official", "colleague"], who => send(who, "COMMIT")))
+    expect replies == ["OK", "OK"]
+    expect_in_second_place("kim lou")
+  })
+}
+
+test "when two officials want one substitute at once, only one gets them" {
+  (theirs, refusal) = each(
+    ("REPLACE rome eva kim", "ERR taken"),
+    ("ENTER rome kim lou", "ERR taken"),
+    ("REPLACE rome dee kim", "ERR same_player"),
+  )
+  with_substitutes(() => {
+    begin_both(with_kim, theirs)
+    replies =
+      simulate(only: [], () => tasks.map(["official", "colleague"], who => send(who, "COMMIT")))
+    expect replies.sorted() == [refusal, "OK"]
+    expect send("fan", "OPEN rome\n{whole_list}").count("kim") == 1
+  })
+}
+
+test "beside a correction or a late finish, the pairs that a replacement shifts have to be shown" {
+  other = each("CORRECT doha gia hal 6", "FINISH doha ida joy 5")
+  with_substitutes(() => {
+    expect not send("official", "PUBLISH rome\nBEGIN\n{other}").contains("ERR")
+    expect send("official", "REPLACE rome ana zoe\nCOMMIT\nPREVIEW\nCOMMIT")
+      == "OK\nERR stale\n* rome eva fay qualifying main qualifying\nOK total=1\nOK"
+  })
+}
+
 // ## Against a model
 
 // Starts the server with a random season, in which enough has happened for pairs to cross cutoffs.
@@ -1462,7 +1513,7 @@ fn Pending.add(edit self, change: Change) {
 
 fn is_clash(reply: Str) -> Bool {
   reply is "ERR exists" | "ERR taken" | "ERR no_entry" | "ERR no_finish"
-    or reply is "ERR bad_hold" | "ERR full" | "ERR no_card"
+    or reply is "ERR bad_hold" | "ERR full" | "ERR no_card" | "ERR same_player"
 }
 
 fn Pending.preview(edit self, saved: Model) {

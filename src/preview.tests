@@ -55,17 +55,20 @@ test "a list with many wild cards agrees with a plain model" (seed: u64) {
   }
 
   updates.apply_all(edit saved, "tour", model.setup().map(parsed))
-  for _ in 0..80 {
+  for step in 0..120 {
     low = 2 * rng.below(5)
     team = season_model.Team { low, high: low + 1 }
-    change: season_model.Change = match rng.below(12) {
+
+    // Replacements mix up the five pairs, so they wait until the cards have been handed out.
+    change: season_model.Change = match rng.below(if step < 80 { 12 } else { 36 }) {
       0 => :withdraw(0, team)
       1 => :revoke(0, team)
       2 => :hold(0, rng.below(4), rng.below(4))
       3 | 4 => :finish(1 + rng.below(event_count - 1), team, 1 + rng.below(4))
       5 | 6 => :grant(0, team, "main")
       7 | 8 => :grant(0, team, "qualifying")
-      else => :enter(0, team)
+      9..=11 => :enter(0, team)
+      else => season_model.random_replacement(0, team, edit rng)
     }
 
     (outcome, expected) = (after_line(saved, change.line()), model.after(change))

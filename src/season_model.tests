@@ -124,6 +124,8 @@ pub fn needs_preview(changes: [Change], preview: Str) -> Bool {
   )
 }
 
+fn Team.players(self) -> List<Int> { [@low, @high] }
+
 fn Team.text(self) -> Text { "p{@low} p{@high}" }
 
 fn Event.text(self) -> Text {
@@ -149,6 +151,7 @@ pub type Change =
   | amend(Int, Event)
   | enter(Int, Team)
   | withdraw(Int, Team)
+  | replace(Int, leaving: Int, joining: Int)
   | finish(Int, Team, place: Int)
   | correct(Int, Team, place: Int)
   | void(Int, Team)
@@ -162,6 +165,7 @@ pub fn Change.line(self) -> Text {
     :amend(n, event) => "AMEND t{n} {event.text()}"
     :enter(n, team) => "ENTER t{n} {team.text()}"
     :withdraw(n, team) => "WITHDRAW t{n} {team.text()}"
+    :replace(n, leaving, joining) => "REPLACE t{n} p{leaving} p{joining}"
     :finish(n, team, place) => "FINISH t{n} {team.text()} {place}"
     :correct(n, team, place) => "CORRECT t{n} {team.text()} {place}"
     :void(n, team) => "VOID t{n} {team.text()}"
@@ -202,6 +206,16 @@ pub fn Model.after(self, change: Change) -> Model? {
     :withdraw(n, team) => {
       _ = next.events[n].entries.remove(try @events[n].entries.find(team))
       _ = next.events[n].cards.swap_remove(team)
+    }
+    :replace(n, leaving, joining) => {
+      was = try @events[n].entries.first_where(team => team.players().has(leaving))
+      players =
+        was.players().map(player => if player == leaving { joining } else { player }).sorted()
+      now = Team { low: players[0], high: players[1] }
+      next.events[n].entries = @events[n].entries.map(team => if team == was { now } else { team })
+      if next.events[n].cards.swap_remove(was) is some(section) {
+        next.events[n].cards[now] = section
+      }
     }
     :finish(n, team, place) => {
       if @events[n].find_finish(team) is not none { return none }
@@ -261,7 +275,7 @@ pub fn Model.random_change(self, edit rng: random.Rng) -> Change {
   if rng.below(2) == 0 and rng.choice(known) is some(chosen) { team = chosen }
 
   place = 1 + rng.below(4)
-  match rng.below(21) {
+  match rng.below(24) {
     0 => :amend(n, random_event(edit rng))
     1 => :withdraw(n, team)
     2 => :void(n, team)
@@ -270,6 +284,13 @@ pub fn Model.random_change(self, edit rng: random.Rng) -> Change {
     10..=13 => :enter(n, team)
     14..=17 => :grant(n, team, if rng.below(2) == 0 { "main" } else { "qualifying" })
     18 => :revoke(n, team)
+    19..=21 => random_replacement(n, team, edit rng)
     else => :hold(n, rng.below(@events[n].main + 2), rng.below(@events[n].qualifying + 2))
   }
+}
+
+// Any other player may be named as the substitute, even the partner.
+pub fn random_replacement(n: Int, team: Team, edit rng: random.Rng) -> Change {
+  leaving = team.players()[rng.below(2)]
+  :replace(n, leaving, (leaving + 1 + rng.below(player_count - 1)) % player_count)
 }
