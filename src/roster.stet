@@ -120,6 +120,24 @@ pub fn Roster.withdraw(edit self, pair: Pair) {
 
 // Changes one player of an entry, which keeps its place in line and its card.
 pub fn Roster.replace(edit self, leaving: Name, joining: Name) {
+  // An entered player with no finish here can always give way to a free one, even if it's full.
+  claim succeeds
+    == ((old @entries).any(entry => entry.has(leaving))
+      and (old @entries).all(entry => not entry.has(joining))
+      and (old @finishes).all(each => not each.pair.has(leaving) and not each.pair.has(joining)))
+  claim if succeeds {
+    @has_entries_of(old self, leaving, joining) and @has_cards_of(old self)
+  }
+
+  claim if fails { identical(self, old self) }
+  claim @finishes == old @finishes and @held == old @held
+
+  // The player who left is in no pair here, so nothing keeps them from entering again.
+  claim if succeeds {
+    @entries.all(entry => not entry.has(leaving))
+      and @finishes.all(each => not each.pair.has(leaving))
+  }
+
   at = @entries.find_where(entry => entry.has(leaving)) else fail Rejection.no_entry
   was = @entries[at]
   pair = Pair(if was.first == leaving { was.second } else { was.first }, joining)
@@ -132,6 +150,22 @@ pub fn Roster.replace(edit self, leaving: Name, joining: Name) {
 
   if @cards.find_where(card => card.pair == was) is some(held) { @cards[held].pair = pair }
   @entries[at] = pair
+}
+
+// Whether each place in line has the same pair as before, but with `joining` instead of `leaving`.
+pub spec fn Roster.has_entries_of(self, before: Roster, leaving: Name, joining: Name) -> Bool {
+  @entries.size == before.entries.size and every at, was in before.entries {
+    match was.partner_of(leaving) {
+      some(staying) => @entries[at].partner_of(joining) == staying
+      none => @entries[at] == was
+    }
+  }
+}
+
+// Whether each place in line has the same card as before, or still has none.
+pub spec fn Roster.has_cards_of(self, before: Roster) -> Bool {
+  @entries.size == before.entries.size
+    and every at, was in before.entries { @card_of(@entries[at]) == before.card_of(was) }
 }
 
 // Enters a pair, and withdraws any others that its players were in.

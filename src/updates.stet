@@ -130,6 +130,16 @@ pub fn apply(edit state: State, circuit: Name, update: Update) {
     }
   }
 
+  // A replacement gives nobody a result either, so a substitute never inherits one.
+  claim if update is :at_tournament(_, :replace(_, _)) {
+    every player: Name {
+      every earned: Result {
+        rankings.is_earned(state, circuit, player, earned)
+          == rankings.is_earned(old state, circuit, player, earned)
+      }
+    }
+  }
+
   if update is not :set_settings(_) { _ = state.circuit(circuit) }
 
   match update {
@@ -160,10 +170,12 @@ fn updated(state: State, circuit: Name, name: Name, update: TournamentUpdate) ->
   claim if succeeds {
     state.tournaments.row((circuit, name)) is some(was)
       and result.details == if update is :amend(details) { details } else { was.details }
-      and result.roster.entries == match update {
-        :enter(pair) => was.roster.entries + [pair]
-        :withdraw(pair) => was.roster.entries.filter(entry => entry != pair)
-        else => was.roster.entries
+      and match update {
+        :enter(pair) => result.roster.entries == was.roster.entries + [pair]
+        :withdraw(pair) =>
+          result.roster.entries == was.roster.entries.filter(entry => entry != pair)
+        :replace(leaving, joining) => result.roster.has_entries_of(was.roster, leaving, joining)
+        else => result.roster.entries == was.roster.entries
       }
       and result.roster.finishes == match update {
         :finish(finish) => was.roster.finishes + [finish]
@@ -177,10 +189,12 @@ fn updated(state: State, circuit: Name, name: Name, update: TournamentUpdate) ->
   // Only these updates change the holds and the cards, so an amendment keeps both.
   claim if succeeds and state.tournaments.row((circuit, name)) is some(was) {
     result.roster.held == if update is :hold(held) { held } else { was.roster.held }
-      and result.roster.cards == match update {
-        :grant(card) => was.roster.cards + [card]
-        :revoke(pair) | :withdraw(pair) => was.roster.cards.filter(card => card.pair != pair)
-        else => was.roster.cards
+      and match update {
+        :grant(card) => result.roster.cards == was.roster.cards + [card]
+        :revoke(pair) | :withdraw(pair) =>
+          result.roster.cards == was.roster.cards.filter(card => card.pair != pair)
+        :replace(_, _) => result.roster.has_cards_of(was.roster)
+        else => result.roster.cards == was.roster.cards
       }
   }
 
