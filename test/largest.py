@@ -105,4 +105,14 @@ with Server() as server:
     assert whole_list(fan) == [
         [str(n + 1), *row[1:], "wild"] for n, row in enumerate(expected[128:] + expected[:128])
     ]
+
+    # Every player gives way to one with no points, so each section is then in order of entry.
+    substitute = dict(zip(players[:512], players[512:]))
+    official = Client(f"tour {TOKEN}")
+    official.commit([f"REPLACE final {leaving} {joining}" for leaving, joining in substitute.items()])
+    cards = [[substitute[first], substitute[second], section] for first, second, section in cards[::-1]]
+    assert fan.ok("WILDCARDS final") == cards
+    assert len(fan.ok("CHANGES final")) == 512
+    fan.ok("OPEN final")
+    assert whole_list(fan) == [[str(n + 1), *card[:2], "0", "wild"] for n, card in enumerate(cards)]
     server.stop()
