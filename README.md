@@ -115,6 +115,7 @@ that a script can't save all but its bad line. A commit is confirmed once it's o
 | `TOURNAMENT name grade deadline last-day main qualifying` | Add a tournament, with its numbers of pairs |
 | `AMEND name grade deadline last-day main qualifying` † | Change one |
 | `ENTER tournament pair`, `WITHDRAW tournament pair` | Change its entries |
+| `REPLACE tournament leaving joining` | Put a substitute in place of one player of an entered pair |
 | `FINISH tournament pair place` | Record a finish |
 | `CORRECT tournament pair place` †, `VOID tournament pair` † | Change or remove one |
 | `HOLD tournament main qualifying` † | Set how many of each section's places are for wild cards. Both start at 0 |
@@ -131,6 +132,16 @@ one that it was sent, `COMMIT` replies `ERR stale` in the same way.
 
 Outside a transaction, `PUBLISH tournament` saves its list as issue 1, and
 `REISSUE tournament number reason…` follows that issue with the next.
+
+### Replacements
+After `REPLACE`, the new pair is the same entry. It keeps the old one's order of entry and its card, but has
+its own two players' points, so it may land in another section. Previews and `CHANGES` treat it as one pair
+leaving and another joining. It works at a full tournament, and after publication, though the published list
+waits for a reissue. Either player can be replaced, any number of times, and whoever left may enter again.
+
+It's refused with `same_player` for the same name twice, then `no_tournament`, `no_player`, and `no_entry` if
+the leaving player isn't entered there. After those it gets `same_player` if the substitute is that player's
+partner, and `taken` if the substitute has another entry or a finish there, or the old pair has a finish there.
 
 ### Wild cards
 A held place stays empty until it's granted, or released by `HOLD`. The other places are filled in the
@@ -203,8 +214,13 @@ They start from a parsed request. The numbers are those of the rules in NOTES.md
   if it's in that one. No section has more pairs than places, even counting its empty ones. With the same
   entries, points and holds, one more card moves no pair to a worse section. Each card belongs to an entered
   pair that has no other, and no section has more cards than held places. Only `HOLD` changes a tournament's
-  holds, and only `GRANT`, `REVOKE` and `WITHDRAW` its cards. A trial starts with both, and a pair that leaves
-  a roster loses its card. Which refusal a request gets, and what `WILDCARDS` and `CHANGES` say, are only tested.
+  holds, and only `GRANT`, `REVOKE`, `WITHDRAW` and `REPLACE` its cards. A trial starts with both, and a pair
+  that withdraws, or that a trial takes out, loses its card. Which refusal a request gets, and what `WILDCARDS`
+  and `CHANGES` say, are only tested.
+- **Replacements (11, 12).** The substitute and the player who stays have the old pair's place in the order of
+  entry, and its card if it had one. Every other entry keeps its pair, its place in that order and its card, no
+  other tournament changes, and nobody gains or loses a result. The player who left is in no pair there. A
+  roster always lets an entered player with no finish there give way to a free one, even when it's full.
 - **Published lists (5).** No change alters or removes an issue, and only `PUBLISH` and `REISSUE` add one.
   A first publication is always accepted, and so is a reissue that names the latest issue while there's
   room, unless saving fails. The list that's then in force is the one derived from the saved data, and
