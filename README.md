@@ -192,64 +192,64 @@ Officials are trusted with the server's memory. Their quotas don't keep one circ
 an issue can take 2 MB, and an open transaction keeps an old version of the data while its connection lasts.
 
 ## What's proved
-The proofs trust the store and the other libraries, and are about requests that finish without a panic.
-They start from a parsed request. The numbers are those of the rules in NOTES.md.
+The numbers are those of the rules in NOTES.md. The proofs trust the store and the other libraries, and are
+about requests that finish without a panic. They don't cover reading a request, choosing its refusal, or putting
+its reply together. Where a rule below always allows something, that the whole request then gets `OK` is only tested.
 
-- **Counting (1).** Each counted result is one of that player's saved finishes at that circuit, worth what
-  its grade gives for its place, and within the period. Of the results that were found, the best count, as
-  many as the circuit allows, with the later of two equal ones first in line. A better finish at one grade
-  never earns less. The index has a key for each player of each finish, but that walking it finds each
-  result exactly once is only tested.
+- **Counting (1).** Each counted result is one of that player's saved finishes at that circuit, is within the
+  period, and is worth what its grade gives for its place. A better finish at one grade never earns less. Of the
+  results that were found, the best count, as many as the circuit allows, and the later of two equal ones goes
+  first. That each of a player's results is found, and just once, is only tested.
 - **Points (2).** A pair's points are the sum of its two players' counted results. A list, a trial and an
   issue count those at the deadline, under the circuit's settings, so no tournament counts toward its own
   list. The results that a snapshot or an issue gives for a player are the ones behind those points.
 - **One pair each (3).** Nobody is in two pairs among a tournament's entries and finishes, in a trial or on
-  a list. A roster always takes two free players while there's room, and any entry or finish can be taken
-  back. Entering, withdrawing, finishing, correcting and voiding leave the other pairs as they were, in order.
+  a list. The rule always allows two players with no pair there to enter while there's room, and any entry or
+  finish to be taken back. `ENTER`, `WITHDRAW`, `FINISH`, `CORRECT` and `VOID` leave the other pairs as they
+  were, in order.
 - **Order (4).** A list has all the entered pairs and no others, by points and then in order of entry, except
   that a wild pair may be above those in a worse section. Its cutoffs are the tournament's own, less the
-  ungranted places. Following `next` through the three sections, at any one page size, reaches each position
-  once. Turning those into rows of text is only tested.
+  held places that are still empty. Paging through the three sections, at any one page size, reaches each
+  position once.
 - **Wild cards (10).** A pair with a card is listed in that section or a better one, and is marked wild just
-  if it's in that one. No section has more pairs than places, even counting its empty ones. With the same
-  entries, points and holds, one more card moves no pair to a worse section. Each card belongs to an entered
-  pair that has no other, and no section has more cards than held places. Only `HOLD` changes a tournament's
-  holds, and only `GRANT`, `REVOKE`, `WITHDRAW` and `REPLACE` its cards. A trial starts with both, and a pair
-  that withdraws, or that a trial takes out, loses its card. Which refusal a request gets, and what `WILDCARDS`
-  and `CHANGES` say, are only tested.
-- **Replacements (11, 12).** The substitute and the player who stays have the old pair's place in the order of
-  entry, and its card if it had one. Every other entry keeps its pair, its place in that order and its card, no
-  other tournament changes, and nobody gains or loses a result. The player who left is in no pair there. A
-  roster always lets an entered player with no finish there give way to a free one, even when it's full.
+  if it's in the card's own section. No section has more pairs than places, even counting its empty ones.
+  Granting a card moves no pair to a worse section. Each card belongs to an entered pair, no pair has two, and
+  no section has more cards than held places. Only `HOLD` changes a tournament's holds, and only `GRANT`,
+  `REVOKE`, `WITHDRAW` and `REPLACE` change its cards. A pair that withdraws loses its card. What `WILDCARDS`
+  and `CHANGES` say is only tested.
+- **Replacements (11, 12).** The new pair has the old one's place in the order of entry, and its card if it had
+  one. Every other entry keeps its pair, its place in that order and its card. No other tournament changes, and
+  nobody gains or loses a result. The player who left is in no pair there. The rule always allows a replacement,
+  even at a full tournament, if the leaving player is entered, the substitute isn't, and neither has a finish there.
 - **Published lists (5).** No change alters or removes an issue, and only `PUBLISH` and `REISSUE` add one.
-  A first publication is always accepted, and so is a reissue that names the latest issue while there's
-  room, unless saving fails. The list that's then in force is the one derived from the saved data, and
-  nothing else has changed but the circuit's revision, which counts its changes. Unless it's given a
-  number, `ISSUE` opens the list that's in force.
-- **Previews (6).** Each row is a real crossing, with the pair's section on the published list. A preview
-  has every pair that changes section at a tournament, unless that tournament, the settings and its
-  players' finishes in the period are all unchanged. That such a list stays the same is only tested.
-- **Corrections (6).** A transaction with a correction is saved only at a revision of the data whose preview
-  equals the last one that it replied with. Every change to a circuit's settings, grades, players,
-  tournaments or issues raises its revision. No update but a correction takes a result away or changes its
-  worth. Each reply is sent off before the next request is run, though nothing shows that it was read.
-- **Late finishes (8).** A transaction with a finish is saved only if its last preview has every pair that
-  it takes across a cutoff at a tournament with a published list. That goes by the data that it's saved
-  on, or by data of the same revision. It has the same exception as previews, for a list with unchanged inputs.
+  The rule always allows a first publication, and a reissue that names the latest issue while there's room.
+  The new issue is the list derived from the saved data, and publishing it changes no entry, result or setting.
+  Unless it's given a number, `ISSUE` opens the latest issue.
+- **Previews (6, 8).** Each row is a real crossing, with the pair's section on the published list. A preview has
+  every pair that's listed both before and after the transaction, in different sections. So it leaves out one
+  that joins or leaves the list, including the old and new pairs of a replacement. It may also skip a tournament
+  if that, the settings and its players' finishes in the period are all unchanged. That such a list stays the
+  same is only tested.
+- **Corrections (6).** A transaction with a correction is saved only if the last preview that it replied with is
+  still exactly right. Any update that takes a result away, or changes its worth or the settings, counts as a
+  correction. That `HOLD`, `GRANT` and `REVOKE` count too is only tested. Each reply is sent off before the next
+  request is run, though nothing shows that it was read.
+- **Late finishes (8).** A transaction with a finish is saved only if its official has been sent every crossing
+  that its preview should have at tournaments with a published list. That goes by the data that it's saved on.
 - **Who may write (7).** Signing in takes a token of that circuit. Only its officials save anything, and
-  they touch no other circuit's rows. A transaction makes just the updates that were sent for it, in order
-  and in one change of the store, and saves nothing once a refusal has aborted it.
-- **Trials and snapshots (7).** The code that runs them can't reach the store or another connection. No
-  command that saves is given anything from a trial. A trial never changes its snapshot, and one that's
-  refused changes nothing.
-- **Room for officials (9).** The count of visitors never passes its limit, and takes another whenever it's
-  below it. A connection reads another line only if the last left it signed in, or with a visitor's place.
-  That it keeps the place until it ends, and no longer, is only tested, as is that the count and the listener
-  agree on how many fit.
+  they change no other circuit's data. A transaction makes just the updates that were sent for it, in order
+  and all at once, and saves nothing after a refusal has aborted it.
+- **Trials and snapshots (7).** A trial can't save anything or reach another connection, and no command that
+  saves is given anything from one. It starts with the tournament's saved entries, holds and cards, and never
+  changes its snapshot. A refused `TRY` or `DROP` leaves the trial as it was. That an accepted one keeps the other
+  pairs and their cards, and that a lost card stays lost until `RESET`, is only tested.
+- **Room for officials (9).** The count of visitors never passes its limit, and below it another is always let
+  in. After its first line, a connection is read only while it's signed in or has a visitor's place. That it keeps
+  the place until it ends, and no longer, is only tested. So is that the limit goes by how many connections really fit.
 
 ## What's checked as it runs
-- The store checks each change against two of the proved rules: that issues stay as they are, and that
-  revisions go up.
+- The store checks each change against two of the proved rules: that issues stay as they are, and that any change
+  to a circuit raises its revision. That's the count by which a commit tells whether its preview is still right.
 - Each result that the index finds is checked to be that player's, at that circuit. The proof of counting
   relies on this. If it isn't, the connection ends and nothing is saved.
 - No tournament holds more places than it has. `HOLD` and `AMEND` refuse that, and its type checks it again.
