@@ -1366,11 +1366,54 @@ test "both players can be replaced, and are then free to enter again" {
   })
 }
 
-test "a preview of a replacement lists just the pairs that it shifts" {
+test "a preview follows an entry through its replacements, but not through a withdrawal" {
+  shifted = "* rome eva fay qualifying main unpublished"
+  (updates, expected) = each(
+    ("REPLACE rome ana zoe", "{shifted}\n* rome bea zoe main qualifying unpublished\nOK total=2"),
+    (
+      "REPLACE rome cat kim\nREPLACE rome dee zoe",
+      "{shifted}\n* rome kim zoe main qualifying unpublished\nOK total=2",
+    ),
+    ("REPLACE rome cat kim\nWITHDRAW rome dee kim\nENTER rome dee kim", "{shifted}\nOK total=1"),
+  )
   with_substitutes(() => {
-    expect send("official", "BEGIN\nREPLACE rome ana zoe\nPREVIEW\nROLLBACK")
-      == "OK\nOK\n* rome eva fay qualifying main unpublished\nOK total=1\nOK"
+    expect not send("official", "BEGIN\n{updates}").contains("ERR")
+    expect send("official", "PREVIEW\nROLLBACK") == "{expected}\nOK"
     expect_in_second_place("cat dee")
+  })
+}
+
+test "a correction shows a pair with a substitute that it takes out of the main draw" {
+  with_substitutes(() => {
+    expect send("official", "PUBLISH rome\nBEGIN\nREPLACE rome cat kim") == "OK issue=1\nOK\nOK"
+    expect send("official", "HOLD rome 1 0") == """
+      * rome dee kim main qualifying out
+      * rome gia hal qualifying reserve qualifying
+      OK total=2
+      """
+  })
+}
+
+test "a late finish that only moves pairs with substitutes has to be previewed" {
+  with_substitutes(() => {
+    expect send(
+      "official",
+      """
+        PUBLISH rome
+        BEGIN
+        REPLACE rome cat kim
+        REPLACE rome eva lou
+        TOURNAMENT baku open 2026-04-10 2026-05-01 16 8
+        FINISH baku fay lou 5
+        COMMIT
+        """,
+    ) == "OK issue=1\nOK\nOK\nOK\nOK\nOK\nERR stale"
+    expect send("official", "PREVIEW\nCOMMIT") == """
+      * rome fay lou qualifying main out
+      * rome dee kim main qualifying out
+      OK total=2
+      OK
+      """
   })
 }
 
@@ -1465,8 +1508,14 @@ test "beside a correction or a late finish, the pairs that a replacement shifts 
   other = each("CORRECT doha gia hal 6", "FINISH doha ida joy 5")
   with_substitutes(() => {
     expect not send("official", "PUBLISH rome\nBEGIN\n{other}").contains("ERR")
-    expect send("official", "REPLACE rome ana zoe\nCOMMIT\nPREVIEW\nCOMMIT")
-      == "OK\nERR stale\n* rome eva fay qualifying main qualifying\nOK total=1\nOK"
+    expect send("official", "REPLACE rome ana zoe\nCOMMIT\nPREVIEW\nCOMMIT") == """
+      OK
+      ERR stale
+      * rome eva fay qualifying main qualifying
+      * rome bea zoe main qualifying out
+      OK total=2
+      OK
+      """
   })
 }
 
