@@ -109,3 +109,43 @@ test "lists and previews agree with a plain model" (seed: u64) {
     }
   }
 }
+
+// Above, few transactions change one entry twice. These keep to the entries of one tournament, so
+// players come back, swap partners and make up pairs that have left.
+test "a preview follows each entry through any replacements, as a plain model does" (seed: u64) {
+  set_time_limit(120s)
+  var rng = random.new(seed), saved = State.new()
+  var model = Model(edit rng)
+  model.events[0] = season_model.Event {
+    is_gold: true,
+    deadline: 9,
+    last_day: 10,
+    main: 1,
+    qualifying: 1,
+  }
+
+  updates.apply_all(edit saved, "tour", model.setup().map(parsed))
+
+  for _ in 0..6 {
+    var draft = copy saved, next = copy model, made = List<Update>()
+    for _ in 0..30 {
+      low = rng.below(6)
+      team = season_model.Team { low, high: low + 1 + rng.below(6 - low) }
+      change: season_model.Change = match rng.below(8) {
+        0 => :finish(1 + rng.below(event_count - 1), team, 1 + rng.below(4))
+        1 => :withdraw(0, team)
+        2 | 3 => :enter(0, team)
+        4 | 5 => :replace(0, team.low, team.high)
+        else => :replace(0, team.high, team.low)
+      }
+
+      next = next.after(change) else continue
+      draft = after_line(draft, change.line()) else panic("the model allows it")
+      made.push(parsed(change.line()))
+      expect replies.moves(moves(saved, draft, "tour", made, :all)) == model.preview(next)
+    }
+
+    saved = draft
+    model = next
+  }
+}

@@ -14,6 +14,8 @@ pub data Event {
   main: Int,
   qualifying: Int,
   entries: List<Team> = [],
+  numbers: List<Int> = [],  // Each entry gets a new one, and keeps it whoever is replaced.
+  next_number: Int = 0,
   places: List<(Team, Int)> = [],
   held_main: Int = 0,
   held_qualifying: Int = 0,
@@ -104,8 +106,9 @@ pub fn Model.preview(self, after: Model) -> Text {
   var reply = "", total = 0
   for n in 0..event_count {
     for (pair, _, section, _) in after.list(after.events[n]) {
+      earlier = @events[n].compared_with(pair, after.events[n]) else continue
       for (same, _, was, _) in @list(@events[n]) {
-        if same != pair or was == section { continue }
+        if same != earlier or was == section { continue }
         reply.add("* t{n} {pair} {was} {section} {@published_section(n, pair)}\n")
         total += 1
       }
@@ -113,6 +116,14 @@ pub fn Model.preview(self, after: Model) -> Text {
   }
 
   reply + "OK total={total}"
+}
+
+// A later pair is compared with itself if it's entered here, or else with the pair that its entry
+// has here.
+fn Event.compared_with(self, pair: Str, later: Event) -> Text? {
+  if @entries.any(team => team.text() == pair) { return pair }
+  number = later.numbers[try later.entries.find_where(team => team.text() == pair)]
+  @entries[try @numbers.find(number)].text()
 }
 
 // Whether these changes can be saved only once their preview has been sent.
@@ -194,6 +205,8 @@ pub fn Model.after(self, change: Change) -> Model? {
     :amend(n, event) => next.events[n] = Event {
       ..event,
       entries: @events[n].entries,
+      numbers: @events[n].numbers,
+      next_number: @events[n].next_number,
       places: @events[n].places,
       held_main: @events[n].held_main,
       held_qualifying: @events[n].held_qualifying,
@@ -202,9 +215,13 @@ pub fn Model.after(self, change: Change) -> Model? {
     :enter(n, team) => {
       if @events[n].entries.has(team) { return none }
       next.events[n].entries.push(team)
+      next.events[n].numbers.push(@events[n].next_number)
+      next.events[n].next_number += 1
     }
     :withdraw(n, team) => {
-      _ = next.events[n].entries.remove(try @events[n].entries.find(team))
+      at = try @events[n].entries.find(team)
+      _ = next.events[n].entries.remove(at)
+      _ = next.events[n].numbers.remove(at)
       _ = next.events[n].cards.swap_remove(team)
     }
     :replace(n, leaving, joining) => {
