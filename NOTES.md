@@ -16,6 +16,7 @@
 10. A pair with a card is listed in that section or a better one, no section has more pairs than places, and granting a card never moves any pair to a worse section.
 11. A replacement keeps the entry's place in the order of entry, and its wild card.
 12. A replacement changes no other entry, and nobody's results.
+13. A substitution never hides a pair's crossing of a cutoff from a preview.
 
 ## Other rules
 - A result is dated by its tournament's last day, and counts on that day and the `days` - 1 after it. So one that ends on an entry deadline counts for that list.
@@ -33,7 +34,8 @@
 - `SETTINGS best days` applies to every date. Published lists keep what they had.
 - A preview compares each list as it would be derived without the transaction and with it, at every tournament, even one that has been played.
 - A preview needn't be acknowledged. It's sent before its transaction is saved, but a script can send `COMMIT` without reading it.
-- A preview leaves out a pair that the transaction itself enters or withdraws, and the old and new pairs of a replacement, but lists those that it shifts.
+- A preview leaves out a pair that the transaction only enters or only withdraws, but lists those that it shifts. A pair that's listed both before and after is compared with itself, even if it withdrew and entered again, or is now in another entry.
+- An entry that the transaction made had no earlier pair. So a pair that withdraws, enters again and then takes a substitute has no row.
 - A preview is out of date if any of its columns would now differ, even just the published section.
 - A commit with a correction also gets `ERR stale` if another of the circuit's transactions is saved, or any of its lists is published or reissued, while it's being checked. One with a finish and no correction is checked again instead, on the data that it would be saved on.
 - Reads don't see the session's own open transaction.

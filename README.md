@@ -135,9 +135,13 @@ Outside a transaction, `PUBLISH tournament` saves its list as issue 1, and
 
 ### Replacements
 After `REPLACE`, the new pair is the same entry. It keeps the old one's order of entry and its card, but has
-its own two players' points, so it may land in another section. Previews and `CHANGES` treat it as one pair
-leaving and another joining. It works at a full tournament, and after publication, though the published list
-waits for a reissue. Either player can be replaced, any number of times, and whoever left may enter again.
+its own two players' points, so it may land in another section. It works at a full tournament, and after
+publication, though the published list waits for a reissue. Either player can be replaced, any number of times,
+and whoever left may enter again.
+
+A preview follows the entry. If its final pair wasn't listed before the transaction, that's compared with the
+pair that the entry had then. The row names the final pair, and ends with that pair's own published section.
+`REPLACE` alone needs no preview. `CHANGES` treats it as one pair leaving and another joining.
 
 It's refused with `same_player` for the same name twice, then `no_tournament`, `no_player`, and `no_entry` if
 the leaving player isn't entered there. After those it gets `same_player` if the substitute is that player's
@@ -225,11 +229,11 @@ its reply together. Where a rule below always allows something, that the whole r
   The rule always allows a first publication, and a reissue that names the latest issue while there's room.
   The new issue is the list derived from the saved data, and publishing it changes no entry, result or setting.
   Unless it's given a number, `ISSUE` opens the latest issue.
-- **Previews (6, 8).** Each row is a real crossing, with the pair's section on the published list. A preview has
-  every pair that's listed both before and after the transaction, in different sections. So it leaves out one
-  that joins or leaves the list, including the old and new pairs of a replacement. It may also skip a tournament
-  if that, the settings and its players' finishes in the period are all unchanged. That such a list stays the
-  same is only tested.
+- **Previews (6, 8, 13).** Each row is a real crossing, with the pair's section on the published list. A preview has
+  every pair that's listed both before and after the transaction, in different sections, and every new pair whose
+  entry is traced back to a pair in another section. An entry is traced rightly through one replacement. That it is
+  through a whole transaction is only tested. A preview may skip a tournament if that, the settings and its players'
+  finishes in the period are all unchanged. That such a list stays the same is only tested.
 - **Corrections (6).** A transaction with a correction is saved only if the last preview that it replied with is
   still exactly right. Any update that takes a result away, or changes its worth or the settings, counts as a
   correction. That `HOLD`, `GRANT` and `REVOKE` count too is only tested. Each reply is sent off before the next

@@ -20,7 +20,8 @@ pub data Move { tournament: Name, crossing: Crossing, published: Published }
 pub type Scope = all | published
 
 // `after` is `before` with `made` applied. The moves are in order of tournament, and then of the
-// new list. A pair that's being entered or withdrawn isn't one, though those that it shifts are.
+// new list. A pair that wasn't listed before is compared with the one that its entry had then. So a
+// pair that only enters or withdraws isn't a move, though those that it shifts are.
 pub fn moves(
   before: State,
   after: State,
@@ -31,7 +32,7 @@ pub fn moves(
   // Each move is a real one.
   claim if succeeds {
     every move in result {
-      is_true(move, before, after, circuit) and scope.covers(after, circuit, move.tournament)
+      is_true(move, before, after, circuit, made) and scope.covers(after, circuit, move.tournament)
     }
   }
 
@@ -41,7 +42,7 @@ pub fn moves(
     every name: Name {
       not scope.covers(after, circuit, name)
         or has_same_inputs(before, after, circuit, name)
-        or has_all_at(result, before, after, circuit, name)
+        or has_all_at(result, before, after, circuit, made, name)
     }
   }
 
@@ -59,7 +60,7 @@ pub fn moves(
         or _rest.rows_left().get((circuit, name)) is not none
         or not scope.covers(after, circuit, name)
         or has_same_inputs(before, after, circuit, name)
-        or has_all_at(found, before, after, circuit, name)
+        or has_all_at(found, before, after, circuit, made, name)
     }
 
     name = row.key().1
@@ -71,30 +72,45 @@ pub fn moves(
       continue
     }
 
-    crossings = entry_list.crossings(
-      rankings.list_for(before, circuit, row.value()),
-      rankings.list_for(after, circuit, after.tournament(circuit, name)),
-    )
-    issue = after.issues.in_force(circuit, name)
-    spec earlier = found
-    for at, crossing in crossings {
-      invariant every move in earlier { found.has(move) }
-      invariant every done in crossings[..at] {
-        done.before is none
-          or done.after is none
-          or found.any(move => move.tournament == name and move.crossing == done)
-      }
+    found.append(moves_at(before, after, circuit, made, name))
+  }
 
-      if crossing.before is none or crossing.after is none { continue }
-      published: Published = match issue {
-        some(in_force) => :listed(in_force.list.section_of(crossing.pair))
-        none => :no_list
-      }
+  found
+}
 
-      found.push(Move { tournament: name, crossing, published })
+// The moves at one tournament, in the order of its new list.
+fn moves_at(before: State, after: State, circuit: Name, made: [Update], name: Name) -> List<Move> {
+  claim if succeeds {
+    every move in result {
+      move.tournament == name and is_true(move, before, after, circuit, made)
+    }
+  }
+
+  claim if succeeds { has_all_at(result, before, after, circuit, made, name) }
+
+  was = rankings.list_for(before, circuit, before.tournament(circuit, name))
+  now = rankings.list_for(after, circuit, after.tournament(circuit, name))
+  issue = after.issues.in_force(circuit, name)
+  var found = List<Move>()
+  for position, entrant in now.entrants {
+    invariant every done in now.entrants[..position] {
+      has_move_for(found, before, after, circuit, made, name, done.pair)
     }
 
-    prove has_all_at(found, before, after, circuit, name)
+    pair = entrant.pair
+    from = was.section_of(pair)
+      else was.section_of(updates.first_pair(made, name, pair) else continue)
+      else continue
+    to = now.section_at(position)
+    if from == to { continue }
+
+    published: Published = match issue {
+      some(in_force) => :listed(in_force.list.section_of(pair))
+      none => :no_list
+    }
+
+    crossing = Crossing { pair, before: from, after: to }
+    found.push(Move { tournament: name, crossing, published })
   }
 
   found

@@ -6,12 +6,12 @@ pub spec fn Scope.covers(self, state: State, circuit: Name, name: Name) -> Bool 
 }
 
 // Whether a move gives the pair's sections on the two derived lists, and on the published one.
-spec fn is_true(move: Move, before: State, after: State, circuit: Name) -> Bool {
+spec fn is_true(move: Move, before: State, after: State, circuit: Name, made: [Update]) -> Bool {
   Crossing { pair, before: from, after: to } = move.crossing
   from is not none
     and to is not none
     and from != to
-    and from == section_in(before, circuit, move.tournament, pair)
+    and from == section_before(before, circuit, made, move.tournament, pair)
     and to == section_in(after, circuit, move.tournament, pair)
     and match after.issues.latest(circuit, move.tournament) {
       some(issue) => move.published is :listed(section) and section == issue.list.section_of(pair)
@@ -19,31 +19,48 @@ spec fn is_true(move: Move, before: State, after: State, circuit: Name) -> Bool 
     }
 }
 
-// Whether the moves include every pair that's on both of a tournament's lists, in different
-// sections.
+// Whether the moves include every pair on a tournament's new list that was in another section, or
+// is new to the list and has an entry that was.
 pub spec fn has_all_at(
   found: [Move],
   before: State,
   after: State,
   circuit: Name,
+  made: [Update],
   name: Name,
 ) -> Bool {
   every pair: Pair {
-    if section_in(before, circuit, name, pair) is some(from)
-        and section_in(after, circuit, name, pair) is some(to)
-        and from != to {
-      found.any(move => move.tournament == name and move.crossing.pair == pair)
-    }
+    has_move_for(found, before, after, circuit, made, name, pair)
   }
+}
+
+spec fn has_move_for(
+  found: [Move],
+  before: State,
+  after: State,
+  circuit: Name,
+  made: [Update],
+  name: Name,
+  pair: Pair,
+) -> Bool {
+  from = section_before(before, circuit, made, name, pair) else return true
+  to = section_in(after, circuit, name, pair) else return true
+  from == to or found.any(move => move.tournament == name and move.crossing.pair == pair)
 }
 
 // Whether the moves have all the crossings at each tournament with a published list, unless nothing
 // that its list is drawn up from has changed.
-pub spec fn has_all_published(found: [Move], before: State, after: State, circuit: Name) -> Bool {
+pub spec fn has_all_published(
+  found: [Move],
+  before: State,
+  after: State,
+  circuit: Name,
+  made: [Update],
+) -> Bool {
   every name: Name {
     after.issues.latest_number(circuit, name) == 0
       or has_same_inputs(before, after, circuit, name)
-      or has_all_at(found, before, after, circuit, name)
+      or has_all_at(found, before, after, circuit, made, name)
   }
 }
 
@@ -87,6 +104,18 @@ spec fn keeps_results_for(
 
 spec fn is_kept(finish: Finish, version: Tournament, other: Tournament?) -> Bool {
   other is some(twin) and twin.details == version.details and twin.roster.finishes.has(finish)
+}
+
+// A pair's own section if it was listed, and otherwise that of the pair that its entry had.
+fn section_before(
+  before: State,
+  circuit: Name,
+  made: [Update],
+  name: Name,
+  pair: Pair,
+) -> Section? {
+  section_in(before, circuit, name, pair)
+    else section_in(before, circuit, name, try updates.first_pair(made, name, pair))
 }
 
 fn section_in(state: State, circuit: Name, name: Name, pair: Pair) -> Section? {

@@ -108,7 +108,7 @@ pub fn Transaction.commit(self) {
     if revision is not none {
       last Transaction.applied_to(_, saved) returned draft
         and revision == saved.revision(@official.circuit)
-        and preview.has_all_published(@shown, saved, draft, @official.circuit)
+        and preview.has_all_published(@shown, saved, draft, @official.circuit, @updates)
     }
   }
 
@@ -124,7 +124,7 @@ pub fn Transaction.commit(self) {
     preview.moves(saved, draft, @official.circuit, @updates, :all) == @shown
   }
 
-  prove preview.has_all_published(@shown, saved, draft, @official.circuit)
+  prove preview.has_all_published(@shown, saved, draft, @official.circuit, @updates)
   @save(saved.revision(@official.circuit))
 }
 
@@ -143,7 +143,7 @@ fn Transaction.has_shown_enough(self, before: State, after: State) -> Bool {
   }
 
   claim if succeeds and result and updates.account_for(before, after, @official.circuit, @updates) {
-    preview.has_all_published(@shown, before, after, @official.circuit)
+    preview.has_all_published(@shown, before, after, @official.circuit, @updates)
   }
 
   needs_preview = @has_correction()
@@ -171,7 +171,7 @@ fn Transaction.save(self, previewed_revision: Int?) {
     claim if succeeds
         and previewed_revision != (old state).revision(@official.circuit)
         and any update in @updates { update is :at_tournament(_, :finish(_)) } {
-      preview.has_all_published(@shown, old state, state, @official.circuit)
+      preview.has_all_published(@shown, old state, state, @official.circuit, @updates)
     }
 
     is_checked = previewed_revision == state.revision(@official.circuit)
