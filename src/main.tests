@@ -1519,6 +1519,24 @@ test "beside a correction or a late finish, the pairs that a replacement shifts 
   })
 }
 
+// ## Failed commits
+
+test "a script publishes nothing after its commit was refused, until it sends USE again" {
+  with_substitutes(() => {
+    expect send(
+      "official",
+      "BEGIN\nWITHDRAW rome ana bea\nENTER rome kim luo\nCOMMIT\nPUBLISH rome\nISSUE rome",
+    ) == "OK\nOK\nERR no_player\nERR aborted\nERR commit_failed\nERR no_issue"
+    commit("official", "WITHDRAW rome ana bea")
+    expect outcome("official", "PUBLISH rome") == "ERR commit_failed"
+    expect send("colleague", "USE tour {second_token}\nPUBLISH rome") == "OK\nOK issue=1"
+
+    refusal = write_bytes("official", "REISSUE rome 1 Typo\n", 1s).bytes().utf8_lossy()
+    expect refusal.starts_with("ERR commit_failed ") and refusal.contains("send USE again")
+    expect send("official", "USE tour {tour_token}\nREISSUE rome 1 Typo") == "OK\nOK issue=2"
+  })
+}
+
 // ## Against a model
 
 // Starts the server with a random season, in which enough has happened for pairs to cross cutoffs.
