@@ -1537,6 +1537,82 @@ test "a script publishes nothing after its commit was refused, until it sends US
   })
 }
 
+// This goes only by the replies that the client has seen, whatever made a commit fail.
+test "whatever a client sends, it can publish just if no commit has failed since its USE" (
+  seed: u64,
+) {
+  set_time_limit(120s)
+  var rng = random.new(seed)
+  lines: List<Text> = [
+    "USE tour",
+    "USE tour {tour_token}",
+    "USE tour {tour_token}",
+    "BEGIN",
+    "BEGIN",
+    "BEGIN\nHOLD rome 0 1\nWITHDRAW rome ana bea",
+    "BEGIN\nENTER rome kim lou",
+    "PLAYER ana",
+    "PREVIEW",
+    "ROLLBACK",
+    "COMMIT",
+    "commit",
+    "COMMIT now",
+  ]
+  with_substitutes(() => {
+    expect send("colleague", "USE tour {second_token}\nPUBLISH rome") == "OK\nOK issue=1"
+    var is_official = true, is_open = false, has_failed = false, issue = 1
+    for _ in 0..40 {
+      if rng.below(8) == 0 { _ = send("colleague", "BEGIN\nENTER rome kim lou\nCOMMIT") }
+      for line in lines[rng.below(lines.size)].lines() {
+        reply = send("official", line)
+        match line.upper_ascii().cut(' ').0 {
+          "USE" => (is_official, is_open, has_failed) = (line != "USE tour", false, false)
+          "BEGIN" => if reply == "OK" { is_open = true }
+          "ROLLBACK" => is_open = false
+          "COMMIT" => {
+            if reply is not "OK" | "ERR stale" { has_failed = true }
+            if reply is not "ERR stale" | "ERR arguments" { is_open = false }
+          }
+          else => {}
+        }
+      }
+
+      // Trying to publish aborts an open transaction, so most of those are left alone.
+      if is_open and rng.below(4) > 0 { continue }
+
+      replies =
+        send("official", "PUBLISH rome\nREISSUE rome {issue} why").lines().map(it => copy it)
+      if is_open {
+        expect replies == ["ERR in_transaction", "ERR in_transaction"]
+      } else if not is_official {
+        expect replies == ["ERR not_official", "ERR not_official"]
+      } else if has_failed {
+        expect replies == ["ERR commit_failed", "ERR commit_failed"]
+      } else {
+        issue += 1
+        expect replies == ["ERR published", "OK issue={issue}"]
+      }
+    }
+  })
+}
+
+test "whatever fails, a script's list is published only with its updates" {
+  with_substitutes(() => {
+    expect send("official", "BEGIN\nWITHDRAW rome ana bea") == "OK\nOK"
+    _ = simulate(() => send("official", "COMMIT\nPUBLISH rome"))
+    expect not send("later", "USE tour\nISSUE rome\nLIST main").contains("ana bea")
+  })
+}
+
+test "a commit that the disk has no room for stops a script's publication too" {
+  with_substitutes(() => {
+    set_disk_fault(:full)
+    expect send("official", "BEGIN\nWITHDRAW rome ana bea\nCOMMIT") == "OK\nOK\nERR not_saved"
+    set_disk_fault(:ok)
+    expect send("official", "PUBLISH rome") == "ERR commit_failed"
+  })
+}
+
 // ## Against a model
 
 // Starts the server with a random season, in which enough has happened for pairs to cross cutoffs.
