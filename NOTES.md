@@ -17,6 +17,7 @@
 11. A replacement keeps the entry's place in the order of entry, and its wild card.
 12. A replacement changes no other entry, and nobody's results.
 13. A substitution never hides a pair's crossing of a cutoff from a preview.
+14. After a failed commit, a connection publishes nothing until it sends `USE`.
 
 ## Other rules
 - A result is dated by its tournament's last day, and counts on that day and the `days` - 1 after it. So one that ends on an entry deadline counts for that list.

@@ -133,6 +133,10 @@ one that it was sent, `COMMIT` replies `ERR stale` in the same way.
 Outside a transaction, `PUBLISH tournament` saves its list as issue 1, and
 `REISSUE tournament number reason…` follows that issue with the next.
 
+Once a `COMMIT` gets any `ERR` but `stale`, even for being malformed or having no transaction, those two get
+`ERR commit_failed` on that connection. Only `USE` lifts this, and a later good commit doesn't. A malformed
+request, `in_transaction` and `not_official` are reported first.
+
 ### Replacements
 After `REPLACE`, the new pair is the same entry. It keeps the old one's order of entry and its card, but has
 its own two players' points, so it may land in another section. It works at a full tournament, and after
@@ -240,6 +244,8 @@ its reply together. Where a rule below always allows something, that the whole r
   request is run, though nothing shows that it was read.
 - **Late finishes (8).** A transaction with a finish is saved only if its official has been sent every crossing
   that its preview should have at tournaments with a published list. That goes by the data that it's saved on.
+- **Failed commits (14).** Once a `COMMIT` has been refused for anything but `stale`, that connection publishes and
+  reissues nothing until it sends `USE`. No other request has that effect.
 - **Who may write (7).** Signing in takes a token of that circuit. Only its officials save anything, and
   they change no other circuit's data. A transaction makes just the updates that were sent for it, in order
   and all at once, and saves nothing after a refusal has aborted it.

@@ -17,6 +17,7 @@ pub type Request =
   | quit
   | command(Command)
   | malformed_open(Rejection)  // It's refused, but still closes what the session had open.
+  | malformed_commit           // It's refused, and counts as a commit that failed.
 
 // What a session can do once it has chosen a circuit.
 pub type Command =
@@ -63,6 +64,7 @@ pub fn parse(line: [u8]) -> Request {
       else => fail Rejection.bad_use
     }
     "QUIT" => without_arguments(arguments, Request.quit)
+    "COMMIT" => if arguments.is_empty() { :command(:commit) } else { :malformed_commit }
     "DATE" => opening(() => :date(only_date(arguments)))
     "OPEN" => opening(() => :tournament(only_name(arguments)))
     "ISSUE" => opening(() => match arguments {
@@ -99,7 +101,6 @@ fn parse_command(verb: Str, arguments: [Str]) -> Command {
     "RESET" => without_arguments(arguments, Command.experiment(:reset))
     "BEGIN" => without_arguments(arguments, Command.begin)
     "PREVIEW" => without_arguments(arguments, Command.preview)
-    "COMMIT" => without_arguments(arguments, Command.commit)
     "ROLLBACK" => without_arguments(arguments, Command.rollback)
     "PUBLISH" => :publish(only_name(arguments))
     "REISSUE" => {

@@ -37,4 +37,5 @@ pub table Rejection | message: Str {
   bad_use           | "USE takes a circuit's name, and an official's token"
   bad_hold          | "a section can't hold more places than it has, or fewer than its cards"
   no_card           | "that pair has no wild card there"
+  commit_failed     | "a COMMIT was refused, so check what's saved and send USE again"
 }

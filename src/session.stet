@@ -22,6 +22,7 @@ pub type Session {
   official: Official?,
   pending: Transaction? = none,
   opened: OpenView? = none,
+  pub readonly has_failed_commit: Bool = false,  // USE lifts this, by starting a new session.
 }
   // Only an official of this circuit has a transaction, and it's for this circuit.
   claim if @official is some(official) { official.circuit == @circuit }
@@ -54,6 +55,8 @@ pub fn Session.abort_transaction(edit self) {
   if edit @pending is some(pending) { pending.abort() }
 }
 
+pub fn Session.note_failed_commit(edit self) { @has_failed_commit = true }
+
 pub fn Session.has_view(self) -> Bool { @opened is not none }
 
 pub fn Session.close_view(edit self) { @opened = none }
@@ -80,6 +83,14 @@ pub fn Session.run(edit self, command: Command) -> Text
   claim before publishing.reissue(official, name, replaced, reason) {
     command == Command.reissue(name, replaced, reason) and identical(old @official, some(official))
   }
+
+  // Nothing is published once a commit has failed.
+  claim if old @has_failed_commit {
+    publishing.publish never called and publishing.reissue never called
+  }
+
+  claim @has_failed_commit
+    == (old @has_failed_commit or (command is :commit and fails and not (fails Rejection(:stale))))
 
   // A commit or a publication is confirmed only once it has been made.
   claim if succeeds {
@@ -137,10 +148,9 @@ pub fn Session.run(edit self, command: Command) -> Text
       replies.moves(pending.preview())
     }
     :commit => {
-      pending = @pending.take() else fail Rejection.no_transaction
-      pending.commit() catch Rejection(:stale) {
-        @pending = pending  // It stays open, for the official to look again.
-        fail Rejection.stale
+      @commit() catch e {
+        if e is not Rejection(:stale) { @note_failed_commit() }
+        fail e
       }
 
       "OK"
@@ -150,14 +160,29 @@ pub fn Session.run(edit self, command: Command) -> Text
       "OK"
     }
     :publish(name) => {
-      publishing.publish(@idle_official(), name)
+      publishing.publish(@publisher(), name)
       "OK issue=1"
     }
     :reissue(name, replaced, reason) => {
-      publishing.reissue(@idle_official(), name, replaced, reason)
+      publishing.reissue(@publisher(), name, replaced, reason)
       "OK issue={replaced + 1}"
     }
   }
+}
+
+fn Session.commit(edit self) {
+  pending = @pending.take() else fail Rejection.no_transaction
+  pending.commit() catch Rejection(:stale) {
+    @pending = pending  // It stays open, for the official to look again.
+    fail Rejection.stale
+  }
+}
+
+// A script that doesn't wait for replies mustn't publish a list that lacks its updates.
+fn Session.publisher(self) -> Official {
+  official = @idle_official()
+  if @has_failed_commit { fail Rejection.commit_failed }
+  official
 }
 
 // Fails unless this is an official who has no transaction open.

@@ -97,6 +97,15 @@ fn run_line(
   tokens: config.Tokens,
   line: [u8],
 ) -> (Text, Next) {
+  // Only USE lets a connection publish again, after any refusal of a COMMIT but `:stale`.
+  claim if current is some(open) and not (protocol.parse returned :use(_, _)) {
+    open.has_failed_commit
+      == ((old current?.has_failed_commit else false)
+        or (protocol.parse returned :command(:commit) | :malformed_commit
+          and fails
+          and not (fails Rejection(:stale))))
+  }
+
   if edit current is some(open) { open.close_expired_view() }
 
   match protocol.parse(line) {
@@ -119,6 +128,10 @@ fn run_line(
     :malformed_open(reason) => {
       if edit current is some(open) { open.close_view() }
       fail reason
+    }
+    :malformed_commit => {
+      if edit current is some(open) { open.note_failed_commit() }
+      fail Rejection.arguments
     }
   }
 }
