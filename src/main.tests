@@ -1613,6 +1613,63 @@ test "a commit that the disk has no room for stops a script's publication too" {
   })
 }
 
+// ## Conflicts
+
+const cut_qualifying = "AMEND rome open 2026-06-10 2026-07-01 2 1"
+const put_off_deadline = "AMEND rome open 2026-06-17 2026-07-01 2 2"
+
+// Starts the server as `with_substitutes` does, with "colleague" signed in too.
+fn with_colleague(scenario: fn()) {
+  with_substitutes(() => {
+    expect send("colleague", "USE tour {second_token}") == "OK"
+    scenario()
+  })
+}
+
+test "an amendment doesn't undo another official's, even after a preview" {
+  with_colleague(() => {
+    expect not send("official", "BEGIN\n{cut_qualifying}").contains("ERR")
+    commit("colleague", put_off_deadline)
+    expect send("official", "PREVIEW\nCOMMIT\nROLLBACK\nPUBLISH rome") == """
+      * rome gia hal qualifying reserve unpublished
+      OK total=1
+      ERR conflict
+      ERR no_transaction
+      ERR commit_failed
+      """
+    expect send("fan", "TOURNAMENTS").contains("* rome open 2026-06-17 2026-07-01 2 2 0\n")
+  })
+}
+
+test "holds and settings don't undo another official's either" {
+  (mine, theirs, query, saved) = each(
+    ("HOLD rome 1 0", "HOLD rome 0 1", "WILDCARDS rome", " main=0 qualifying=1"),
+    ("SETTINGS 5 365", "SETTINGS 4 400", "INFO", " best=4 days=400 players=13"),
+  )
+  with_colleague(() => {
+    expect not send("official", "BEGIN\n{mine}").contains("ERR")
+    commit("colleague", theirs)
+    expect send("official", "COMMIT") == "ERR conflict"
+    expect send("fan", query).ends_with(saved)
+  })
+}
+
+test "changes to values that an amendment doesn't write are no conflict" {
+  with_colleague(() => {
+    expect send("official", "BEGIN\n{put_off_deadline}") == "OK\nOK total=0"
+    commit(
+      "colleague",
+      """
+        ENTER rome kim lou
+        HOLD rome 0 1
+        SETTINGS 5 365
+        AMEND doha open 2026-02-11 2026-03-01 16 8
+        """,
+    )
+    expect send("official", "COMMIT") == "OK"
+  })
+}
+
 // ## Against a model
 
 // Starts the server with a random season, in which enough has happened for pairs to cross cutoffs.
