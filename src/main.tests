@@ -1646,9 +1646,11 @@ test "holds and settings don't undo another official's either" {
     ("HOLD rome 1 0", "HOLD rome 0 1", "WILDCARDS rome", " main=0 qualifying=1"),
     ("SETTINGS 5 365", "SETTINGS 4 400", "INFO", " best=4 days=400 players=13"),
   )
+  previews_again = each(true, false)
   with_colleague(() => {
     expect not send("official", "BEGIN\n{mine}").contains("ERR")
     commit("colleague", theirs)
+    if previews_again { expect not send("official", "PREVIEW").contains("ERR") }
     expect send("official", "COMMIT") == "ERR conflict"
     expect send("fan", query).ends_with(saved)
   })
@@ -1667,6 +1669,38 @@ test "changes to values that an amendment doesn't write are no conflict" {
         """,
     )
     expect send("official", "COMMIT") == "OK"
+  })
+}
+
+test "what didn't exist at BEGIN has changed, unless the transaction adds it itself" {
+  with_colleague(() => {
+    lima = "lima open 2026-08-10 2026-09-01 2"
+    expect send("official", "BEGIN") == "OK"
+    commit("colleague", "TOURNAMENT {lima} 2\nAMEND {lima} 1\nHOLD lima 1 0")
+    expect send("official", "PREVIEW\nAMEND {lima} 0\nCOMMIT")
+      == "OK total=0\nOK total=0\nERR conflict"
+
+    for who in ["official", "colleague"] {
+      expect send(who, "USE league {league_token}\nBEGIN\nSETTINGS 1 7") == "OK\nOK\nOK total=0"
+    }
+
+    expect send("colleague", "COMMIT") == "OK"
+    expect send("official", "COMMIT") == "ERR conflict"
+  })
+}
+
+test "a change that's saved during a commit is a conflict too, after the updates' own refusals" {
+  (mine, theirs, expected) = each(
+    (cut_qualifying, put_off_deadline, "ERR conflict"),
+    ("HOLD rome 1 0", "HOLD rome 0 1", "ERR conflict"),
+    ("SETTINGS 5 365", "SETTINGS 4 400", "ERR conflict"),
+    ("SETTINGS 5 365\nPLAYER ivy", "SETTINGS 4 400\nPLAYER ivy", "ERR exists"),
+    (cut_qualifying, "SETTINGS 4 400", "ERR stale"),
+  )
+  with_colleague(() => {
+    expect not send("official", "BEGIN\n{mine}").contains("ERR")
+    expect not send("colleague", "BEGIN\n{theirs}").contains("ERR")
+    expect commit_during("COMMIT") == ("OK", expected)
   })
 }
 
@@ -1693,11 +1727,17 @@ fn with_random_season(seed: u64, scenario: fn(edit Model, edit random.Rng)) {
 }
 
 // What an official's open transaction should hold.
-type Pending { who: Text, base: Model, changes: List<Change> = [], shown: Text = "OK total=0" }
+type Pending {
+  who: Text,
+  begun: Model,
+  base: Model,
+  changes: List<Change> = [],
+  shown: Text = "OK total=0",
+}
 
 fn begin(who: Str, saved: Model) -> Pending {
   expect send(who, "BEGIN") == "OK"
-  Pending { who, base: saved }
+  Pending { who, begun: saved, base: saved }
 }
 
 fn Pending.draft(self) -> Model {
@@ -1732,6 +1772,8 @@ fn Pending.commit(edit self, edit saved: Model) {
   reply = send(@who, "COMMIT")
   match saved.after_all(@changes) {
     none => expect is_clash(reply)
+    some(_) if @changes.any(change => change.overwrites(@begun, saved)) =>
+      expect reply == "ERR conflict"
     some(next) => {
       preview = saved.preview(next)
       if season_model.needs_preview(@changes, preview) and preview != @shown {
@@ -1786,6 +1828,30 @@ test "however two officials take turns, a commit is stale just when it needs a n
     for n, event in saved.events { expect_list("OPEN t{n}", saved.list(event)) }
     for n, event in saved.events { expect send("fan", "WILDCARDS t{n}") == event.wild_cards() }
     for n, rows in saved.published { expect_list("ISSUE t{n}", rows) }
+  })
+}
+
+// Above, two officials seldom write the same value. Here they do little else.
+test "however two officials take turns, neither overwrites a value that has changed since BEGIN" (
+  seed: u64,
+) {
+  set_time_limit(120s)
+  with_random_season(seed, (edit saved, edit rng) => {
+    var officials = [begin("official", saved), begin("colleague", saved)]
+    for _ in 0..100 {
+      edit pending = officials[rng.below(2)]
+      n = rng.below(2)
+      match rng.below(10) {
+        0 => pending.preview(saved)
+        1..=4 => pending.commit(edit saved)
+        5 => pending.add(:settings(1 + rng.below(2), 5 + rng.below(2)))
+        6 | 7 => pending.add(:hold(n, rng.below(2), rng.below(2)))
+        else => pending.add(:amend(n, saved.events[n].with_one_new_detail(edit rng)))
+      }
+    }
+
+    for n, event in saved.events { expect_list("OPEN t{n}", saved.list(event)) }
+    for n, event in saved.events { expect send("fan", "WILDCARDS t{n}") == event.wild_cards() }
   })
 }
 

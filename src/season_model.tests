@@ -191,6 +191,17 @@ pub fn Change.is_correction(self) -> Bool {
     or self is :hold(_, _, _) | :grant(_, _, _) | :revoke(_, _)
 }
 
+// Whether it writes any value that isn't the same in the two models.
+pub fn Change.overwrites(self, begun: Model, saved: Model) -> Bool {
+  match self {
+    :settings(_, _) => begun.best != saved.best or begun.days != saved.days
+    :amend(n, _) => begun.events[n].text() != saved.events[n].text()
+    :hold(n, _, _) => begun.events[n].held_main != saved.events[n].held_main
+      or begun.events[n].held_qualifying != saved.events[n].held_qualifying
+    else => false
+  }
+}
+
 pub fn Model.after_all(self, changes: [Change]) -> Model? {
   var next = copy self
   for change in changes { next = try next.after(change) }
@@ -278,6 +289,16 @@ fn random_event(edit rng: random.Rng) -> Event {
     last_day: deadline + 1 + rng.below(2),
     main: rng.below(3),
     qualifying: rng.below(3),
+  }
+}
+
+pub fn Event.with_one_new_detail(self, edit rng: random.Rng) -> Event {
+  match rng.below(5) {
+    0 => Event { ..self, is_gold: not @is_gold }
+    1 => Event { ..self, deadline: 1 + rng.below(@last_day - 1) }
+    2 => Event { ..self, last_day: @deadline + 1 + rng.below(2) }
+    3 => Event { ..self, main: rng.below(3) }
+    else => Event { ..self, qualifying: rng.below(3) }
   }
 }
 
