@@ -1,7 +1,7 @@
 # Notes
 
 ## Open questions
-- `REPLACE` doesn't say what happens if the substitute already has a pair at that tournament, or if the old pair already has a finish there. Either would put a player in two pairs, so rule 3 wins and it gets `ERR taken`. Should a pair that has finished be replaceable? For now its finish has to be voided first.
+- Is it a conflict if an `AMEND`, `HOLD` or `SETTINGS` writes the very value that another official has saved since its `BEGIN`? Nothing would be undone, but rule 15 makes no exception, so for now it gets `ERR conflict`.
 
 ## Rules that must always hold
 1. A player's counted results are their best ones within the circuit's rolling period, and no more of them than the circuit allows.
@@ -18,6 +18,7 @@
 12. A replacement changes no other entry, and nobody's results.
 13. A substitution never hides a pair's crossing of a cutoff from a preview.
 14. After a failed commit, a connection publishes nothing until it sends `USE`.
+15. No `AMEND`, `HOLD` or `SETTINGS` overwrites a value that has changed since its `BEGIN`.
 
 ## Other rules
 - A result is dated by its tournament's last day, and counts on that day and the `days` - 1 after it. So one that ends on an entry deadline counts for that list.
@@ -26,6 +27,7 @@
 - Players with equal points share a rank. The rankings include registered players who have none.
 - A tie between pairs goes to the earlier entry, unless a card puts the later one in a better section. A pair that withdraws and enters again goes behind those it's tied with, and so does a trial pair.
 - A pair can finish without having entered, and pairs can share a place. To finish with another partner than the one entered, a player has to withdraw first, or have that partner replaced.
+- A pair that has finished at a tournament is changed by voiding its finish first. Until then `REPLACE` gets `ERR taken`.
 - Replacing a player with their own partner gets `ERR same_player`, since a pair is two different players.
 - `REPLACE` goes by the pair that the leaving player is in at the commit, even if another official has changed their partner since it was sent.
 - `GRANT` and `REVOKE` don't ask whether the players are registered, so a misspelled name gets `ERR no_entry` or `ERR no_card`. The section may be in either case.
@@ -39,6 +41,7 @@
 - An entry that the transaction made had no earlier pair. So a pair that withdraws, enters again and then takes a substitute has no row.
 - A preview is out of date if any of its columns would now differ, even just the published section.
 - A commit with a correction also gets `ERR stale` if another of the circuit's transactions is saved, or any of its lists is published or reissued, while it's being checked. One with a finish and no correction is checked again instead, on the data that it would be saved on.
+- A value that was changed and then changed back since `BEGIN` is no conflict. One that didn't exist at `BEGIN` and has been saved since is, such as a new circuit's settings or a new tournament's holds.
 - Reads don't see the session's own open transaction.
 - A list is published from the saved data as it is then, and not from the official's snapshot.
 - A grade's scale can't be changed. Add a new grade, and amend tournaments to use it.

@@ -130,6 +130,10 @@ longer do what was last shown, `COMMIT` replies `ERR stale` and leaves it open. 
 transaction's preview has a row at a tournament with a published list. Unless that preview is the last
 one that it was sent, `COMMIT` replies `ERR stale` in the same way.
 
+`COMMIT` replies `ERR conflict` if an `AMEND`, `HOLD` or `SETTINGS` would overwrite any saved value that differs
+from what it was at `BEGIN`. Each of them writes all the values on its line. That saves nothing, and ends the
+transaction. `PREVIEW` neither reports nor clears it. It comes after the updates' own refusals, and before `stale`.
+
 Outside a transaction, `PUBLISH tournament` saves its list as issue 1, and
 `REISSUE tournament number reason…` follows that issue with the next.
 
@@ -197,7 +201,7 @@ Committing a finish ranks each published list that it could count for. If the ci
 that's done again while other writes wait: 13 s for 20 full lists whose players each have 700 results.
 
 Officials are trusted with the server's memory. Their quotas don't keep one circuit from filling it, since
-an issue can take 2 MB, and an open transaction keeps an old version of the data while its connection lasts.
+an issue can take 2 MB, and an open transaction keeps up to two old versions of the data.
 
 ## What's proved
 The numbers are those of the rules in NOTES.md. The proofs trust the store and the other libraries, and are
@@ -244,6 +248,9 @@ its reply together. Where a rule below always allows something, that the whole r
   request is run, though nothing shows that it was read.
 - **Late finishes (8).** A transaction with a finish is saved only if its official has been sent every crossing
   that its preview should have at tournaments with a published list. That goes by the data that it's saved on.
+- **Conflicts (15).** If the settings, a tournament's details or its holds differ from what they were when a
+  transaction began, its commit leaves them as they are. That goes by the data that it's saved on. That nothing else
+  is a conflict, and which refusal comes first, is only tested.
 - **Failed commits (14).** Once a `COMMIT` has been refused for anything but `stale`, that connection publishes and
   reissues nothing until it sends `USE`. No other request has that effect.
 - **Who may write (7).** Signing in takes a token of that circuit. Only its officials save anything, and

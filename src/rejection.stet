@@ -38,4 +38,5 @@ pub table Rejection | message: Str {
   bad_hold          | "a section can't hold more places than it has, or fewer than its cards"
   no_card           | "that pair has no wild card there"
   commit_failed     | "a COMMIT was refused, so check what's saved and send USE again"
+  conflict          | "it would overwrite a change that was saved since BEGIN, so nothing was saved"
 }

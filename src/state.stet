@@ -109,6 +109,21 @@ pub spec fn State.differs_only_in(self, before: State, circuit: Name) -> Bool {
     }
 }
 
+// Whether the settings, and each tournament's details and holds, are still as in `saved` wherever
+// those differ from `begun`.
+pub spec fn State.keeps_changes(self, begun: State, saved: State, circuit: Name) -> Bool {
+  settings = saved.circuits.row(circuit)?.settings
+  (begun.circuits.row(circuit)?.settings == settings
+      or @circuits.row(circuit)?.settings == settings)
+    and every name: Name {
+      if saved.tournaments.row((circuit, name)) is some(was) {
+        (first, now) = (begun.tournaments.row((circuit, name)), @tournaments.row((circuit, name)))
+        (first?.details == was.details or now?.details == was.details)
+          and (first?.roster.held == was.roster.held or now?.roster.held == was.roster.held)
+      }
+    }
+}
+
 pub fn State.circuit(self, name: Name) -> Circuit {
   @circuits.get(name) else fail Rejection.no_circuit
 }

@@ -13,8 +13,9 @@ const max_updates = 10_000
 
 pub type Transaction {
   pub readonly official: Official,
-  base: Frozen<State>,  // what was saved when it began, or at its last `preview`
-  draft: State,         // the base, with the updates applied
+  begun: Frozen<State>,  // what was saved when it began
+  base: Frozen<State>,   // the same, or what was saved at its last `preview`
+  draft: State,          // the base, with the updates applied
   pub readonly updates: List<Update> = [],
   pub readonly shown: List<Move> = [],  // the last preview that the official was sent
   pub readonly is_aborted: Bool = false,
@@ -22,6 +23,7 @@ pub type Transaction {
   claim every method {
     @official.circuit == old @official.circuit and (@is_aborted or not old @is_aborted)
   }
+  claim every method { identical(@begun, old @begun) }
   claim every method except [add] { @updates == old @updates }
   claim every method except [add, preview] { @shown == old @shown }
 
@@ -32,7 +34,7 @@ pub fn begin(official: Official) -> Transaction {
     and not result.is_aborted
 
   base = database.state()
-  Transaction { official, draft: copy base.value, base }
+  Transaction { official, begun: base, draft: copy base.value, base }
 }
 
 // A client that sends its lines without waiting for replies mustn't save all but the bad one.
@@ -85,8 +87,9 @@ pub fn Transaction.preview(edit self) -> List<Move> {
   @shown
 }
 
-// Returns once the updates are on disk. If they need a preview, they're saved only if they move
-// just the pairs that were last shown. Otherwise this fails with `:stale`.
+// Returns once the updates are on disk. It fails with the first update's refusal, or else with
+// `:conflict` if they'd overwrite another official's change, or else with `:stale` if they need a
+// preview and don't move just the pairs that were last shown.
 pub fn Transaction.commit(self) {
   // It's saved in one change, unless a request was refused.
   claim Transaction.save.calls.size <= 1
@@ -118,6 +121,7 @@ pub fn Transaction.commit(self) {
 
   // The preview may be long, so it's made outside the change, where it holds up no other writer.
   draft = @applied_to(saved)
+  if @has_conflict(saved) { fail Rejection.conflict }
   if not long_work.run(() => @has_shown_enough(saved, draft)) { fail Rejection.stale }
   prove @has_shown_enough(saved, draft)
   prove if @has_correction() {
@@ -129,6 +133,10 @@ pub fn Transaction.commit(self) {
 }
 
 fn Transaction.has_correction(self) -> Bool { @updates.any(update => update.is_correction()) }
+
+fn Transaction.has_conflict(self, saved: State) -> Bool {
+  @updates.any(update => update.overwrites_change(@begun, saved, @official.circuit))
+}
 
 // This is quick, so that loading past seasons costs no preview until something is published.
 fn Transaction.may_have_late_finish(self, saved: State) -> Bool {
@@ -166,6 +174,9 @@ fn Transaction.save(self, previewed_revision: Int?) {
 
     claim state.differs_only_in(old state, @official.circuit)
 
+    // Whatever its updates are, it undoes nothing of these that has changed since it began.
+    claim if succeeds { state.keeps_changes(@begun, old state, @official.circuit) }
+
     // At any other revision, no finish is saved that takes a pair across a cutoff at a tournament
     // with a published list, unless its official has been shown that pair.
     claim if succeeds
@@ -175,6 +186,11 @@ fn Transaction.save(self, previewed_revision: Int?) {
     }
 
     is_checked = previewed_revision == state.revision(@official.circuit)
+    if @has_conflict(state) {
+      updates.apply_all(edit state, @official.circuit, @updates)  // Their own refusals come first.
+      fail Rejection.conflict
+    }
+
     if not is_checked and @has_correction() { fail Rejection.stale }
 
     // A finish isn't refused just because another change got in first, so it's checked again here.

@@ -42,6 +42,19 @@ pub fn Update.is_correction(self) -> Bool {
 
 pub fn Update.is_finish(self) -> Bool { self is :at_tournament(_, :finish(_)) }
 
+// Whether it writes over a value that's saved now, but wasn't when its transaction began.
+pub fn Update.overwrites_change(self, begun: State, saved: State, circuit: Name) -> Bool {
+  match self {
+    :set_settings(_) =>
+      begun.circuits.get(circuit)?.settings != saved.circuits.get(circuit)?.settings
+    :at_tournament(name, :amend(_)) => begun.tournaments.read((circuit, name), it => it.details)
+      != saved.tournaments.read((circuit, name), it => it.details)
+    :at_tournament(name, :hold(_)) => begun.tournaments.read((circuit, name), it => it.roster.held)
+      != saved.tournaments.read((circuit, name), it => it.roster.held)
+    else => false
+  }
+}
+
 // The pair that an entry had before these updates, given the one that it has after them. It's none
 // if they made the entry.
 pub fn first_pair(made: [Update], tournament: Name, last_pair: Pair) -> Pair? {
@@ -81,6 +94,22 @@ pub spec fn account_for(before: State, after: State, circuit: Name, made: [Updat
   }
 }
 
+// Whether the settings, and each tournament's details and holds, are as they were, apart from those
+// that a SETTINGS, an AMEND or a HOLD is for.
+spec fn keep_other_values(before: State, after: State, circuit: Name, made: [Update]) -> Bool {
+  (any update in made { update is :set_settings(_) }
+      or after.circuits.row(circuit)?.settings == before.circuits.row(circuit)?.settings)
+    and every name: Name {
+      if before.tournaments.row((circuit, name)) is some(was) {
+        after.tournaments.row((circuit, name)) is some(now)
+          and (now.details == was.details
+            or any update in made { update is :at_tournament(named, :amend(_)) and named == name })
+          and (now.roster.held == was.roster.held
+            or any update in made { update is :at_tournament(named, :hold(_)) and named == name })
+      }
+    }
+}
+
 // If this fails, discard the state.
 pub fn apply_all(edit state: State, circuit: Name, all: [Update]) {
   // No transaction publishes, reissues or alters a list.
@@ -92,6 +121,7 @@ pub fn apply_all(edit state: State, circuit: Name, all: [Update]) {
   }
 
   claim account_for(old state, state, circuit, all)
+  claim keep_other_values(old state, state, circuit, all)
 
   // It makes every update, and doesn't carry on past one that's refused.
   claim if succeeds { apply.calls.size == all.size and apply never failed }
@@ -116,6 +146,7 @@ pub fn apply(edit state: State, circuit: Name, update: Update) {
   claim if succeeds { state.circuits.row(circuit) is not none }
 
   claim account_for(old state, state, circuit, [update])
+  claim keep_other_values(old state, state, circuit, [update])
 
   // An update at a tournament is saved there, and nowhere else.
   claim if succeeds and update is :at_tournament(name, change) {
