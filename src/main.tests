@@ -1,5 +1,6 @@
 // These tests run the real main on a simulated network, disk and clock.
 import random
+import sim
 import tasks
 import server/scenarios {
   checkpoint, close, kill, power_loss, send_sigterm, set_disk_fault, start, wait, write_bytes,
@@ -1701,6 +1702,54 @@ test "a change that's saved during a commit is a conflict too, after the updates
     expect not send("official", "BEGIN\n{mine}").contains("ERR")
     expect not send("colleague", "BEGIN\n{theirs}").contains("ERR")
     expect commit_during("COMMIT") == ("OK", expected)
+  })
+}
+
+// ## The cost of a correction
+
+// Sends the updates in a transaction, and then corrects a finish that no list of theirs counts.
+// Returns the rows of that reply, and the bytes allocated for it, which stand in for its time.
+fn cost_after(updates: [Text], correction: Str) -> (Int, Int) {
+  // The first correction also previews any updates before it that had no preview of their own.
+  expect not send("official", "BEGIN\n{updates.join("\n")}\nCORRECT doha gia hal 6").contains("ERR")
+  var reply = ""
+  bytes = sim.bytes_allocated(() => reply = send("official", correction))
+  expect not reply.contains("ERR") and send("official", "ROLLBACK") == "OK"
+  (reply.count("* "), bytes)
+}
+
+test "a correction costs no more for the lists that only earlier updates affect, but for their rows" {
+  earlier = each(
+    "SETTINGS 1 365",
+    "AMEND old open 2020-01-01 2020-01-03 8 8",
+    "CORRECT old a0 b0 5",
+    "VOID old a0 b0",
+    "FINISH old a9 b9 5",
+    "HOLD t# 0 1",
+    "WITHDRAW t# a9 b9",
+    "REPLACE t# a9 zoe",
+  )
+  with_substitutes(() => {
+    var season: List<Text> = ["TOURNAMENT old open 2020-01-01 2020-01-02 8 8"]
+    for k in 0..10 { season.push("PLAYER a{k} b{k}") }
+    for k in 0..9 { season.push("FINISH old a{k} b{k} 5") }
+    for n in 0..20 {
+      season.push("TOURNAMENT t{n} open 2020-02-01 2020-02-02 9 8")
+      for k in 0..10 { season.push("ENTER t{n} a{k} b{k}") }
+    }
+
+    commit("official", season.join("\n"))
+    updates =
+      List.filled_by(if earlier.contains("#") { 20 } else { 1 }, n => earlier.replace("#", "{n}"))
+    for correction in [
+      "CORRECT doha ana bea 5",
+      "VOID doha cat dee",
+      "HOLD rome 1 0",
+      cut_qualifying,
+    ] {
+      ((_, alone), (rows, bytes)) = (cost_after([], correction), cost_after(updates, correction))
+      expect bytes <= 2 * alone + 1000 * rows
+    }
   })
 }
 
