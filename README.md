@@ -200,6 +200,14 @@ for a few seconds.
 Committing a finish ranks each published list that it could count for. If the circuit changes meanwhile,
 that's done again while other writes wait: 13 s for 20 full lists whose players each have 700 results.
 
+A correction ranks, twice each, the lists that it could change, and keeps the last preview's rows for the others.
+Those are its own tournament's, and any whose players' results it changes within the period, or all for a new `SETTINGS`.
+It also pays, once, for any updates since the last preview that weren't corrections, and it looks through every
+tournament's entries to find those lists. On ten seasons of 100 tournaments with 80 pairs each, a `HOLD` takes 6 ms,
+a `CORRECT` 25 ms, an `AMEND` of a grade 40 ms and `SETTINGS` 2 s. So amending 300 tournaments takes 12 s, since a list
+is ranked again for each amendment that reaches it, and the replies come to two million rows. `PREVIEW` and `COMMIT`
+each rank every list that the whole transaction could change.
+
 Officials are trusted with the server's memory. Their quotas don't keep one circuit from filling it, since
 an issue can take 2 MB, and an open transaction keeps up to two old versions of the data.
 
@@ -242,6 +250,8 @@ its reply together. Where a rule below always allows something, that the whole r
   entry is traced back to a pair in another section. An entry is traced rightly through one replacement. That it is
   through a whole transaction is only tested. A preview may skip a tournament if that, the settings and its players'
   finishes in the period are all unchanged. That such a list stays the same is only tested.
+  A correction's reply is the same, except that it keeps a list's rows from the last preview if none of those things has
+  changed since. That it then equals a fresh preview is only tested, but a commit makes a fresh one to compare it with.
 - **Corrections (6).** A transaction with a correction is saved only if the last preview that it replied with is
   still exactly right. Any update that takes a result away, or changes its worth or the settings, counts as a
   correction. That `HOLD`, `GRANT` and `REVOKE` count too is only tested. Each reply is sent off before the next
@@ -277,6 +287,8 @@ its reply together. Where a rule below always allows something, that the whole r
 - That valid updates and commits are accepted, and that a commit is stale only when it should be. Two
   officials take random turns on the real server, against the same model. Fixed cases have them act at once,
   including a publication during a commit.
+- That a correction costs no more for lists that only earlier updates affect. test/corrections.py times that on
+  ten seasons.
 - That just the right lines get `ERR busy`, as clients come, sign in and go at random. test/crowd.py fills
   the built server with visitors, and then signs officials in.
 - That transactions and reissues are whole, and survive crashes and disk faults.

@@ -1753,6 +1753,26 @@ test "a correction costs no more for the lists that only earlier updates affect,
   })
 }
 
+test "a correction keeps earlier rows in order, and has none for a tournament that's new" {
+  with_substitutes(() => {
+    lists = ["rome-b", "rom", "rome0", "new"].map(name => """
+      TOURNAMENT {name} open 2026-06-10 2026-07-01 1 0
+      ENTER {name} ana bea
+      """)
+    commit("official", lists[..3].join("\n"))
+    holds = ["rome0", "new", "rom", "rome-b"].map(name => "HOLD {name} 1 0").join("\n")
+    expect not send("official", "BEGIN\n{lists[3]}\n{holds}").contains("ERR")
+    expect send("official", "HOLD rome 0 1\nCOMMIT") == """
+      * rom ana bea main reserve unpublished
+      * rome gia hal qualifying reserve unpublished
+      * rome-b ana bea main reserve unpublished
+      * rome0 ana bea main reserve unpublished
+      OK total=4
+      OK
+      """
+  })
+}
+
 // ## Against a model
 
 // Starts the server with a random season, in which enough has happened for pairs to cross cutoffs.
@@ -1877,6 +1897,16 @@ test "however two officials take turns, a commit is stale just when it needs a n
     for n, event in saved.events { expect_list("OPEN t{n}", saved.list(event)) }
     for n, event in saved.events { expect send("fan", "WILDCARDS t{n}") == event.wild_cards() }
     for n, rows in saved.published { expect_list("ISSUE t{n}", rows) }
+  })
+}
+
+// Above, transactions are short. Here each preview is worked out from a long line of earlier ones.
+test "however long a transaction is, each correction replies with its whole preview" (seed: u64) {
+  set_time_limit(120s)
+  with_random_season(seed, (edit saved, edit rng) => {
+    var pending = begin("official", saved)
+    for _ in 0..80 { pending.add(pending.draft().random_change(edit rng)) }
+    pending.commit(edit saved)
   })
 }
 

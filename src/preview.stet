@@ -46,6 +46,84 @@ pub fn moves(
     }
   }
 
+  moves_at_each(before, after, circuit, made, changed_lists(before, after, circuit, made, scope))
+}
+
+// The same as `moves` at all tournaments, but it ranks only the lists that the `latest` of the
+// updates could change. `shown` has the moves from `before` to `previewed`, which lacks just those.
+pub fn revised_moves(
+  before: State,
+  after: State,
+  circuit: Name,
+  made: [Update],
+  shown: [Move],
+  previewed: State,
+  latest: [Update],
+) -> List<Move> {
+  claim if succeeds and updates.account_for(previewed, after, circuit, latest) {
+    is_revision(result, before, after, circuit, made, shown, previewed)
+  }
+
+  changed = changed_lists(previewed, after, circuit, latest, :all)
+  kept = shown.filter(move => not changed.has(move.tournament))
+  fresh = moves_at_each(before, after, circuit, made, changed)
+  spec added = fresh
+  found = (kept + fresh).sorted_by(move => move.tournament[..])
+  prove every move in added { found.has(move) }
+  prove every move in shown { changed.has(move.tournament) or found.has(move) }
+  prove every name in changed { has_all_at(found, before, after, circuit, made, name) }
+  found
+}
+
+// A tournament that isn't in `before` had no list, so it has no moves.
+fn moves_at_each(
+  before: State,
+  after: State,
+  circuit: Name,
+  made: [Update],
+  names: Set<Name>,
+) -> List<Move> {
+  claim if succeeds {
+    every move in result {
+      names.has(move.tournament) and is_true(move, before, after, circuit, made)
+    }
+  }
+
+  claim if succeeds {
+    every name in names { has_all_at(result, before, after, circuit, made, name) }
+  }
+
+  var found = List<Move>()
+  for name in names {
+    if before.tournaments.has((circuit, name)) {
+      found.append(moves_at(before, after, circuit, made, name))
+    }
+  }
+
+  found
+}
+
+// The tournaments in `before` whose lists may be different in `after`, in order of name.
+fn changed_lists(
+  before: State,
+  after: State,
+  circuit: Name,
+  made: [Update],
+  scope: Scope,
+) -> Set<Name> {
+  claim if succeeds {
+    every name in result { scope.covers(after, circuit, name) }
+  }
+
+  spec is_explained = updates.account_for(before, after, circuit, made)
+  claim if succeeds and is_explained {
+    every name: Name {
+      not scope.covers(after, circuit, name)
+        or has_same_inputs(before, after, circuit, name)
+        or result.has(name)
+    }
+  }
+
   reach = Reach(before, after, circuit, made)
 
   // The reach covers the changed results of every tournament, and not just of those it names.
@@ -53,14 +131,14 @@ pub fn moves(
     every name: Name { reach.has_changes_at(before, after, (circuit, name)) }
   }
 
-  var found = List<Move>()
+  var changed = Set<Name>()
   for row in before.tournaments.all().under(circuit) {
     invariant every name: Name {
       not is_explained
         or _rest.rows_left().get((circuit, name)) is not none
         or not scope.covers(after, circuit, name)
         or has_same_inputs(before, after, circuit, name)
-        or has_all_at(found, before, after, circuit, made, name)
+        or changed.has(name)
     }
 
     name = row.key().1
@@ -72,10 +150,10 @@ pub fn moves(
       continue
     }
 
-    found.append(moves_at(before, after, circuit, made, name))
+    changed.add(name)
   }
 
-  found
+  changed
 }
 
 // The moves at one tournament, in the order of its new list.

@@ -64,6 +64,28 @@ pub spec fn has_all_published(
   }
 }
 
+// Whether each list has just its real moves, or else keeps those that were `shown` for `previewed`,
+// and is drawn up from the same things as it was then.
+pub spec fn is_revision(
+  found: [Move],
+  before: State,
+  after: State,
+  circuit: Name,
+  made: [Update],
+  shown: [Move],
+  previewed: State,
+) -> Bool {
+  every move in found {
+    is_true(move, before, after, circuit, made)
+      or (shown.has(move) and has_same_inputs(previewed, after, circuit, move.tournament))
+  }
+    and every name: Name {
+      has_all_at(found, before, after, circuit, made, name)
+        or (has_same_inputs(previewed, after, circuit, name)
+          and every move in shown { move.tournament != name or found.has(move) })
+    }
+}
+
 // Whether a tournament is as it was, along with the settings and every finish that could count for
 // one of its entered players. That's also true of one that's new, since it had no list to change.
 pub spec fn has_same_inputs(before: State, after: State, circuit: Name, name: Name) -> Bool {

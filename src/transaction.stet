@@ -18,11 +18,14 @@ pub type Transaction {
   draft: State,          // the base, with the updates applied
   pub readonly updates: List<Update> = [],
   pub readonly shown: List<Move> = [],  // the last preview that the official was sent
+  previewed: State,                     // the draft as it was then
+  unpreviewed: List<Update> = [],       // the updates since then
   pub readonly is_aborted: Bool = false,
 }
   claim every method {
     @official.circuit == old @official.circuit and (@is_aborted or not old @is_aborted)
   }
+  claim updates.account_for(@previewed, @draft, @official.circuit, @unpreviewed)
   claim every method { identical(@begun, old @begun) }
   claim every method except [add] { @updates == old @updates }
   claim every method except [add, preview] { @shown == old @shown }
@@ -34,7 +37,7 @@ pub fn begin(official: Official) -> Transaction {
     and not result.is_aborted
 
   base = database.state()
-  Transaction { official, begun: base, draft: copy base.value, base }
+  Transaction { official, begun: base, draft: copy base.value, previewed: copy base.value, base }
 }
 
 // A client that sends its lines without waiting for replies mustn't save all but the bad one.
@@ -55,6 +58,19 @@ pub fn Transaction.add(edit self, update: Update) -> List<Move>? {
   }
 
   claim if succeeds and result is some(moves) {
+    preview.is_revision(
+      moves,
+      @base,
+      @draft,
+      @official.circuit,
+      @updates,
+      old @shown,
+      old @previewed,
+    )
+  }
+
+  // It isn't proved that a list stays the same when all that it's drawn up from does.
+  tested claim if succeeds and result is some(moves) {
     moves == preview.moves(@base, @draft, @official.circuit, @updates, :all)
   }
 
@@ -63,11 +79,18 @@ pub fn Transaction.add(edit self, update: Update) -> List<Move>? {
 
   @check_not_aborted()
   if @updates.size >= max_updates { fail Rejection.full }
+  @unpreviewed.push(update)
   updates.apply(edit @draft, @official.circuit, update)
   @updates.push(update)
   if not update.is_correction() { return none }
 
-  @shown = @moves_between(@base, @draft)
+  @shown = long_work.run(() => {
+    preview.revised_moves(
+      @base, @draft, @official.circuit, @updates, @shown, @previewed, @unpreviewed,
+    )
+  })
+
+  (@previewed, @unpreviewed) = (copy @draft, [])
   @shown
 }
 
@@ -81,9 +104,9 @@ pub fn Transaction.preview(edit self) -> List<Move> {
 
   @check_not_aborted()
   saved = database.state()
-  @draft = @applied_to(saved)
-  @base = saved
-  @shown = @moves_between(@base, @draft)
+  draft = @applied_to(saved)
+  @shown = @moves_between(saved, draft)
+  (@base, @draft, @previewed, @unpreviewed) = (saved, copy draft, copy draft, [])
   @shown
 }
 
