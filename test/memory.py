@@ -4,6 +4,7 @@ import datetime
 import os
 import shutil
 import sys
+import time
 
 sys.path.insert(0, os.path.join(os.path.dirname(__file__), "support"))
 from client import TOKEN, Client, Server
@@ -23,19 +24,39 @@ def assert_officials_can_write():
     official = Client(f"tour {TOKEN}")
     assert (reply := official.ask("REISSUE t999 1 Late withdrawal")[1]) == "OK issue=2", reply
     official.commit(["PLAYER newcomer"])
-    Client(f"league {TOKEN}-too").commit(["SETTINGS 1 7", "PLAYER newcomer"])
+    official.ok("DATE 2026-06-10")
+    official.ok("RANKINGS")
+    neighbor = Client(f"league {TOKEN}-too")
+    neighbor.commit(["PLAYER newcomer"])
+    neighbor.ok("REISSUE final 1 The largest list")
 
 
-with Server() as server:
+with Server(TOKENS=TOKENS) as server:
     official = Client(f"tour {TOKEN}")
     official.commit(ten_seasons())
     for n in range(1_000):
         official.ok(f"PUBLISH t{n}")
     official.commit(["PLAYER " + " ".join(f"p{n:019}" for n in range(at, at + 100)) for at in range(0, 46_800, 100)])
+
+    # The other circuit has the largest list, and the longest reply to INFO.
+    pairs = [f"a{n:039} b{n:039}" for n in range(256)]
+    scale = " ".join(f"{place}:{1_000_001 - place}" for place in range(1, 257))
+    events = [f"t{n:039}" for n in range(30)]
+    official = Client(f"league {TOKEN}-too")
+    official.commit(
+        ["SETTINGS 30 3660"]
+        + [f"GRADE g{n} {scale}" for n in range(1_000)]
+        + [f"PLAYER {pair}" for pair in pairs]
+        + [f"TOURNAMENT {event} g0 2026-01-01 2026-02-01 32 32" for event in events]
+        + [f"FINISH {event} {pair} {n + 1}" for event in events for n, pair in enumerate(pairs)]
+        + ["TOURNAMENT final g0 2027-01-01 2027-02-01 32 32"]
+        + [f"ENTER final {pair}" for pair in pairs]
+    )
+    official.ok("PUBLISH final")
     server.stop()
 shutil.copytree("data", "loaded")
 
-# The data takes 186 MB, and 56 visitors fit. They ask about one day, or each about another.
+# The data takes about 200 MB, and 56 visitors fit. They ask about one day, or each about another.
 for step in [0, 1]:
     with restarted(512):
         fans = [Client("tour") for _ in range(56)]
@@ -44,3 +65,46 @@ for step in [0, 1]:
             _, status = fan.ask("RANKINGS")
             assert status == "OK total=48000 next=50" or (n > 0 and status.startswith("ERR try_later ")), status
         assert_officials_can_write()
+        fans[-1].ok("ISSUE t999 2")
+
+
+def crowd(circuit, count, requests):
+    """Has visitors all send these at once. Returns them, and the codes of the refusals."""
+    fans = [Client(circuit) for _ in range(count)]
+    for fan in fans:
+        fan.socket.sendall("".join(f"{request}\n" for request in requests).encode())
+
+    refusals = set()
+    for fan in fans:
+        statuses = [fan.reply()[1] for _ in requests]
+        assert all(statuses), f"{requests}: a visitor's connection was ended"
+
+        # Once an OPEN has been refused, there's nothing to ask about.
+        codes = [status.split()[1] for status in statuses if status.startswith("ERR")]
+        assert codes[:1] != ["no_view"]
+        refusals |= set(codes) - {"no_view"}
+    return fans, refusals
+
+
+# Each request that takes much memory, from as many visitors as fit, with the data at 40% and 62%.
+for circuit, requests in [
+    ("tour", ["DATE 2026-06-10", "RANKINGS", "RANKINGS 40000 1000"]),
+    ("tour", ["OPEN t999", "RANKINGS", "TOURNAMENTS"]),
+    ("league", ["OPEN final", f"DROP {pairs[0]}", f"TRY {pairs[0]}", "RESET", "CHANGES final"]),
+    ("league", ["ISSUE final", "INFO"]),
+]:
+    for megabytes in [512, 320]:
+        with restarted(megabytes):
+            fans, refusals = crowd(circuit, megabytes // 8 - 8, requests)
+            assert refusals <= {"try_later"}, f"{requests}: {refusals}"
+            assert_officials_can_write()
+
+            # There's room again once they've left.
+            for fan in fans:
+                fan.close()
+            time.sleep(0.5)
+            assert crowd(circuit, 1, requests)[1] == set(), requests
+
+    # Nobody is refused while there's memory for all.
+    with restarted(1024):
+        assert crowd(circuit, 56, requests)[1] == set(), requests
