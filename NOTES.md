@@ -19,6 +19,7 @@
 13. A substitution never hides a pair's crossing of a cutoff from a preview.
 14. After a failed commit, a connection publishes nothing until it sends `USE`.
 15. No `AMEND`, `HOLD` or `SETTINGS` overwrites a value that has changed since its `BEGIN`.
+16. If memory is too short for both a visitor's request and officials' writes, the visitor is refused. README.md gives the limits of this.
 
 ## Other rules
 - A result is dated by its tournament's last day, and counts on that day and the `days` - 1 after it. So one that ends on an entry deadline counts for that list.

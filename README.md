@@ -179,8 +179,19 @@ or no reply, a write may have been, so look before you repeat it. The server han
 `unconfirmed`, `unknown`, `denied`, `bad_use`, `too_long` and `busy`, and after 15 silent minutes.
 
 As many connections fit as half of the memory limit (`STET_MEMORY`) holds at 4 MB each, if there are file
-descriptors for them. At a circuit's quotas a client can hold 8 MB, or 13 MB with a reply unread, so a
-crowd there may see resets instead of `ERR busy`.
+descriptors for them. At a circuit's quotas a client can hold 8 MB, or 13 MB with a reply unread.
+
+So that officials can still save, a visitor's request gets `ERR try_later` once three fifths of the memory limit is in
+use, and waits its turn as that comes near. A first `RANKINGS` of a snapshot is refused a little sooner. `DATE`, and
+reading what's already open, are never refused for memory, and nor are officials. If the data alone takes over 55% of
+the limit, visitors still share a quarter of what's left below 75%, and never less than 1/128 of the limit. With 186 MB
+of data in 512 MB, about 28 visitors at a time can hold the rankings of 48,000 players. These limits remain:
+- Writes that add data get `ERR not_saved` once the data takes 75% of the limit, and a large request may be reset
+  from about 70%. Keep it under half.
+- The data includes old rows that an open snapshot still shows, and a snapshot isn't closed to make room. So visitors
+  who open one between each of many large commits can still get writes refused, until they leave or four hours pass.
+- Visitors keep what they already hold. A full crowd leaves officials about 15% of the limit, for their work and for
+  new data. That was enough to change 1,000 tournaments at once in 512 MB. A write that needs more may be reset or refused.
 
 Of the connections that fit, visitors may hold all but eight, counting all circuits together. Where fewer
 than sixteen fit, they may hold half, rounded up. Officials may use any free place. A connection is a
@@ -209,7 +220,7 @@ is ranked again for each amendment that reaches it, and the replies come to two 
 each rank every list that the whole transaction could change.
 
 Officials are trusted with the server's memory. Their quotas don't keep one circuit from filling it, since
-an issue can take 2 MB, and an open transaction keeps up to two old versions of the data.
+an issue can take 3 MB, and an open transaction keeps up to two old versions of the data.
 
 ## What's proved
 The numbers are those of the rules in NOTES.md. The proofs trust the store and the other libraries, and are
@@ -291,6 +302,7 @@ its reply together. Where a rule below always allows something, that the whole r
   ten seasons.
 - That just the right lines get `ERR busy`, as clients come, sign in and go at random. test/crowd.py fills
   the built server with visitors, and then signs officials in.
+- That visitors leave officials enough memory (16). test/memory.py has a full crowd send each kind of large request.
 - That transactions and reissues are whole, and survive crashes and disk faults.
 - That other clients get the same replies whether or not an official has tried pairings. Timing isn't compared.
 - That the rankings have every player, with shared ranks, and that a view closes after four hours, or when
@@ -303,6 +315,6 @@ its reply together. Where a rule below always allows something, that the whole r
 - **Saved data:** state and issues are the tables, updates changes them, and rankings and preview derive from them.
 - **A session:** transaction, publishing and access for officials, and view, snapshot and trial for anyone.
 - **The wire:** talk runs a connection, protocol parses its lines, and replies words the answers.
-  visitors counts the connections that aren't signed in.
+  visitors counts the connections that aren't signed in, and headroom keeps them from taking officials' memory.
 - **Checks:** claims sit on the functions that they're about, and preview_terms defines those of a preview.
   season_model.tests is the plain model.

@@ -2,6 +2,7 @@
 import tasks
 import server/saved_state
 import ./access { Official }
+import ./headroom { Demand }
 import ./long_work
 import ./names { Name }
 import ./protocol { Command }
@@ -64,6 +65,16 @@ pub fn Session.close_view(edit self) { @opened = none }
 pub fn Session.close_expired_view(edit self) {
   if @opened is some(open) and Clock.monotonic() - open.opened_at >= view_lifetime {
     @opened = none
+  }
+}
+
+// Returns none for a command that takes little memory, or that only an official can run.
+pub fn Session.demand(self, command: Command) -> Demand? {
+  match command {
+    :query(_) | :open(:tournament(_) | :issue(_, _)) | :experiment(_) => :other
+    :ask(:rankings(_)) => if @opened?.view.is_unranked() else false { :rankings } else { none }
+    :open(:date(_)) | :ask(:list(_, _) | :points(_) | :pair(_)) => none
+    :begin | :update(_) | :preview | :commit | :rollback | :publish(_) | :reissue(_, _, _) => none
   }
 }
 

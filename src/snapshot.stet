@@ -13,7 +13,10 @@ pub type Snapshot {
   pub readonly state: Frozen<State>,
   pub readonly circuit: Name,
   pub readonly date: Date,
-  ranked: Frozen<List<Ranked>>? = none,  // This is worked out for the first page that's asked for.
+
+  // This is worked out for the first page that's asked for. If it were Frozen, it would count as
+  // the store's data, and could get writes refused.
+  ranked: List<Ranked>? = none,
 }
   // It never moves on to other data, or to another day.
   claim every method {
@@ -36,11 +39,14 @@ pub fn Snapshot.standing(self, player: Name) -> Standing {
   rankings.on(@state, @circuit, @date).standing(player)
 }
 
-pub fn Snapshot.all_players(edit self) -> Frozen<List<Ranked>> {
-  if @ranked is some(known) { return known }
-  ranked = long_work.run(() => Frozen.of(rankings.on(@state, @circuit, @date).all_players()))
-  @ranked = ranked
-  ranked
+pub fn Snapshot.is_unranked(self) -> Bool { @ranked is none }
+
+pub fn Snapshot.read_rankings(edit self, reply: fn([Ranked]) -> Text) -> Text {
+  if @ranked is none {
+    @ranked = long_work.run(() => rankings.on(@state, @circuit, @date).all_players())
+  }
+
+  reply(@ranked else panic("they've just been ranked"))
 }
 
 pub fn Snapshot.rank(self, roster: Roster, draw: Draw) -> EntryList {

@@ -4,7 +4,8 @@ import net
 import server/config
 import server/listener
 import ./access
-import ./protocol
+import ./headroom
+import ./protocol { Command }
 import ./rejection { Rejection }
 import ./session { Session }
 import ./visitors { Pass, Visitors }
@@ -123,7 +124,7 @@ fn run_line(
     }
     :command(command) => {
       edit open = current else fail Rejection.no_session
-      (open.run(command), :carry_on)
+      (run_command(edit open, command), :carry_on)
     }
     :malformed_open(reason) => {
       if edit current is some(open) { open.close_view() }
@@ -134,6 +135,15 @@ fn run_line(
       fail Rejection.arguments
     }
   }
+}
+
+// A visitor's request waits for memory, or is refused, so that there's enough for officials.
+fn run_command(edit open: Session, command: Command) -> Text {
+  if open.is_official() { return open.run(command) }
+
+  demand = open.demand(command) else return open.run(command)
+  if command is :open(_) { open.close_view() }  // Nothing is left open if it's refused.
+  headroom.run(demand, () => open.run(command))
 }
 
 // A client that's guessing tokens, or speaking another protocol, doesn't get to send more. Nor does

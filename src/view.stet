@@ -38,14 +38,11 @@ pub fn open(saved: Frozen<State>, circuit: Name, target: Target) -> (View, Text)
 // Returns the reply.
 pub fn View.answer(edit self, question: Question) -> Text uses tasks {
   match question {
-    :rankings(page) => {
-      ranked = match edit self {
-        :date(snapshot) => snapshot.all_players()
-        :tournament(trial) => trial.snapshot.all_players()
-        :published(_) => fail Rejection.no_snapshot
-      }
-
-      replies.rankings_page(ranked, page)
+    :rankings(page) => match edit self {
+      :date(snapshot) => snapshot.read_rankings(ranked => replies.rankings_page(ranked, page))
+      :tournament(trial) =>
+        trial.snapshot.read_rankings(ranked => replies.rankings_page(ranked, page))
+      :published(_) => fail Rejection.no_snapshot
     }
     :list(section, page) => replies.list_page(@list() else fail Rejection.no_list, section, page)
     :points(player) => replies.player_points(@standing(player))
@@ -61,6 +58,15 @@ pub fn View.run(edit self, experiment: Experiment) -> Text uses tasks {
   match edit self {
     :date(_) | :published(_) => fail Rejection.no_trial
     :tournament(trial) => replies.crossings(trial.run(experiment))
+  }
+}
+
+// Whether RANKINGS would have to rank every player, and keep the result.
+pub fn View.is_unranked(self) -> Bool {
+  match self {
+    :date(snapshot) => snapshot.is_unranked()
+    :tournament(trial) => trial.snapshot.is_unranked()
+    :published(_) => false
   }
 }
 

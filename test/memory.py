@@ -65,7 +65,22 @@ for step in [0, 1]:
             _, status = fan.ask("RANKINGS")
             assert status == "OK total=48000 next=50" or (n > 0 and status.startswith("ERR try_later ")), status
         assert_officials_can_write()
+        fans[0].ok("RANKINGS 50")
+        fans[-1].ok("POINTS a0")
         fans[-1].ok("ISSUE t999 2")
+
+# A refusal is like any other: it keeps what's open, unless the request was to open something else.
+with restarted(512):
+    fans = [Client("league") for _ in range(56)]
+    fans[0].ok("OPEN final")
+    fans[1].ok("DATE 2027-01-01")
+    for fan in fans[2:]:
+        fan.ask("ISSUE final")
+        time.sleep(0.03)  # The server measures its memory every 10 ms.
+    assert fans[1].ask("ISSUE final")[1].startswith("ERR try_later ")
+    assert fans[1].ask(f"PAIR {pairs[0]}")[1].startswith("ERR no_view ")
+    assert fans[0].ask(f"DROP {pairs[0]}")[1].startswith("ERR try_later ")
+    assert fans[0].ok("LIST main")[0][1:3] == pairs[0].split()
 
 
 def crowd(circuit, count, requests):
@@ -102,7 +117,7 @@ for circuit, requests in [
             # There's room again once they've left.
             for fan in fans:
                 fan.close()
-            time.sleep(0.5)
+            time.sleep(1)
             assert crowd(circuit, 1, requests)[1] == set(), requests
 
     # Nobody is refused while there's memory for all.
