@@ -4,7 +4,7 @@ import server/rules
 import server/saved_state
 import ./access { Official }
 import ./long_work
-import ./preview { Move }
+import ./preview { Move, Scope }
 import ./rejection { Rejection }
 import ./state { database, State }
 import ./updates { Update }
@@ -105,7 +105,7 @@ pub fn Transaction.preview(edit self) -> List<Move> {
   @check_not_aborted()
   saved = database.state()
   draft = @applied_to(saved)
-  @shown = @moves_between(saved, draft)
+  @shown = @moves_between(saved, draft, :all)
   (@base, @draft, @previewed, @unpreviewed) = (saved, copy draft, copy draft, [])
   @shown
 }
@@ -145,13 +145,7 @@ pub fn Transaction.commit(self) {
   // The preview may be long, so it's made outside the change, where it holds up no other writer.
   draft = @applied_to(saved)
   if @has_conflict(saved) { fail Rejection.conflict }
-  if not long_work.run(() => @has_shown_enough(saved, draft)) { fail Rejection.stale }
-  prove @has_shown_enough(saved, draft)
-  prove if @has_correction() {
-    preview.moves(saved, draft, @official.circuit, @updates, :all) == @shown
-  }
-
-  prove preview.has_all_published(@shown, saved, draft, @official.circuit, @updates)
+  if not @has_shown_enough(scope => @moves_between(saved, draft, scope)) { fail Rejection.stale }
   @save(saved.revision(@official.circuit))
 }
 
@@ -168,18 +162,12 @@ fn Transaction.may_have_late_finish(self, saved: State) -> Bool {
 
 // Whether the last preview is still right, or none is needed. A correction always needs one, and a
 // finish does if any pair crosses a cutoff at a tournament with a published list.
-fn Transaction.has_shown_enough(self, before: State, after: State) -> Bool {
-  claim if succeeds and result and @updates.any(update => update.is_correction()) {
-    preview.moves(before, after, @official.circuit, @updates, :all) == @shown
-  }
-
-  claim if succeeds and result and updates.account_for(before, after, @official.circuit, @updates) {
-    preview.has_all_published(@shown, before, after, @official.circuit, @updates)
-  }
-
-  needs_preview = @has_correction()
-    or not preview.moves(before, after, @official.circuit, @updates, :published).is_empty()
-  not needs_preview or preview.moves(before, after, @official.circuit, @updates, :all) == @shown
+inline fn Transaction.has_shown_enough(
+  self,
+  moves: fn(Scope) -> List<Move> fails Rejection,
+) -> Bool {
+  needs_preview = @has_correction() or not moves(:published).is_empty()
+  not needs_preview or moves(:all) == @shown
 }
 
 fn Transaction.save(self, previewed_revision: Int?) {
@@ -224,7 +212,12 @@ fn Transaction.save(self, previewed_revision: Int?) {
     }
 
     updates.apply_all(edit state, @official.circuit, @updates)
-    if unchecked is some(before) and not @has_shown_enough(before, state) { fail Rejection.stale }
+    if unchecked is some(before)
+        and not @has_shown_enough(
+          scope => preview.moves(before, state, @official.circuit, @updates, scope)
+        ) {
+      fail Rejection.stale
+    }
   })
 }
 
@@ -244,10 +237,14 @@ fn Transaction.applied_to(self, saved: State) -> State {
   })
 }
 
-fn Transaction.moves_between(self, before: State, after: State) -> List<Move> {
+fn Transaction.moves_between(self, before: State, after: State, scope: Scope) -> List<Move> {
   claim if succeeds {
-    result == preview.moves(before, after, @official.circuit, @updates, :all)
+    result == preview.moves(before, after, @official.circuit, @updates, scope)
   }
 
-  long_work.run(() => preview.moves(before, after, @official.circuit, @updates, :all))
+  claim if succeeds and updates.account_for(before, after, @official.circuit, @updates) {
+    preview.has_all_published(result, before, after, @official.circuit, @updates)
+  }
+
+  long_work.run(() => preview.moves(before, after, @official.circuit, @updates, scope))
 }
