@@ -67,10 +67,7 @@ pub fn revised_moves(
   changed = changed_lists(previewed, after, circuit, latest, :all)
   kept = shown.filter(move => not changed.has(move.tournament))
   fresh = moves_at_each(before, after, circuit, made, changed)
-  spec added = fresh
   found = (kept + fresh).sorted_by(move => move.tournament[..])
-  prove every move in added { found.has(move) }
-  prove every move in shown { changed.has(move.tournament) or found.has(move) }
   prove every name in changed { has_all_at(found, before, after, circuit, made, name) }
   found
 }

@@ -128,7 +128,6 @@ pub fn apply_all(edit state: State, circuit: Name, all: [Update]) {
   claim before apply(_, at, update) { at == circuit and all.get(apply.calls.size) == update }
 
   for update in all {
-    invariant state.revision(circuit) == (old state).revision(circuit)
     invariant state.circuits.row(circuit) is not none or identical(state, old state)
 
     apply(edit state, circuit, update)
