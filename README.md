@@ -182,10 +182,10 @@ As many connections fit as half of the memory limit (`STET_MEMORY`) holds at 4 M
 descriptors for them. At a circuit's quotas a client can hold 8 MB, or 13 MB with a reply unread.
 
 So that officials can still save, a visitor's request gets `ERR try_later` once three fifths of the memory limit is in
-use, and waits its turn as that comes near. A first `RANKINGS` of a snapshot is refused a little sooner. `DATE`, and
-reading what's already open, are never refused for memory, and nor are officials. If the data alone takes over 55% of
-the limit, visitors still share a quarter of what's left below 75%, and never less than 1/128 of the limit. With 186 MB
-of data in 512 MB, about 28 visitors at a time can hold the rankings of 48,000 players. These limits remain:
+use, and waits its turn as that comes near. A first `RANKINGS` of a snapshot is refused a little sooner. This never
+applies to officials, or to `DATE`, `LIST`, `POINTS`, `PAIR` and later pages of rankings. If the data alone takes over
+55% of the limit, visitors still share a quarter of what's left below 75%, and never less than 1/128 of the limit. With
+about 190 MB of data in 512 MB, some 27 visitors at a time can hold the rankings of 48,000 players. These limits remain:
 - Writes that add data get `ERR not_saved` once the data takes 75% of the limit, and a large request may be reset
   from about 70%. Keep it under half.
 - The data includes old rows that an open snapshot still shows, and a snapshot isn't closed to make room. So visitors
@@ -269,9 +269,9 @@ its reply together. Where a rule below always allows something, that the whole r
   request is run, though nothing shows that it was read.
 - **Late finishes (8).** A transaction with a finish is saved only if its official has been sent every crossing
   that its preview should have at tournaments with a published list. That goes by the data that it's saved on.
-- **Conflicts (15).** If the settings, a tournament's details or its holds differ from what they were when a
-  transaction began, its commit leaves them as they are. That goes by the data that it's saved on. That nothing else
-  is a conflict, and which refusal comes first, is only tested.
+- **Conflicts (15).** A transaction keeps the data that it began with. If the settings, a tournament's details or its
+  holds differ from that in the data that it's saved on, its commit leaves them as they are. That it begins with what's
+  saved at `BEGIN`, that nothing else is a conflict, and which refusal comes first, are only tested.
 - **Failed commits (14).** Once a `COMMIT` has been refused for anything but `stale`, that connection publishes and
   reissues nothing until it sends `USE`. No other request has that effect.
 - **Who may write (7).** Signing in takes a token of that circuit. Only its officials save anything, and
