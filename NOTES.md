@@ -1,25 +1,18 @@
 # Notes
 
-## Open questions
-- Is it a conflict if an `AMEND`, `HOLD` or `SETTINGS` writes the very value that another official has saved since its `BEGIN`? Nothing would be undone, but rule 15 makes no exception, so for now it gets `ERR conflict`.
-
 ## Rules that must always hold
 1. A player's counted results are their best ones within the circuit's rolling period, and no more of them than the circuit allows.
 2. A pair's points are exactly the sum of its two players' counted results, each of which can be listed.
 3. Nobody appears in two pairs at one tournament.
 4. No entered pair is left off the list, and none is listed below a pair with fewer points, unless that pair is wild and in a better section.
 5. A published entry list changes only through an explicit reissue.
-6. A correction isn't saved until its official has been shown every pair that it takes across a cutoff.
+6. A correction isn't saved until its official has been shown every pair that it takes across a cutoff. Nor is a finish, until they've been shown every such pair at a tournament with a published list. A replacement never hides a crossing from them.
 7. Only a circuit's officials change its data. Their transactions are saved whole or not at all, and nobody's trial pairings are saved or seen by anyone else.
-8. No finish is saved that takes a pair across a cutoff at a tournament with a published list, until its official has been shown that pair.
-9. Visitors never hold the places kept for officials.
-10. A pair with a card is listed in that section or a better one, no section has more pairs than places, and granting a card never moves any pair to a worse section.
-11. A replacement keeps the entry's place in the order of entry, and its wild card.
-12. A replacement changes no other entry, and nobody's results.
-13. A substitution never hides a pair's crossing of a cutoff from a preview.
-14. After a failed commit, a connection publishes nothing until it sends `USE`.
-15. No `AMEND`, `HOLD` or `SETTINGS` overwrites a value that has changed since its `BEGIN`.
-16. If memory is too short for both a visitor's request and officials' writes, the visitor is refused. README.md gives the limits of this.
+8. Visitors never hold the connections that are kept for officials. If memory is too short for both a visitor's request and officials' writes, the visitor is refused, within the limits that README.md gives.
+9. A pair with a card is listed in that section or a better one, no section has more pairs than places, and granting a card never moves any pair to a worse section.
+10. A replacement keeps the entry's place in the order of entry, and its wild card. It changes no other entry, and nobody's results.
+11. After a failed commit, a connection publishes nothing until it sends `USE`.
+12. No `AMEND`, `HOLD` or `SETTINGS` overwrites a value that has changed since its `BEGIN`.
 
 ## Other rules
 - A result is dated by its tournament's last day, and counts on that day and the `days` - 1 after it. So one that ends on an entry deadline counts for that list.
@@ -28,8 +21,6 @@
 - Players with equal points share a rank. The rankings include registered players who have none.
 - A tie between pairs goes to the earlier entry, unless a card puts the later one in a better section. A pair that withdraws and enters again goes behind those it's tied with, and so does a trial pair.
 - A pair can finish without having entered, and pairs can share a place. To finish with another partner than the one entered, a player has to withdraw first, or have that partner replaced.
-- A pair that has finished at a tournament is changed by voiding its finish first. Until then `REPLACE` gets `ERR taken`.
-- Replacing a player with their own partner gets `ERR same_player`, since a pair is two different players.
 - `REPLACE` goes by the pair that the leaving player is in at the commit, even if another official has changed their partner since it was sent.
 - `GRANT` and `REVOKE` don't ask whether the players are registered, so a misspelled name gets `ERR no_entry` or `ERR no_card`. The section may be in either case.
 - A qualifying card that its pair doesn't need still counts as granted, so `GRANT` can't give its place to another pair, and `HOLD` can't release it.
@@ -38,11 +29,10 @@
 - `SETTINGS best days` applies to every date. Published lists keep what they had.
 - A preview compares each list as it would be derived without the transaction and with it, at every tournament, even one that has been played.
 - A preview needn't be acknowledged. It's sent before its transaction is saved, but a script can send `COMMIT` without reading it.
-- A preview leaves out a pair that the transaction only enters or only withdraws, but lists those that it shifts. A pair that's listed both before and after is compared with itself, even if it withdrew and entered again, or is now in another entry.
-- An entry that the transaction made had no earlier pair. So a pair that withdraws, enters again and then takes a substitute has no row.
+- A preview leaves out a pair that the transaction only enters or only withdraws, but lists those that it shifts. A pair that's listed both before and after is compared with itself, even if it withdrew and entered again, or is now in another entry. One that withdraws, enters again and then takes a substitute has no row, since it's a new entry.
 - A preview is out of date if any of its columns would now differ, even just the published section.
 - A commit with a correction also gets `ERR stale` if another of the circuit's transactions is saved, or any of its lists is published or reissued, while it's being checked. One with a finish and no correction is checked again instead, on the data that it would be saved on.
-- A value that was changed and then changed back since `BEGIN` is no conflict. One that didn't exist at `BEGIN` and has been saved since is, such as a new circuit's settings or a new tournament's holds.
+- A value that was changed and then changed back since `BEGIN` is no conflict. One that differs is a conflict even if the update writes that very value. So is one that didn't exist at `BEGIN` and has been saved since, such as a new circuit's settings or a new tournament's holds.
 - Reads don't see the session's own open transaction.
 - A list is published from the saved data as it is then, and not from the official's snapshot.
 - A grade's scale can't be changed. Add a new grade, and amend tournaments to use it.

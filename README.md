@@ -242,13 +242,13 @@ its reply together. Where a rule below always allows something, that the whole r
   that a wild pair may be above those in a worse section. Its cutoffs are the tournament's own, less the
   held places that are still empty. Paging through the three sections, at any one page size, reaches each
   position once.
-- **Wild cards (10).** A pair with a card is listed in that section or a better one, and is marked wild just
+- **Wild cards (9).** A pair with a card is listed in that section or a better one, and is marked wild just
   if it's in the card's own section. No section has more pairs than places, even counting its empty ones.
   Granting a card moves no pair to a worse section. Each card belongs to an entered pair, no pair has two, and
   no section has more cards than held places. Only `HOLD` changes a tournament's holds, and only `GRANT`,
   `REVOKE`, `WITHDRAW` and `REPLACE` change its cards. A pair that withdraws loses its card. What `WILDCARDS`
   and `CHANGES` say is only tested.
-- **Replacements (11, 12).** The new pair has the old one's place in the order of entry, and its card if it had
+- **Replacements (10).** The new pair has the old one's place in the order of entry, and its card if it had
   one. Every other entry keeps its pair, its place in that order and its card. No other tournament changes, and
   nobody gains or loses a result. The player who left is in no pair there. The rule always allows a replacement,
   even at a full tournament, if the leaving player is entered, the substitute isn't, and neither has a finish there.
@@ -256,7 +256,7 @@ its reply together. Where a rule below always allows something, that the whole r
   The rule always allows a first publication, and a reissue that names the latest issue while there's room.
   The new issue is the list derived from the saved data, and publishing it changes no entry, result or setting.
   Unless it's given a number, `ISSUE` opens the latest issue.
-- **Previews (6, 8, 13).** Each row is a real crossing, with the pair's section on the published list. A preview has
+- **Previews (6).** Each row is a real crossing, with the pair's section on the published list. A preview has
   every pair that's listed both before and after the transaction, in different sections, and every new pair whose
   entry is traced back to a pair in another section. An entry is traced rightly through one replacement. That it is
   through a whole transaction is only tested. A preview may skip a tournament if that, the settings and its players'
@@ -267,12 +267,12 @@ its reply together. Where a rule below always allows something, that the whole r
   still exactly right. Any update that takes a result away, or changes its worth or the settings, counts as a
   correction. That `HOLD`, `GRANT` and `REVOKE` count too is only tested. Each reply is sent off before the next
   request is run, though nothing shows that it was read.
-- **Late finishes (8).** A transaction with a finish is saved only if its official has been sent every crossing
+- **Late finishes (6).** A transaction with a finish is saved only if its official has been sent every crossing
   that its preview should have at tournaments with a published list. That goes by the data that it's saved on.
-- **Conflicts (15).** A transaction keeps the data that it began with. If the settings, a tournament's details or its
+- **Conflicts (12).** A transaction keeps the data that it began with. If the settings, a tournament's details or its
   holds differ from that in the data that it's saved on, its commit leaves them as they are. That it begins with what's
   saved at `BEGIN`, that nothing else is a conflict, and which refusal comes first, are only tested.
-- **Failed commits (14).** Once a `COMMIT` has been refused for anything but `stale`, that connection publishes and
+- **Failed commits (11).** Once a `COMMIT` has been refused for anything but `stale`, that connection publishes and
   reissues nothing until it sends `USE`. No other request has that effect.
 - **Who may write (7).** Signing in takes a token of that circuit. Only its officials save anything, and
   they change no other circuit's data. A transaction makes just the updates that were sent for it, in order
@@ -281,7 +281,7 @@ its reply together. Where a rule below always allows something, that the whole r
   saves is given anything from one. It starts with the tournament's saved entries, holds and cards, and never
   changes its snapshot. A refused `TRY` or `DROP` leaves the trial as it was. That an accepted one keeps the other
   pairs and their cards, and that a lost card stays lost until `RESET`, is only tested.
-- **Room for officials (9).** The count of visitors never passes its limit, and below it another is always let
+- **Room for officials (8).** The count of visitors never passes its limit, and below it another is always let
   in. After its first line, a connection is read only while it's signed in or has a visitor's place. That it keeps
   the place until it ends, and no longer, is only tested. So is that the limit goes by how many connections really fit.
 
@@ -302,7 +302,7 @@ its reply together. Where a rule below always allows something, that the whole r
   ten seasons.
 - That just the right lines get `ERR busy`, as clients come, sign in and go at random. test/crowd.py fills
   the built server with visitors, and then signs officials in.
-- That visitors leave officials enough memory (16). test/memory.py has a full crowd send each kind of large request.
+- That visitors leave officials enough memory (8). test/memory.py has a full crowd send each kind of large request.
 - That transactions and reissues are whole, and survive crashes and disk faults.
 - That other clients get the same replies whether or not an official has tried pairings. Timing isn't compared.
 - That the rankings have every player, with shared ranks, and that a view closes after four hours, or when
