@@ -154,6 +154,34 @@ test "some lines close the connection, and those after them aren't run" {
   })
 }
 
+test "a line that's unfinished after 30 s ends the connection and its transaction, with no message" {
+  with_substitutes(() => {
+    expect send("official", "BEGIN\nPLAYER ivy") == "OK\nOK"
+    early = write_bytes("official", "COMMIT", 29s)
+    expect early.bytes().is_empty() and not early.is_closed()
+    late = write_bytes("official", "", 2s)
+    expect late.bytes().is_empty() and late.is_closed()
+    expect send("fan", "INFO").ends_with("\nOK best=4 days=365 players=13")
+  })
+}
+
+test "the server starts with a token that has spaces, but nobody can sign in with it" {
+  token = "a long secret pass phrase"
+  scenarios.run(main, settings: ["TOKENS=tour:{token}", "--listen", "127.0.0.1:8090"], () => {
+    expect outcome("official", "USE tour {token}") == "ERR bad_use closed"
+  })
+}
+
+test "the server doesn't start if a token's circuit has a bad name" {
+  settings = ["TOKENS=Tour:a-token-for-the-tour-0123", "--listen", "127.0.0.1:8090"]
+  scenarios.run(main, autostart: false, settings: settings, () => {
+    since = checkpoint()
+    start([])
+    expect since.exit_codes() == [2] and not since.output().contains("listening")
+    expect since.was_logged("a circuit's name in TOKENS has 1 to 40 of a-z, 0-9 and -")
+  })
+}
+
 test "a shutdown doesn't wait for an idle client" {
   with_server(() => {
     expect send("official", "USE tour {tour_token}") == "OK"
@@ -687,6 +715,17 @@ test "publishing takes an official outside a transaction, and a reissue names wh
       == "ERR arguments\nERR not_latest\nERR bad_reason"
     expect send("fan", "ISSUE rome\nTRY ana cat\nRANKINGS")
       .ends_with("ERR no_trial\nERR no_snapshot")
+  })
+}
+
+test "a reissue goes by the saved data, even if that has changed since its official looked" {
+  with_colleague(() => {
+    expect send("official", "PUBLISH rome\nCHANGES rome")
+      == "OK issue=1\nOK total=0 issue=1 differs=no"
+    commit("colleague", "WITHDRAW rome ana bea")
+    expect send("official", "REISSUE rome 1 Typo") == "OK issue=2"
+    expect send("official", "ISSUE rome\nLIST main")
+      .ends_with("\n* 1 cat dee 120\n* 2 eva fay 120\nOK total=2")
   })
 }
 
@@ -1384,6 +1423,17 @@ test "a preview follows an entry through its replacements, but not through a wit
   })
 }
 
+test "a pair that withdraws and enters again has a row, unless it then takes a substitute" {
+  shifted = "* rome eva fay qualifying main qualifying"
+  with_substitutes(() => {
+    expect send("official", "PUBLISH rome\nBEGIN\nWITHDRAW rome cat dee\nENTER rome cat dee")
+      == "OK issue=1\nOK\nOK\nOK"
+    expect send("official", "PREVIEW")
+      == "{shifted}\n* rome cat dee main qualifying main\nOK total=2"
+    expect send("official", "REPLACE rome cat kim\nPREVIEW") == "OK\n{shifted}\nOK total=1"
+  })
+}
+
 test "a correction shows a pair with a substitute that it takes out of the main draw" {
   with_substitutes(() => {
     expect send("official", "PUBLISH rome\nBEGIN\nREPLACE rome cat kim") == "OK issue=1\nOK\nOK"
@@ -1477,6 +1527,16 @@ test "of two officials who replace the same player, the second is refused at the
     expect send("official", "COMMIT") == "OK"
     expect send("colleague", "COMMIT") == "ERR no_entry"
     expect_in_second_place("dee kim")
+  })
+}
+
+test "a replacement goes by the pair that the leaving player is in at the commit" {
+  with_colleague(() => {
+    expect send("official", "BEGIN\n{with_kim}") == "OK\nOK"
+    commit("colleague", "WITHDRAW rome cat dee\nENTER rome cat zoe")
+    expect send("official", "COMMIT") == "OK"
+    expect send("fan", "OPEN rome\nLIST qualifying")
+      .ends_with("\n* 3 gia hal 80\n* 4 kim zoe 60\nOK total=2")
   })
 }
 
@@ -1657,6 +1717,24 @@ test "holds and settings don't undo another official's either" {
   })
 }
 
+test "it's a conflict to write the very value that another official has saved since BEGIN" {
+  with_colleague(() => {
+    expect not send("official", "BEGIN\nHOLD rome 1 0").contains("ERR")
+    commit("colleague", "HOLD rome 1 0")
+    expect send("official", "COMMIT\nWILDCARDS rome")
+      == "ERR conflict\nOK total=0 main=1 qualifying=0"
+  })
+}
+
+test "a value that was changed and then changed back is no conflict" {
+  with_colleague(() => {
+    expect not send("official", "BEGIN\nHOLD rome 1 0").contains("ERR")
+    commit("colleague", "HOLD rome 0 1")
+    commit("colleague", "HOLD rome 0 0")
+    expect send("official", "COMMIT\nWILDCARDS rome") == "OK\nOK total=0 main=1 qualifying=0"
+  })
+}
+
 test "changes to values that an amendment doesn't write are no conflict" {
   with_colleague(() => {
     expect send("official", "BEGIN\n{put_off_deadline}") == "OK\nOK total=0"
@@ -1702,6 +1780,15 @@ test "a change that's saved during a commit is a conflict too, after the updates
     expect not send("official", "BEGIN\n{mine}").contains("ERR")
     expect not send("colleague", "BEGIN\n{theirs}").contains("ERR")
     expect commit_during("COMMIT") == ("OK", expected)
+  })
+}
+
+test "without a conflict, a change during a correction's commit makes it stale, even if they clash" {
+  with_colleague(() => {
+    expect not send("official", "BEGIN\n{cut_qualifying}\nPLAYER ivy").contains("ERR")
+    expect send("colleague", "BEGIN\nPLAYER ivy") == "OK\nOK"
+    expect commit_during("COMMIT") == ("OK", "ERR stale")
+    expect send("official", "COMMIT") == "ERR exists"
   })
 }
 
