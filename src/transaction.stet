@@ -4,7 +4,7 @@ import server/rules
 import server/saved_state
 import ./access { Official }
 import ./long_work
-import ./preview { Move, Scope }
+import ./preview { Move }
 import ./rejection { Rejection }
 import ./state { database, State }
 import ./updates { Update }
@@ -105,120 +105,9 @@ pub fn Transaction.preview(edit self) -> List<Move> {
   @check_not_aborted()
   saved = database.state()
   draft = @applied_to(saved)
-  @shown = @moves_between(saved, draft, :all)
+  @shown = long_work.run(() => preview.moves(saved, draft, @official.circuit, @updates, :all))
   (@base, @draft, @previewed, @unpreviewed) = (saved, copy draft, copy draft, [])
   @shown
-}
-
-// Returns once the updates are on disk. It fails with the first update's refusal, or else with
-// `:conflict` if they'd overwrite another official's change, or else with `:stale` if they need a
-// preview and don't move just the pairs that were last shown.
-pub fn Transaction.commit(self) {
-  // It's saved in one change, unless a request was refused.
-  claim Transaction.save.calls.size <= 1
-  claim if succeeds { Transaction.save returned _ }
-  claim before Transaction.save(_, _) { not @is_aborted }
-
-  // A correction is saved only at a revision of the data whose preview is the one that was shown.
-  claim before Transaction.save(_, revision) {
-    if @updates.any(update => update.is_correction()) {
-      last Transaction.applied_to(_, saved) returned draft
-        and revision == saved.revision(@official.circuit)
-        and preview.moves(saved, draft, @official.circuit, @updates, :all) == @shown
-    }
-  }
-
-  // A revision is given to `save` only if the official has been shown every pair that would then
-  // cross a cutoff at a tournament with a published list.
-  claim before Transaction.save(_, revision) {
-    if revision is not none {
-      last Transaction.applied_to(_, saved) returned draft
-        and revision == saved.revision(@official.circuit)
-        and preview.has_all_published(@shown, saved, draft, @official.circuit, @updates)
-    }
-  }
-
-  @check_not_aborted()
-  saved = database.state()
-  if not @has_correction() and not @may_have_late_finish(saved) { return @save(none) }
-
-  // The preview may be long, so it's made outside the change, where it holds up no other writer.
-  draft = @applied_to(saved)
-  if @has_conflict(saved) { fail Rejection.conflict }
-  if not @has_shown_enough(scope => @moves_between(saved, draft, scope)) { fail Rejection.stale }
-  @save(saved.revision(@official.circuit))
-}
-
-fn Transaction.has_correction(self) -> Bool { @updates.any(update => update.is_correction()) }
-
-fn Transaction.has_conflict(self, saved: State) -> Bool {
-  @updates.any(update => update.overwrites_change(@begun, saved, @official.circuit))
-}
-
-// This is quick, so that loading past seasons costs no preview until something is published.
-fn Transaction.may_have_late_finish(self, saved: State) -> Bool {
-  saved.issues.has_any(@official.circuit) and @updates.any(update => update.is_finish())
-}
-
-// Whether the last preview is still right, or none is needed. A correction always needs one, and a
-// finish does if any pair crosses a cutoff at a tournament with a published list.
-inline fn Transaction.has_shown_enough(
-  self,
-  moves: fn(Scope) -> List<Move> fails Rejection,
-) -> Bool {
-  needs_preview = @has_correction() or not moves(:published).is_empty()
-  not needs_preview or moves(:all) == @shown
-}
-
-fn Transaction.save(self, previewed_revision: Int?) {
-  claim saved_state.Database.change.calls.size <= 1
-  claim if succeeds { saved_state.Database.change returned _ }
-
-  database.change(rules.no_caller(), (state, _) => {
-    claim if succeeds and @updates.any(update => update.is_correction()) {
-      previewed_revision == (old state).revision(@official.circuit)
-    }
-
-    claim if succeeds {
-      updates.apply_all(circuit: @official.circuit, all: @updates) returned _
-    }
-
-    claim state.differs_only_in(old state, @official.circuit)
-
-    // Whatever its updates are, it undoes nothing of these that has changed since it began.
-    claim if succeeds { state.keeps_changes(@begun, old state, @official.circuit) }
-
-    // At any other revision, no finish is saved that takes a pair across a cutoff at a tournament
-    // with a published list, unless its official has been shown that pair.
-    claim if succeeds
-        and previewed_revision != (old state).revision(@official.circuit)
-        and any update in @updates { update is :at_tournament(_, :finish(_)) } {
-      preview.has_all_published(@shown, old state, state, @official.circuit, @updates)
-    }
-
-    is_checked = previewed_revision == state.revision(@official.circuit)
-    if @has_conflict(state) {
-      updates.apply_all(edit state, @official.circuit, @updates)  // Their own refusals come first.
-      fail Rejection.conflict
-    }
-
-    if not is_checked and @has_correction() { fail Rejection.stale }
-
-    // A finish isn't refused just because another change got in first, so it's checked again here.
-    unchecked: State? = if not is_checked and @may_have_late_finish(state) {
-      copy state
-    } else {
-      none
-    }
-
-    updates.apply_all(edit state, @official.circuit, @updates)
-    if unchecked is some(before)
-        and not @has_shown_enough(
-          scope => preview.moves(before, state, @official.circuit, @updates, scope)
-        ) {
-      fail Rejection.stale
-    }
-  })
 }
 
 fn Transaction.applied_to(self, saved: State) -> State {
@@ -237,14 +126,128 @@ fn Transaction.applied_to(self, saved: State) -> State {
   })
 }
 
-fn Transaction.moves_between(self, before: State, after: State, scope: Scope) -> List<Move> {
+// ## Committing
+
+// A preview may be long, so a commit that could need one is rehearsed on a copy of the data, where
+// it holds up no other writer. A rehearsal only counts for the revision that it passed at.
+type Rehearsal = not_held | passed_at(revision: Int)
+
+// Returns once the updates are on disk. `apply_checked` says when they're refused.
+pub fn Transaction.commit(self) {
+  // It's saved in one change, unless a request was refused.
+  claim Transaction.save.calls.size <= 1
+  claim if succeeds { Transaction.save returned _ }
+  claim before Transaction.save(_, _) { not @is_aborted }
+
+  // A correction is saved only at a revision of the data whose preview is the one that was shown.
+  claim before Transaction.save(_, rehearsal) {
+    if @updates.any(update => update.is_correction()) {
+      last Transaction.rehearse(_, saved) returned draft
+        and rehearsal == Rehearsal.passed_at(saved.revision(@official.circuit))
+        and preview.moves(saved, draft, @official.circuit, @updates, :all) == @shown
+    }
+  }
+
+  // A rehearsal passes only if the official has been shown every pair that would then cross a
+  // cutoff at a tournament with a published list.
+  claim before Transaction.save(_, rehearsal) {
+    if rehearsal is :passed_at(revision) {
+      last Transaction.rehearse(_, saved) returned draft
+        and revision == saved.revision(@official.circuit)
+        and preview.has_all_published(@shown, saved, draft, @official.circuit, @updates)
+    }
+  }
+
+  @check_not_aborted()
+  saved = database.state()
+  if not @may_need_preview(saved) { return @save(:not_held) }
+
+  _ = @rehearse(saved)
+  @save(:passed_at(saved.revision(@official.circuit)))
+}
+
+// Returns the data that a commit would save. Only the claims look at it.
+fn Transaction.rehearse(self, saved: State) -> State {
   claim if succeeds {
-    result == preview.moves(before, after, @official.circuit, @updates, scope)
+    updates.apply_all(circuit: @official.circuit, all: @updates) returned _
   }
 
-  claim if succeeds and updates.account_for(before, after, @official.circuit, @updates) {
-    preview.has_all_published(result, before, after, @official.circuit, @updates)
-  }
+  long_work.run(() => {
+    var draft = copy saved
+    @apply_checked(edit draft, :not_held)
+    draft
+  })
+}
 
-  long_work.run(() => preview.moves(before, after, @official.circuit, @updates, scope))
+fn Transaction.save(self, rehearsal: Rehearsal) {
+  claim saved_state.Database.change.calls.size <= 1
+  claim if succeeds { saved_state.Database.change returned _ }
+
+  database.change(rules.no_caller(), (state, _) => {
+    // A correction, which `commit` always rehearses, is saved only at that rehearsal's revision.
+    claim if succeeds
+        and @updates.any(update => update.is_correction())
+        and rehearsal is :passed_at(revision) {
+      revision == (old state).revision(@official.circuit)
+    }
+
+    claim if succeeds {
+      updates.apply_all(circuit: @official.circuit, all: @updates) returned _
+    }
+
+    claim state.differs_only_in(old state, @official.circuit)
+
+    // Whatever its updates are, it undoes nothing of these that has changed since it began.
+    claim if succeeds { state.keeps_changes(@begun, old state, @official.circuit) }
+
+    // At any other revision, no finish is saved that takes a pair across a cutoff at a tournament
+    // with a published list, unless its official has been shown that pair.
+    claim if succeeds
+        and rehearsal != Rehearsal.passed_at((old state).revision(@official.circuit))
+        and any update in @updates { update is :at_tournament(_, :finish(_)) } {
+      preview.has_all_published(@shown, old state, state, @official.circuit, @updates)
+    }
+
+    @apply_checked(edit state, rehearsal)
+  })
+}
+
+// Decides a commit, both in its rehearsal and as it's saved. It fails with the first update's
+// refusal, or else with `:conflict` if they'd overwrite another official's change, or else with
+// `:stale` if they need a preview and don't move just the pairs that were last shown.
+fn Transaction.apply_checked(self, edit state: State, rehearsal: Rehearsal) {
+  before = copy state
+  has_conflict = @has_conflict(before)
+  is_rehearsed = rehearsal == Rehearsal.passed_at(before.revision(@official.circuit))
+
+  // If another change has got in since the rehearsal, a finish is checked again below. A correction
+  // isn't, since other writers would have to wait for its whole preview.
+  is_overtaken = rehearsal is :passed_at(_) and not is_rehearsed
+  if is_overtaken and @has_correction() and not has_conflict { fail Rejection.stale }
+
+  updates.apply_all(edit state, @official.circuit, @updates)
+  if has_conflict { fail Rejection.conflict }
+  if not is_rehearsed and not @has_shown_enough(before, state) { fail Rejection.stale }
+}
+
+fn Transaction.has_correction(self) -> Bool { @updates.any(update => update.is_correction()) }
+
+fn Transaction.has_conflict(self, saved: State) -> Bool {
+  @updates.any(update => update.overwrites_change(@begun, saved, @official.circuit))
+}
+
+// This is quick, so that loading past seasons costs no preview until something is published.
+fn Transaction.may_need_preview(self, saved: State) -> Bool {
+  @has_correction()
+    or (saved.issues.has_any(@official.circuit) and @updates.any(update => update.is_finish()))
+}
+
+// Whether the last preview is still right, or none is needed. A correction always needs one, and a
+// finish does if any pair crosses a cutoff at a tournament with a published list.
+fn Transaction.has_shown_enough(self, before: State, after: State) -> Bool {
+  if not @may_need_preview(before) { return true }
+
+  needs_preview = @has_correction()
+    or not preview.moves(before, after, @official.circuit, @updates, :published).is_empty()
+  not needs_preview or preview.moves(before, after, @official.circuit, @updates, :all) == @shown
 }
