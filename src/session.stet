@@ -115,16 +115,17 @@ pub fn Session.run(edit self, command: Command) -> Text
 
   // A transaction holds just the updates that were sent for it, so never a trial's pairings.
   claim if succeeds and @pending is some(pending) {
-    pending.updates == match command {
+    pending.draft.updates == match command {
       :begin => []
-      :update(update) => (old @pending?.updates else []) + [update]
-      else => old @pending?.updates else []
+      :update(update) => (old @pending?.draft.updates else []) + [update]
+      else => old @pending?.draft.updates else []
     }
   }
 
   // A preview counts as shown only if it's this command's reply.
-  claim if @pending is some(pending) and pending.shown != (old @pending?.shown else []) {
-    succeeds and result == replies.moves(pending.shown)
+  claim if @pending is some(pending)
+      and pending.draft.shown() != (old @pending?.draft.shown() else []) {
+    succeeds and result == replies.moves(pending.draft.shown())
   }
 
   match command {

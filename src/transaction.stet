@@ -3,6 +3,7 @@
 import server/rules
 import server/saved_state
 import ./access { Official }
+import ./draft { Draft }
 import ./long_work
 import ./preview { Move }
 import ./rejection { Rejection }
@@ -13,31 +14,26 @@ const max_updates = 10_000
 
 pub type Transaction {
   pub readonly official: Official,
-  begun: Frozen<State>,  // what was saved when it began
-  base: Frozen<State>,   // the same, or what was saved at its last `preview`
-  draft: State,          // the base, with the updates applied
-  pub readonly updates: List<Update> = [],
-  pub readonly shown: List<Move> = [],  // the last preview that the official was sent
-  previewed: State,                     // the draft as it was then
-  unpreviewed: List<Update> = [],       // the updates since then
+  begun: Frozen<State>,  // what was saved when it began, which is how a conflict is told
+  pub readonly draft: Draft,
   pub readonly is_aborted: Bool = false,
 }
+  claim @draft.circuit == @official.circuit
   claim every method {
     @official.circuit == old @official.circuit and (@is_aborted or not old @is_aborted)
   }
-  claim updates.account_for(@previewed, @draft, @official.circuit, @unpreviewed)
   claim every method { identical(@begun, old @begun) }
-  claim every method except [add] { @updates == old @updates }
-  claim every method except [add, preview] { @shown == old @shown }
+  claim every method except [add] { @draft.updates == old @draft.updates }
+  claim every method except [add, preview] { @draft.shown() == old @draft.shown() }
 
 pub fn begin(official: Official) -> Transaction {
   claim result.official.circuit == official.circuit
-    and result.updates.is_empty()
-    and result.shown.is_empty()
+    and result.draft.updates.is_empty()
+    and result.draft.shown().is_empty()
     and not result.is_aborted
 
-  base = database.state()
-  Transaction { official, begun: base, draft: copy base.value, previewed: copy base.value, base }
+  begun = database.state()
+  Transaction { official, draft: Draft(begun, official.circuit), begun }
 }
 
 // A client that sends its lines without waiting for replies mustn't save all but the bad one.
@@ -54,76 +50,33 @@ fn Transaction.check_not_aborted(self) {
 // Returns a preview of the whole transaction if the update is a correction.
 pub fn Transaction.add(edit self, update: Update) -> List<Move>? {
   claim if succeeds {
-    @updates == old @updates + [update] and (result is not none) == update.is_correction()
+    @draft.updates == old @draft.updates + [update]
+      and (result is not none) == update.is_correction()
   }
 
   claim if succeeds and result is some(moves) {
-    preview.is_revision(
-      moves,
-      @base,
-      @draft,
-      @official.circuit,
-      @updates,
-      old @shown,
-      old @previewed,
-    )
-  }
-
-  // It isn't proved that a list stays the same when all that it's drawn up from does.
-  tested claim if succeeds and result is some(moves) {
-    moves == preview.moves(@base, @draft, @official.circuit, @updates, :all)
+    last Draft.preview(_) returned previewed and moves == previewed
   }
 
   // A preview counts as shown only if it's returned.
-  claim @shown == if succeeds { result else old @shown } else { old @shown }
+  claim @draft.shown()
+    == if succeeds and result is some(moves) { moves } else { old @draft.shown() }
 
   @check_not_aborted()
-  if @updates.size >= max_updates { fail Rejection.full }
-  @unpreviewed.push(update)
-  updates.apply(edit @draft, @official.circuit, update)
-  @updates.push(update)
-  if not update.is_correction() { return none }
-
-  @shown = long_work.run(() => {
-    preview.revised_moves(
-      @base, @draft, @official.circuit, @updates, @shown, @previewed, @unpreviewed,
-    )
-  })
-
-  (@previewed, @unpreviewed) = (copy @draft, [])
-  @shown
+  if @draft.updates.size >= max_updates { fail Rejection.full }
+  @draft.add(update)
+  if update.is_correction() { @draft.preview() } else { none }
 }
 
 // Returns what committing now would do, given all that others have saved since it began.
 pub fn Transaction.preview(edit self) -> List<Move> {
-  claim @shown == if succeeds { result } else { old @shown }
+  claim @draft.shown() == if succeeds { result } else { old @draft.shown() }
   claim if succeeds {
-    last Transaction.applied_to(_, saved) returned draft
-      and result == preview.moves(saved, draft, @official.circuit, @updates, :all)
+    last Draft.preview_on(_, _) returned moves and result == moves
   }
 
   @check_not_aborted()
-  saved = database.state()
-  draft = @applied_to(saved)
-  @shown = long_work.run(() => preview.moves(saved, draft, @official.circuit, @updates, :all))
-  (@base, @draft, @previewed, @unpreviewed) = (saved, copy draft, copy draft, [])
-  @shown
-}
-
-fn Transaction.applied_to(self, saved: State) -> State {
-  claim if succeeds {
-    updates.account_for(saved, result, @official.circuit, @updates)
-  }
-
-  claim if succeeds {
-    updates.apply_all(circuit: @official.circuit, all: @updates) returned _
-  }
-
-  long_work.run(() => {
-    var draft = copy saved
-    updates.apply_all(edit draft, @official.circuit, @updates)
-    draft
-  })
+  @draft.preview_on(database.state())
 }
 
 // ## Committing
@@ -141,10 +94,10 @@ pub fn Transaction.commit(self) {
 
   // A correction is saved only at a revision of the data whose preview is the one that was shown.
   claim before Transaction.save(_, rehearsal) {
-    if @updates.any(update => update.is_correction()) {
-      last Transaction.rehearse(_, saved) returned draft
+    if @draft.updates.any(update => update.is_correction()) {
+      last Transaction.rehearse(_, saved) returned after
         and rehearsal == Rehearsal.passed_at(saved.revision(@official.circuit))
-        and preview.moves(saved, draft, @official.circuit, @updates, :all) == @shown
+        and preview.moves(saved, after, @official.circuit, @draft.updates, :all) == @draft.shown()
     }
   }
 
@@ -152,9 +105,15 @@ pub fn Transaction.commit(self) {
   // cutoff at a tournament with a published list.
   claim before Transaction.save(_, rehearsal) {
     if rehearsal is :passed_at(revision) {
-      last Transaction.rehearse(_, saved) returned draft
+      last Transaction.rehearse(_, saved) returned after
         and revision == saved.revision(@official.circuit)
-        and preview.has_all_published(@shown, saved, draft, @official.circuit, @updates)
+        and preview.has_all_published(
+          @draft.shown(),
+          saved,
+          after,
+          @official.circuit,
+          @draft.updates,
+        )
     }
   }
 
@@ -169,13 +128,13 @@ pub fn Transaction.commit(self) {
 // Returns the data that a commit would save. Only the claims look at it.
 fn Transaction.rehearse(self, saved: State) -> State {
   claim if succeeds {
-    updates.apply_all(circuit: @official.circuit, all: @updates) returned _
+    updates.apply_all(circuit: @official.circuit, all: @draft.updates) returned _
   }
 
   long_work.run(() => {
-    var draft = copy saved
-    @apply_checked(edit draft, :not_held)
-    draft
+    var after = copy saved
+    @apply_checked(edit after, :not_held)
+    after
   })
 }
 
@@ -186,13 +145,13 @@ fn Transaction.save(self, rehearsal: Rehearsal) {
   database.change(rules.no_caller(), (state, _) => {
     // A correction, which `commit` always rehearses, is saved only at that rehearsal's revision.
     claim if succeeds
-        and @updates.any(update => update.is_correction())
+        and @draft.updates.any(update => update.is_correction())
         and rehearsal is :passed_at(revision) {
       revision == (old state).revision(@official.circuit)
     }
 
     claim if succeeds {
-      updates.apply_all(circuit: @official.circuit, all: @updates) returned _
+      updates.apply_all(circuit: @official.circuit, all: @draft.updates) returned _
     }
 
     claim state.differs_only_in(old state, @official.circuit)
@@ -204,8 +163,8 @@ fn Transaction.save(self, rehearsal: Rehearsal) {
     // with a published list, unless its official has been shown that pair.
     claim if succeeds
         and rehearsal != Rehearsal.passed_at((old state).revision(@official.circuit))
-        and any update in @updates { update is :at_tournament(_, :finish(_)) } {
-      preview.has_all_published(@shown, old state, state, @official.circuit, @updates)
+        and any update in @draft.updates { update is :at_tournament(_, :finish(_)) } {
+      preview.has_all_published(@draft.shown(), old state, state, @official.circuit, @draft.updates)
     }
 
     @apply_checked(edit state, rehearsal)
@@ -225,21 +184,22 @@ fn Transaction.apply_checked(self, edit state: State, rehearsal: Rehearsal) {
   is_overtaken = rehearsal is :passed_at(_) and not is_rehearsed
   if is_overtaken and @has_correction() and not has_conflict { fail Rejection.stale }
 
-  updates.apply_all(edit state, @official.circuit, @updates)
+  updates.apply_all(edit state, @official.circuit, @draft.updates)
   if has_conflict { fail Rejection.conflict }
   if not is_rehearsed and not @has_shown_enough(before, state) { fail Rejection.stale }
 }
 
-fn Transaction.has_correction(self) -> Bool { @updates.any(update => update.is_correction()) }
+fn Transaction.has_correction(self) -> Bool { @draft.updates.any(update => update.is_correction()) }
 
 fn Transaction.has_conflict(self, saved: State) -> Bool {
-  @updates.any(update => update.overwrites_change(@begun, saved, @official.circuit))
+  @draft.updates.any(update => update.overwrites_change(@begun, saved, @official.circuit))
 }
 
 // This is quick, so that loading past seasons costs no preview until something is published.
 fn Transaction.may_need_preview(self, saved: State) -> Bool {
   @has_correction()
-    or (saved.issues.has_any(@official.circuit) and @updates.any(update => update.is_finish()))
+    or (saved.issues.has_any(@official.circuit)
+      and @draft.updates.any(update => update.is_finish()))
 }
 
 // Whether the last preview is still right, or none is needed. A correction always needs one, and a
@@ -248,6 +208,7 @@ fn Transaction.has_shown_enough(self, before: State, after: State) -> Bool {
   if not @may_need_preview(before) { return true }
 
   needs_preview = @has_correction()
-    or not preview.moves(before, after, @official.circuit, @updates, :published).is_empty()
-  not needs_preview or preview.moves(before, after, @official.circuit, @updates, :all) == @shown
+    or not preview.moves(before, after, @official.circuit, @draft.updates, :published).is_empty()
+  not needs_preview
+    or preview.moves(before, after, @official.circuit, @draft.updates, :all) == @draft.shown()
 }
