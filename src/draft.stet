@@ -3,6 +3,7 @@ import ./long_work
 import ./names { Name }
 import ./preview { Move }
 import ./state { State }
+import ./transition { Transition }
 import ./updates { Update }
 
 // A preview, with what it was made from, so that the next one need only rank the lists that later
@@ -31,6 +32,11 @@ pub fn Draft.new(saved: Frozen<State>, circuit: Name) -> Draft {
 // The moves that `preview` or `preview_on` last returned.
 pub fn Draft.shown(self) -> [Move] { @last.moves }
 
+// The change that the updates make to other data, given what they turn that into.
+pub fn Draft.between(self, before: State, after: State) -> Transition {
+  Transition { before, after, circuit: @circuit, made: @updates }
+}
+
 // If this fails, the draft mustn't be saved, since part of the update may have been made.
 pub fn Draft.add(edit self, update: Update) {
   claim @updates == old @updates + [update] and @shown() == old @shown()
@@ -43,21 +49,18 @@ pub fn Draft.add(edit self, update: Update) {
 // Returns what the updates would do to the base.
 pub fn Draft.preview(edit self) -> List<Move> {
   claim if succeeds {
-    preview.is_revision(result, @base, @state, @circuit, @updates, old @last.moves, old @last.state)
+    preview.is_revision(result, @between(@base, @state), old @shown(), old @since_preview())
   }
 
   // It isn't proved that a list stays the same when all that it's drawn up from does.
-  tested claim if succeeds {
-    result == preview.moves(@base, @state, @circuit, @updates, :all)
-  }
+  tested claim if succeeds { result == preview.moves(@between(@base, @state), :all) }
 
   claim @shown() == if succeeds { result } else { old @shown() }
   claim @updates == old @updates
 
-  moves = long_work.run(() => {
-    latest = @updates[@last.update_count..]
-    preview.revised_moves(@base, @state, @circuit, @updates, @last.moves, @last.state, latest)
-  })
+  moves = long_work.run(
+    () => preview.revised_moves(@between(@base, @state), @last.moves, @since_preview())
+  )
 
   @last = LastPreview.of(moves, @state, @updates)
   moves
@@ -68,16 +71,21 @@ pub fn Draft.preview_on(edit self, saved: Frozen<State>) -> List<Move> {
   claim if succeeds {
     last Draft.applied_to(_, base) returned state
       and identical(base, saved.value)
-      and result == preview.moves(base, state, @circuit, @updates, :all)
+      and result == preview.moves(@between(base, state), :all)
   }
 
   claim @shown() == if succeeds { result } else { old @shown() }
   claim @updates == old @updates
 
   state = @applied_to(saved)
-  moves = long_work.run(() => preview.moves(saved, state, @circuit, @updates, :all))
+  moves = long_work.run(() => preview.moves(@between(saved, state), :all))
   (@base, @last, @state) = (saved, LastPreview.of(moves, state, @updates), state)
   moves
+}
+
+fn Draft.since_preview(self) -> Transition {
+  made = @updates[@last.update_count..]
+  Transition { before: @last.state, after: @state, circuit: @circuit, made }
 }
 
 fn Draft.applied_to(self, saved: State) -> State {

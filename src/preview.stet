@@ -9,7 +9,8 @@ import ./rankings
 import ./roster { are_four_players, Finish, Pair }
 import ./scoring { Settings }
 import ./state { State, Tournament }
-import ./updates { Update }
+import ./transition { Transition }
+import ./updates
 
 // Where the tournament's published list has the pair, whatever the transaction does.
 pub type Published = no_list | listed(Section?)
@@ -19,81 +20,56 @@ pub data Move { tournament: Name, crossing: Crossing, published: Published }
 // Which tournaments to look at.
 pub type Scope = all | published
 
-// `after` is `before` with `made` applied. The moves are in order of tournament, and then of the
-// new list. A pair that wasn't listed before is compared with the one that its entry had then. So a
-// pair that only enters or withdraws isn't a move, though those that it shifts are.
-pub fn moves(
-  before: State,
-  after: State,
-  circuit: Name,
-  made: [Update],
-  scope: Scope,
-) -> List<Move> {
+// The moves are in order of tournament, and then of the new list. A pair that wasn't listed before
+// is compared with the one that its entry had then. So a pair that only enters or withdraws isn't a
+// move, though those that it shifts are.
+pub fn moves(change: Transition, scope: Scope) -> List<Move> {
   // Each move is a real one.
   claim if succeeds {
     every move in result {
-      is_true(move, before, after, circuit, made) and scope.covers(after, circuit, move.tournament)
+      is_true(move, change) and scope.covers(change, move.tournament)
     }
   }
 
   // None is left out, at any tournament whose list is drawn up from something that has changed.
-  spec is_explained = updates.account_for(before, after, circuit, made)
-  claim if succeeds and is_explained {
+  claim if succeeds and change.is_explained() {
     every name: Name {
-      not scope.covers(after, circuit, name)
-        or has_same_inputs(before, after, circuit, name)
-        or has_all_at(result, before, after, circuit, made, name)
+      not scope.covers(change, name)
+        or has_same_inputs(change, name)
+        or has_all_at(result, change, name)
     }
   }
 
-  moves_at_each(before, after, circuit, made, changed_lists(before, after, circuit, made, scope))
+  moves_at_each(change, changed_lists(change, scope))
 }
 
-// The same as `moves` at all tournaments, but it ranks only the lists that the `latest` of the
-// updates could change. `shown` has the moves from `before` to `previewed`, which lacks just those.
-pub fn revised_moves(
-  before: State,
-  after: State,
-  circuit: Name,
-  made: [Update],
-  shown: [Move],
-  previewed: State,
-  latest: [Update],
-) -> List<Move> {
-  claim if succeeds and updates.account_for(previewed, after, circuit, latest) {
-    is_revision(result, before, after, circuit, made, shown, previewed)
-  }
+// The same as `moves` at all tournaments, but it ranks only the lists that `latest`, the last part
+// of the change, could affect. `shown` has the moves of the part before that.
+pub fn revised_moves(change: Transition, shown: [Move], latest: Transition) -> List<Move> {
+  claim if succeeds and latest.is_explained() { is_revision(result, change, shown, latest) }
 
-  changed = changed_lists(previewed, after, circuit, latest, :all)
+  changed = changed_lists(latest, :all)
   kept = shown.filter(move => not changed.has(move.tournament))
-  fresh = moves_at_each(before, after, circuit, made, changed)
+  fresh = moves_at_each(change, changed)
   found = (kept + fresh).sorted_by(move => move.tournament[..])
-  prove every name in changed { has_all_at(found, before, after, circuit, made, name) }
+  prove every name in changed { has_all_at(found, change, name) }
   found
 }
 
 // A tournament that isn't in `before` had no list, so it has no moves.
-fn moves_at_each(
-  before: State,
-  after: State,
-  circuit: Name,
-  made: [Update],
-  names: Set<Name>,
-) -> List<Move> {
+fn moves_at_each(change: Transition, names: Set<Name>) -> List<Move> {
   claim if succeeds {
-    every move in result {
-      names.has(move.tournament) and is_true(move, before, after, circuit, made)
-    }
+    every move in result { names.has(move.tournament) and is_true(move, change) }
   }
 
   claim if succeeds {
-    every name in names { has_all_at(result, before, after, circuit, made, name) }
+    every name in names { has_all_at(result, change, name) }
   }
 
   var found = List<Move>()
   for name in names {
-    if before.tournaments.has((circuit, name)) {
-      found.append(moves_at(before, after, circuit, made, name))
+    if change.before.tournaments.has((change.circuit, name)) {
+      found.append(moves_at(change, name))
     }
   }
 
@@ -101,40 +77,32 @@ fn moves_at_each(
 }
 
 // The tournaments in `before` whose lists may be different in `after`, in order of name.
-fn changed_lists(
-  before: State,
-  after: State,
-  circuit: Name,
-  made: [Update],
-  scope: Scope,
-) -> Set<Name> {
+fn changed_lists(change: Transition, scope: Scope) -> Set<Name> {
   claim if succeeds {
-    every name in result { scope.covers(after, circuit, name) }
+    every name in result { scope.covers(change, name) }
   }
 
-  spec is_explained = updates.account_for(before, after, circuit, made)
-  claim if succeeds and is_explained {
+  claim if succeeds and change.is_explained() {
     every name: Name {
-      not scope.covers(after, circuit, name)
-        or has_same_inputs(before, after, circuit, name)
-        or result.has(name)
+      not scope.covers(change, name) or has_same_inputs(change, name) or result.has(name)
     }
   }
 
-  reach = Reach(before, after, circuit, made)
+  Transition { before, after, circuit, .. } = change
+  reach = Reach(change)
 
   // The reach covers the changed results of every tournament, and not just of those it names.
-  prove if is_explained {
-    every name: Name { reach.has_changes_at(before, after, (circuit, name)) }
+  prove if change.is_explained() {
+    every name: Name { reach.has_changes_at(change, name) }
   }
 
   var changed = Set<Name>()
   for row in before.tournaments.all().under(circuit) {
     invariant every name: Name {
-      not is_explained
+      not change.is_explained()
         or _rest.rows_left().get((circuit, name)) is not none
-        or not scope.covers(after, circuit, name)
-        or has_same_inputs(before, after, circuit, name)
+        or not scope.covers(change, name)
+        or has_same_inputs(change, name)
         or changed.has(name)
     }
 
@@ -143,7 +111,7 @@ fn changed_lists(
 
     prove before.tournaments.row((circuit, name)) == row.value()
     if not row.read(tournament => reach.may_change_list(name, tournament)) {
-      prove if is_explained { has_same_inputs(before, after, circuit, name) }
+      prove if change.is_explained() { has_same_inputs(change, name) }
       continue
     }
 
@@ -154,22 +122,21 @@ fn changed_lists(
 }
 
 // The moves at one tournament, in the order of its new list.
-fn moves_at(before: State, after: State, circuit: Name, made: [Update], name: Name) -> List<Move> {
+fn moves_at(change: Transition, name: Name) -> List<Move> {
   claim if succeeds {
-    every move in result {
-      move.tournament == name and is_true(move, before, after, circuit, made)
-    }
+    every move in result { move.tournament == name and is_true(move, change) }
   }
 
-  claim if succeeds { has_all_at(result, before, after, circuit, made, name) }
+  claim if succeeds { has_all_at(result, change, name) }
 
+  Transition { before, after, circuit, made } = change
   was = rankings.list_for(before, circuit, before.tournament(circuit, name))
   now = rankings.list_for(after, circuit, after.tournament(circuit, name))
   issue = after.issues.in_force(circuit, name)
   var found = List<Move>()
   for position, entrant in now.entrants {
     invariant every done in now.entrants[..position] {
-      has_move_for(found, before, after, circuit, made, name, done.pair)
+      has_move_for(found, change, name, done.pair)
     }
 
     pair = entrant.pair
@@ -199,22 +166,24 @@ type Reach {
   result_dates: Map<Name, Set<Date>> = Map(),  // the dates of each player's changed results
 }
 
-fn Reach.new(before: State, after: State, circuit: Name, made: [Update]) -> Reach {
+fn Reach.new(change: Transition) -> Reach {
   claim if succeeds {
-    after.circuits.row(circuit)?.settings == result.settings
-      and result.has_new_settings == (before.circuits.row(circuit)?.settings != result.settings)
+    change.after.circuits.row(change.circuit)?.settings == result.settings
+      and result.has_new_settings
+        == (change.before.circuits.row(change.circuit)?.settings != result.settings)
   }
 
   claim if succeeds {
-    every update in made {
+    every update in change.made {
       if update is :at_tournament(name, _) { result.tournaments.has(name) }
     }
   }
 
   claim if succeeds {
-    every name in result.tournaments { result.has_changes_at(before, after, (circuit, name)) }
+    every name in result.tournaments { result.has_changes_at(change, name) }
   }
 
+  Transition { before, after, circuit, made } = change
   settings = after.circuit(circuit).settings
   var reach = Reach {
     settings,
@@ -228,7 +197,7 @@ fn Reach.new(before: State, after: State, circuit: Name, made: [Update]) -> Reac
 
   names = reach.tournaments.keys()
   for at, name in names {
-    invariant every done in names[..at] { reach.has_changes_at(before, after, (circuit, done)) }
+    invariant every done in names[..at] { reach.has_changes_at(change, done) }
 
     (was, now) = (before.tournaments.get((circuit, name)), after.tournament(circuit, name))
     reach.add_results_of(now, was)
@@ -251,8 +220,9 @@ spec fn Reach.has_results_of(self, version: Tournament?, other: Tournament?) -> 
   }
 }
 
-spec fn Reach.has_changes_at(self, before: State, after: State, key: (Name, Name)) -> Bool {
-  (was, now) = (before.tournaments.row(key), after.tournaments.row(key))
+spec fn Reach.has_changes_at(self, change: Transition, name: Name) -> Bool {
+  key = (change.circuit, name)
+  (was, now) = (change.before.tournaments.row(key), change.after.tournaments.row(key))
   @has_results_of(was, now) and @has_results_of(now, was)
 }
 

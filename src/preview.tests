@@ -4,6 +4,7 @@ import ./issues { Issue, IssueNumber }
 import ./protocol
 import ./replies
 import ./season_model { event_count, Model }
+import ./updates { Update }
 
 fn parsed(line: Str) -> Update {
   :command(:update(update)) = protocol.parse(line) else panic("{line} isn't an update")
@@ -97,7 +98,9 @@ test "lists and previews agree with a plain model" (seed: u64) {
       made.push(parsed(change.line()))
     }
 
-    expect replies.moves(moves(saved, draft, "tour", made, :all)) == model.preview(next)
+    expect replies.moves(
+      moves(Transition { before: saved, after: draft, circuit: "tour", made }, :all)
+    ) == model.preview(next)
     saved = draft
     model = next
     for n, event in model.events { expect real_list(saved, n) == model.list(event) }
@@ -142,7 +145,9 @@ test "a preview follows each entry through any replacements, as a plain model do
       next = next.after(change) else continue
       draft = after_line(draft, change.line()) else panic("the model allows it")
       made.push(parsed(change.line()))
-      expect replies.moves(moves(saved, draft, "tour", made, :all)) == model.preview(next)
+      expect replies.moves(
+        moves(Transition { before: saved, after: draft, circuit: "tour", made }, :all)
+      ) == model.preview(next)
     }
 
     saved = draft

@@ -1,19 +1,19 @@
 // The terms that the claims about a preview use. None of this runs.
 part of preview
 
-pub spec fn Scope.covers(self, state: State, circuit: Name, name: Name) -> Bool {
-  self is :all or state.issues.latest_number(circuit, name) > 0
+pub spec fn Scope.covers(self, change: Transition, name: Name) -> Bool {
+  self is :all or change.after.issues.latest_number(change.circuit, name) > 0
 }
 
 // Whether a move gives the pair's sections on the two derived lists, and on the published one.
-spec fn is_true(move: Move, before: State, after: State, circuit: Name, made: [Update]) -> Bool {
+spec fn is_true(move: Move, change: Transition) -> Bool {
   Crossing { pair, before: from, after: to } = move.crossing
   from is not none
     and to is not none
     and from != to
-    and from == section_before(before, circuit, made, move.tournament, pair)
-    and to == section_in(after, circuit, move.tournament, pair)
-    and match after.issues.latest(circuit, move.tournament) {
+    and from == section_before(change, move.tournament, pair)
+    and to == section_in(change.after, change.circuit, move.tournament, pair)
+    and match change.after.issues.latest(change.circuit, move.tournament) {
       some(issue) => move.published is :listed(section) and section == issue.list.section_of(pair)
       none => move.published is :no_list
     }
@@ -21,74 +21,48 @@ spec fn is_true(move: Move, before: State, after: State, circuit: Name, made: [U
 
 // Whether the moves include every pair on a tournament's new list that was in another section, or
 // is new to the list and has an entry that was.
-pub spec fn has_all_at(
-  found: [Move],
-  before: State,
-  after: State,
-  circuit: Name,
-  made: [Update],
-  name: Name,
-) -> Bool {
-  every pair: Pair {
-    has_move_for(found, before, after, circuit, made, name, pair)
-  }
+pub spec fn has_all_at(found: [Move], change: Transition, name: Name) -> Bool {
+  every pair: Pair { has_move_for(found, change, name, pair) }
 }
 
-spec fn has_move_for(
-  found: [Move],
-  before: State,
-  after: State,
-  circuit: Name,
-  made: [Update],
-  name: Name,
-  pair: Pair,
-) -> Bool {
-  from = section_before(before, circuit, made, name, pair) else return true
-  to = section_in(after, circuit, name, pair) else return true
+spec fn has_move_for(found: [Move], change: Transition, name: Name, pair: Pair) -> Bool {
+  from = section_before(change, name, pair) else return true
+  to = section_in(change.after, change.circuit, name, pair) else return true
   from == to or found.any(move => move.tournament == name and move.crossing.pair == pair)
 }
 
 // Whether the moves have all the crossings at each tournament with a published list, unless nothing
 // that its list is drawn up from has changed.
-pub spec fn has_all_published(
-  found: [Move],
-  before: State,
-  after: State,
-  circuit: Name,
-  made: [Update],
-) -> Bool {
+pub spec fn has_all_published(found: [Move], change: Transition) -> Bool {
   every name: Name {
-    after.issues.latest_number(circuit, name) == 0
-      or has_same_inputs(before, after, circuit, name)
-      or has_all_at(found, before, after, circuit, made, name)
+    change.after.issues.latest_number(change.circuit, name) == 0
+      or has_same_inputs(change, name)
+      or has_all_at(found, change, name)
   }
 }
 
-// Whether each list has just its real moves, or else keeps those that were `shown` for `previewed`,
+// Whether each list has just its real moves, or else keeps those that were `shown` before `latest`,
 // and is drawn up from the same things as it was then.
 pub spec fn is_revision(
   found: [Move],
-  before: State,
-  after: State,
-  circuit: Name,
-  made: [Update],
+  change: Transition,
   shown: [Move],
-  previewed: State,
+  latest: Transition,
 ) -> Bool {
   every move in found {
-    is_true(move, before, after, circuit, made)
-      or (shown.has(move) and has_same_inputs(previewed, after, circuit, move.tournament))
+    is_true(move, change) or (shown.has(move) and has_same_inputs(latest, move.tournament))
   }
     and every name: Name {
-      has_all_at(found, before, after, circuit, made, name)
-        or (has_same_inputs(previewed, after, circuit, name)
+      has_all_at(found, change, name)
+        or (has_same_inputs(latest, name)
           and every move in shown { move.tournament != name or found.has(move) })
     }
 }
 
 // Whether a tournament is as it was, along with the settings and every finish that could count for
 // one of its entered players. That's also true of one that's new, since it had no list to change.
-pub spec fn has_same_inputs(before: State, after: State, circuit: Name, name: Name) -> Bool {
+pub spec fn has_same_inputs(change: Transition, name: Name) -> Bool {
+  Transition { before, after, circuit, .. } = change
   tournament = before.tournaments.row((circuit, name)) else return true
   settings = after.circuits.row(circuit)?.settings else return false
   before.circuits.row(circuit)?.settings == settings
@@ -129,13 +103,8 @@ spec fn is_kept(finish: Finish, version: Tournament, other: Tournament?) -> Bool
 }
 
 // A pair's own section if it was listed, and otherwise that of the pair that its entry had.
-fn section_before(
-  before: State,
-  circuit: Name,
-  made: [Update],
-  name: Name,
-  pair: Pair,
-) -> Section? {
+fn section_before(change: Transition, name: Name, pair: Pair) -> Section? {
+  Transition { before, circuit, made, .. } = change
   section_in(before, circuit, name, pair)
     else section_in(before, circuit, name, try updates.first_pair(made, name, pair))
 }

@@ -8,6 +8,7 @@ import ./long_work
 import ./preview { Move }
 import ./rejection { Rejection }
 import ./state { database, State }
+import ./transition { Transition }
 import ./updates { Update }
 
 const max_updates = 10_000
@@ -83,7 +84,7 @@ pub fn Transaction.preview(edit self) -> List<Move> {
 
 // A preview may be long, so a commit that could need one is rehearsed on a copy of the data, where
 // it holds up no other writer. A rehearsal only counts for the revision that it passed at.
-type Rehearsal = not_held | passed_at(revision: Int)
+type Rehearsal = not_done | passed_at(revision: Int)
 
 // Returns once the updates are on disk. `apply_checked` says when they're refused.
 pub fn Transaction.commit(self) {
@@ -97,7 +98,7 @@ pub fn Transaction.commit(self) {
     if @draft.updates.any(update => update.is_correction()) {
       last Transaction.rehearse(_, saved) returned after
         and rehearsal == Rehearsal.passed_at(saved.revision(@official.circuit))
-        and preview.moves(saved, after, @official.circuit, @draft.updates, :all) == @draft.shown()
+        and preview.moves(@draft.between(saved, after), :all) == @draft.shown()
     }
   }
 
@@ -107,19 +108,13 @@ pub fn Transaction.commit(self) {
     if rehearsal is :passed_at(revision) {
       last Transaction.rehearse(_, saved) returned after
         and revision == saved.revision(@official.circuit)
-        and preview.has_all_published(
-          @draft.shown(),
-          saved,
-          after,
-          @official.circuit,
-          @draft.updates,
-        )
+        and preview.has_all_published(@draft.shown(), @draft.between(saved, after))
     }
   }
 
   @check_not_aborted()
   saved = database.state()
-  if not @may_need_preview(saved) { return @save(:not_held) }
+  if not @may_need_preview(saved) { return @save(:not_done) }
 
   _ = @rehearse(saved)
   @save(:passed_at(saved.revision(@official.circuit)))
@@ -133,7 +128,7 @@ fn Transaction.rehearse(self, saved: State) -> State {
 
   long_work.run(() => {
     var after = copy saved
-    @apply_checked(edit after, :not_held)
+    @apply_checked(edit after, :not_done)
     after
   })
 }
@@ -164,7 +159,7 @@ fn Transaction.save(self, rehearsal: Rehearsal) {
     claim if succeeds
         and rehearsal != Rehearsal.passed_at((old state).revision(@official.circuit))
         and any update in @draft.updates { update is :at_tournament(_, :finish(_)) } {
-      preview.has_all_published(@draft.shown(), old state, state, @official.circuit, @draft.updates)
+      preview.has_all_published(@draft.shown(), @draft.between(old state, state))
     }
 
     @apply_checked(edit state, rehearsal)
@@ -186,7 +181,9 @@ fn Transaction.apply_checked(self, edit state: State, rehearsal: Rehearsal) {
 
   updates.apply_all(edit state, @official.circuit, @draft.updates)
   if has_conflict { fail Rejection.conflict }
-  if not is_rehearsed and not @has_shown_enough(before, state) { fail Rejection.stale }
+  if not is_rehearsed and not @has_shown_enough(@draft.between(before, state)) {
+    fail Rejection.stale
+  }
 }
 
 fn Transaction.has_correction(self) -> Bool { @draft.updates.any(update => update.is_correction()) }
@@ -204,11 +201,9 @@ fn Transaction.may_need_preview(self, saved: State) -> Bool {
 
 // Whether the last preview is still right, or none is needed. A correction always needs one, and a
 // finish does if any pair crosses a cutoff at a tournament with a published list.
-fn Transaction.has_shown_enough(self, before: State, after: State) -> Bool {
-  if not @may_need_preview(before) { return true }
+fn Transaction.has_shown_enough(self, change: Transition) -> Bool {
+  if not @may_need_preview(change.before) { return true }
 
-  needs_preview = @has_correction()
-    or not preview.moves(before, after, @official.circuit, @draft.updates, :published).is_empty()
-  not needs_preview
-    or preview.moves(before, after, @official.circuit, @draft.updates, :all) == @draft.shown()
+  needs_preview = @has_correction() or not preview.moves(change, :published).is_empty()
+  not needs_preview or preview.moves(change, :all) == @draft.shown()
 }
