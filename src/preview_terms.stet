@@ -1,10 +1,6 @@
 // The terms that the claims about a preview use. None of this runs.
 part of preview
 
-pub spec fn Scope.covers(self, change: Transition, name: Name) -> Bool {
-  self is :all or change.after.issues.latest_number(change.circuit, name) > 0
-}
-
 // Whether a move gives the pair's sections on the two derived lists, and on the published one.
 spec fn is_true(move: Move, change: Transition) -> Bool {
   Crossing { pair, before: from, after: to } = move.crossing
@@ -57,49 +53,6 @@ pub spec fn is_revision(
         or (has_same_inputs(latest, name)
           and every move in shown { move.tournament != name or found.has(move) })
     }
-}
-
-// Whether a tournament is as it was, along with the settings and every finish that could count for
-// one of its entered players. That's also true of one that's new, since it had no list to change.
-pub spec fn has_same_inputs(change: Transition, name: Name) -> Bool {
-  Transition { before, after, circuit, .. } = change
-  tournament = before.tournaments.row((circuit, name)) else return true
-  settings = after.circuits.row(circuit)?.settings else return false
-  before.circuits.row(circuit)?.settings == settings
-    and after.tournaments.row((circuit, name)) == tournament
-    and every other: Name {
-      keeps_results_for(
-        tournament,
-        settings,
-        before.tournaments.row((circuit, other)),
-        after.tournaments.row((circuit, other)),
-      )
-        and keeps_results_for(
-          tournament,
-          settings,
-          after.tournaments.row((circuit, other)),
-          before.tournaments.row((circuit, other)),
-        )
-    }
-}
-
-// Whether each finish in one version of a tournament that could count for `listed` is in the other.
-spec fn keeps_results_for(
-  listed: Tournament,
-  settings: Settings,
-  version: Tournament?,
-  other: Tournament?,
-) -> Bool {
-  played = version else return true
-  not (0 <= time.days_between(played.details.last_day, listed.details.deadline) < settings.days)
-    or every finish in played.roster.finishes {
-      is_kept(finish, played, other)
-        or every entry in listed.roster.entries { are_four_players(entry, finish.pair) }
-    }
-}
-
-spec fn is_kept(finish: Finish, version: Tournament, other: Tournament?) -> Bool {
-  other is some(twin) and twin.details == version.details and twin.roster.finishes.has(finish)
 }
 
 // A pair's own section if it was listed, and otherwise that of the pair that its entry had.
