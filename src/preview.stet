@@ -8,8 +8,8 @@ import ./rankings
 import ./reach { has_same_inputs, Scope }
 import ./roster { Pair }
 import ./state { State }
+import ./tracing
 import ./transition { Transition }
-import ./updates
 
 // Where the tournament's published list has the pair, whatever the transaction does.
 pub type Published = no_list | listed(Section?)
@@ -80,7 +80,7 @@ fn moves_at(change: Transition, name: Name) -> List<Move> {
 
   claim if succeeds { has_all_at(result, change, name) }
 
-  Transition { before, after, circuit, made } = change
+  Transition { before, after, circuit, .. } = change
   was = rankings.list_for(before, circuit, before.tournament(circuit, name))
   now = rankings.list_for(after, circuit, after.tournament(circuit, name))
   issue = after.issues.in_force(circuit, name)
@@ -92,7 +92,7 @@ fn moves_at(change: Transition, name: Name) -> List<Move> {
 
     pair = entrant.pair
     from = was.section_of(pair)
-      else was.section_of(updates.first_pair(made, name, pair) else continue)
+      else was.section_of(tracing.first_pair(change, name, pair) else continue)
       else continue
     to = now.section_at(position)
     if from == to { continue }

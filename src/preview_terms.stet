@@ -57,9 +57,9 @@ pub spec fn is_revision(
 
 // A pair's own section if it was listed, and otherwise that of the pair that its entry had.
 fn section_before(change: Transition, name: Name, pair: Pair) -> Section? {
-  Transition { before, circuit, made, .. } = change
+  Transition { before, circuit, .. } = change
   section_in(before, circuit, name, pair)
-    else section_in(before, circuit, name, try updates.first_pair(made, name, pair))
+    else section_in(before, circuit, name, try tracing.first_pair(change, name, pair))
 }
 
 fn section_in(state: State, circuit: Name, name: Name, pair: Pair) -> Section? {

@@ -55,31 +55,6 @@ pub fn Update.overwrites_change(self, begun: State, saved: State, circuit: Name)
   }
 }
 
-// The pair that an entry had before these updates, given the one that it has after them. It's none
-// if they made the entry.
-pub fn first_pair(made: [Update], tournament: Name, last_pair: Pair) -> Pair? {
-  var pair = last_pair
-  for update in reverse made {
-    if update is :at_tournament(name, change) and name == tournament {
-      pair = try change.pair_before(pair)
-    }
-  }
-
-  pair
-}
-
-fn TournamentUpdate.pair_before(self, pair: Pair) -> Pair? {
-  match self {
-    :enter(entered) if entered == pair => none
-    :replace(leaving, joining) if pair.partner_of(joining) is some(staying) => Pair(
-      staying, leaving,
-    ) catch _ {
-      return none
-    }  // Such a replacement is never made.
-    else => pair
-  }
-}
-
 // Whether no grade's scale has changed, and each tournament that no update names is as it was, or
 // is new and has no finishes. A preview relies on that.
 pub spec fn account_for(before: State, after: State, circuit: Name, made: [Update]) -> Bool {
@@ -221,7 +196,7 @@ pub fn apply(edit state: State, circuit: Name, update: Update) {
   }
 }
 
-fn updated(state: State, circuit: Name, name: Name, update: TournamentUpdate) -> Tournament {
+pub fn updated(state: State, circuit: Name, name: Name, update: TournamentUpdate) -> Tournament {
   claim if succeeds {
     state.tournaments.row((circuit, name)) is some(was)
       and result.details == if update is :amend(details) { details } else { was.details }
@@ -250,14 +225,6 @@ fn updated(state: State, circuit: Name, name: Name, update: TournamentUpdate) ->
           result.roster.cards == was.roster.cards.filter(card => card.pair != pair)
         :replace(_, _) => result.roster.has_cards_of(was.roster)
         else => result.roster.cards == was.roster.cards
-      }
-  }
-
-  // A preview traces each entry back through a replacement to the pair that had its place in line.
-  claim if succeeds and update is :replace(_, _) {
-    state.tournaments.row((circuit, name)) is some(was)
-      and every at, pair in result.roster.entries {
-        update.pair_before(pair) == was.roster.entries[at]
       }
   }
 
