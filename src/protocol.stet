@@ -16,8 +16,20 @@ pub type Request =
   | use(circuit: Name, token: Text?)
   | quit
   | command(Command)
-  | malformed_open(Rejection)  // It's refused, but still closes what the session had open.
-  | malformed_commit           // It's refused, and counts as a commit that failed.
+  | malformed(Intent, Rejection)
+
+// What a line set out to do, whether or not it's well formed. The session acts on this even if the
+// line is refused.
+pub type Intent = open | commit | other
+
+pub fn Request.intent(self) -> Intent {
+  match self {
+    :command(:open(_)) => :open
+    :command(:commit) => :commit
+    :malformed(intent, _) => intent
+    :blank | :use(_, _) | :quit | :command(_) => :other
+  }
+}
 
 // What a session can do once it has chosen a circuit.
 pub type Command =
@@ -53,32 +65,29 @@ pub type Question =
 pub fn parse(line: [u8]) -> Request {
   if line.trim().is_empty() { return :blank }
 
-  text = line.utf8() else fail Rejection.unknown
+  text = line.utf8() else return :malformed(:other, :unknown)
   words = text.words().list()
-  verb = words.first() else fail Rejection.unknown
-  arguments = words[1..]
-  match verb.upper_ascii() {
+  first_word = words.first() else return :malformed(:other, :unknown)
+  verb = first_word.upper_ascii()
+  parse_request(verb, words[1..]) catch Rejection(reason) { :malformed(intent_of(verb), reason) }
+}
+
+table intent_of(verb: Str) -> Intent {
+  "DATE" or "OPEN" or "ISSUE" => :open
+  "COMMIT"                    => :commit
+  else                        => :other
+}
+
+fn parse_request(verb: Str, arguments: [Str]) -> Request {
+  match verb {
     "USE" => match arguments {
       [circuit] if Name.of(circuit) is some(valid) => :use(valid, none)
       [circuit, token] if Name.of(circuit) is some(valid) => :use(valid, token)
       else => fail Rejection.bad_use
     }
     "QUIT" => without_arguments(arguments, Request.quit)
-    "COMMIT" => if arguments.is_empty() { :command(:commit) } else { :malformed_commit }
-    "DATE" => opening(() => :date(only_date(arguments)))
-    "OPEN" => opening(() => :tournament(only_name(arguments)))
-    "ISSUE" => opening(() => match arguments {
-      [tournament] => :issue(name(tournament), none)
-      [tournament, issue] => :issue(name(tournament), issue_number(issue))
-      else => fail Rejection.arguments
-    })
-    other => :command(parse_command(other, arguments))
+    else => :command(parse_command(verb, arguments))
   }
-}
-
-fn opening(parse_target: fn() -> Target fails Rejection) -> Request {
-  target = parse_target() catch Rejection(reason) { return :malformed_open(reason) }
-  :command(:open(target))
 }
 
 fn parse_command(verb: Str, arguments: [Str]) -> Command {
@@ -88,6 +97,13 @@ fn parse_command(verb: Str, arguments: [Str]) -> Command {
     "FINISHES" => :query(:finishes(only_name(arguments)))
     "WILDCARDS" => :query(:wild_cards(only_name(arguments)))
     "CHANGES" => :query(:changes(only_name(arguments)))
+    "DATE" => :open(:date(only_date(arguments)))
+    "OPEN" => :open(:tournament(only_name(arguments)))
+    "ISSUE" => match arguments {
+      [tournament] => :open(:issue(name(tournament), none))
+      [tournament, issue] => :open(:issue(name(tournament), issue_number(issue)))
+      else => fail Rejection.arguments
+    }
     "RANKINGS" => :ask(:rankings(page(arguments)))
     "LIST" => {
       word = arguments.first() else fail Rejection.arguments
@@ -101,6 +117,7 @@ fn parse_command(verb: Str, arguments: [Str]) -> Command {
     "RESET" => without_arguments(arguments, Command.experiment(:reset))
     "BEGIN" => without_arguments(arguments, Command.begin)
     "PREVIEW" => without_arguments(arguments, Command.preview)
+    "COMMIT" => without_arguments(arguments, Command.commit)
     "ROLLBACK" => without_arguments(arguments, Command.rollback)
     "PUBLISH" => :publish(only_name(arguments))
     "REISSUE" => {

@@ -5,7 +5,7 @@ import ./access { Official }
 import ./headroom { Demand }
 import ./long_work
 import ./names { Name }
-import ./protocol { Command }
+import ./protocol { Command, Intent }
 import ./publishing
 import ./rejection { Rejection }
 import ./replies
@@ -33,6 +33,7 @@ pub type Session {
   claim every method {
     @circuit == old @circuit and identical(@official, old @official)
   }
+  claim every method except [note_refusal] { @has_failed_commit == old @has_failed_commit }
 
 pub fn Session.is_official(self) -> Bool { @official is not none }
 
@@ -50,22 +51,21 @@ pub fn for_official(official: Official) -> Session {
   Session { circuit: official.circuit, official }
 }
 
-pub fn Session.abort_transaction(edit self) {
+pub fn Session.has_view(self) -> Bool { @opened is not none }
+
+// Call this before every line. A request to open something closes the old view first, so that its
+// memory is free, and later questions aren't answered from it if the request is refused.
+pub fn Session.prepare_for(edit self, intent: Intent) {
+  has_expired = @opened is some(open) and Clock.monotonic() - open.opened_at >= view_lifetime
+  if has_expired or intent is :open { @opened = none }
+}
+
+// A client that doesn't wait for replies mustn't go on to save or publish the rest of its work.
+pub fn Session.note_refusal(edit self, intent: Intent) {
   claim @is_aborted()
 
   if edit @pending is some(pending) { pending.abort() }
-}
-
-pub fn Session.note_failed_commit(edit self) { @has_failed_commit = true }
-
-pub fn Session.has_view(self) -> Bool { @opened is not none }
-
-pub fn Session.close_view(edit self) { @opened = none }
-
-pub fn Session.close_expired_view(edit self) {
-  if @opened is some(open) and Clock.monotonic() - open.opened_at >= view_lifetime {
-    @opened = none
-  }
+  if intent is :commit { @has_failed_commit = true }
 }
 
 // Returns none for a command that takes little memory, or that only an official can run.
@@ -100,9 +100,6 @@ pub fn Session.run(edit self, command: Command) -> Text
     publishing.publish never called and publishing.reissue never called
   }
 
-  claim @has_failed_commit
-    == (old @has_failed_commit or (command is :commit and fails and not (fails Rejection(:stale))))
-
   // A commit or a publication is confirmed only once it has been made.
   claim if succeeds {
     match command {
@@ -134,7 +131,6 @@ pub fn Session.run(edit self, command: Command) -> Text
       long_work.run(() => replies.to_query(saved, @circuit, query))
     }
     :open(target) => {
-      @opened = none  // If this is refused, later questions mustn't be answered from the old one.
       (opened, reply) = view.open(database.state(), @circuit, target)
       @opened = OpenView { view: opened, opened_at: Clock.monotonic() }
       reply
@@ -160,11 +156,7 @@ pub fn Session.run(edit self, command: Command) -> Text
       replies.moves(pending.preview())
     }
     :commit => {
-      @commit() catch e {
-        if e is not Rejection(:stale) { @note_failed_commit() }
-        fail e
-      }
-
+      @commit()
       "OK"
     }
     :rollback => {

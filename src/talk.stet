@@ -5,7 +5,7 @@ import server/config
 import server/listener
 import ./access
 import ./headroom
-import ./protocol { Command }
+import ./protocol { Command, Request }
 import ./rejection { Rejection }
 import ./session { Session }
 import ./visitors { Pass, Visitors }
@@ -79,12 +79,29 @@ fn respond(
   line: [u8],
 ) -> (Text, Next) {
   // After any refusal but a stale commit, nothing of the open transaction can be saved.
-  claim if run_line failed _ and not (run_line failed Rejection(:stale)) and current is some(open) {
+  claim if run_request failed _
+      and not (run_request failed Rejection(:stale))
+      and current is some(open) {
     open.is_aborted()
   }
 
-  run_line(edit current, socket, tokens, line) catch e {
-    if e is not Rejection(:stale) and edit current is some(open) { open.abort_transaction() }
+  // Only USE lets a connection publish again, after any refusal of a COMMIT but `:stale`.
+  claim if current is some(open) and not (protocol.parse returned :use(_, _)) {
+    open.has_failed_commit
+      == ((old current?.has_failed_commit else false)
+        or (protocol.parse returned :command(:commit) | :malformed(:commit, _)
+          and run_request failed _
+          and not (run_request failed Rejection(:stale))))
+  }
+
+  request = protocol.parse(line)
+  if edit current is some(open) { open.prepare_for(request.intent()) }
+  run_request(edit current, socket, tokens, request) catch e {
+    // A stale commit only asks its official to look again, so it leaves the session as it was.
+    if e is not Rejection(:stale) and edit current is some(open) {
+      open.note_refusal(request.intent())
+    }
+
     match e {
       Rejection(reason) => refuse(reason)
       error.Error(failure) => report_unsaved(failure)
@@ -92,24 +109,13 @@ fn respond(
   }
 }
 
-fn run_line(
+fn run_request(
   edit current: Session?,
   socket: net.Conn,
   tokens: config.Tokens,
-  line: [u8],
+  request: Request,
 ) -> (Text, Next) {
-  // Only USE lets a connection publish again, after any refusal of a COMMIT but `:stale`.
-  claim if current is some(open) and not (protocol.parse returned :use(_, _)) {
-    open.has_failed_commit
-      == ((old current?.has_failed_commit else false)
-        or (protocol.parse returned :command(:commit) | :malformed_commit
-          and fails
-          and not (fails Rejection(:stale))))
-  }
-
-  if edit current is some(open) { open.close_expired_view() }
-
-  match protocol.parse(line) {
+  match request {
     :blank => ("", :carry_on)
     :quit => ("OK", :hang_up)
     :use(circuit, token) => {
@@ -126,14 +132,7 @@ fn run_line(
       edit open = current else fail Rejection.no_session
       (run_command(edit open, command), :carry_on)
     }
-    :malformed_open(reason) => {
-      if edit current is some(open) { open.close_view() }
-      fail reason
-    }
-    :malformed_commit => {
-      if edit current is some(open) { open.note_failed_commit() }
-      fail Rejection.arguments
-    }
+    :malformed(_, reason) => fail reason
   }
 }
 
@@ -142,7 +141,6 @@ fn run_command(edit open: Session, command: Command) -> Text {
   if open.is_official() { return open.run(command) }
 
   demand = open.demand(command) else return open.run(command)
-  if command is :open(_) { open.close_view() }  // Nothing is left open if it's refused.
   headroom.run(demand, () => open.run(command))
 }
 
