@@ -38,11 +38,9 @@ pub fn open(saved: Frozen<State>, circuit: Name, target: Target) -> (View, Text)
 // Returns the reply.
 pub fn View.answer(edit self, question: Question) -> Text uses tasks {
   match question {
-    :rankings(page) => match edit self {
-      :date(snapshot) => snapshot.read_rankings(ranked => replies.rankings_page(ranked, page))
-      :tournament(trial) =>
-        trial.snapshot.read_rankings(ranked => replies.rankings_page(ranked, page))
-      :published(_) => fail Rejection.no_snapshot
+    :rankings(page) => {
+      edit snapshot = @snapshot() else fail Rejection.no_snapshot
+      snapshot.read_rankings(ranked => replies.rankings_page(ranked, page))
     }
     :list(section, page) => replies.list_page(@list() else fail Rejection.no_list, section, page)
     :points(player) => replies.player_points(@standing(player))
@@ -62,11 +60,13 @@ pub fn View.run(edit self, experiment: Experiment) -> Text uses tasks {
 }
 
 // Whether RANKINGS would have to rank every player, and keep the result.
-pub fn View.is_unranked(self) -> Bool {
-  match self {
-    :date(snapshot) => snapshot.is_unranked()
-    :tournament(trial) => trial.snapshot.is_unranked()
-    :published(_) => false
+pub fn View.is_unranked(self) -> Bool { @snapshot()?.is_unranked() else false }
+
+fn View.snapshot(self) -> edit Snapshot? {
+  match edit self {
+    :date(snapshot) => snapshot
+    :tournament(trial) => trial.snapshot
+    :published(_) => none
   }
 }
 
@@ -79,9 +79,6 @@ fn View.list(self) -> read EntryList? {
 }
 
 fn View.standing(self, player: Name) -> Standing {
-  match self {
-    :date(snapshot) => snapshot.standing(player)
-    :tournament(trial) => trial.snapshot.standing(player)
-    :published(list) => list.standing(player) else fail Rejection.not_listed
-  }
+  if @snapshot() is some(snapshot) { return snapshot.standing(player) }
+  @list()?.standing(player) else fail Rejection.not_listed
 }
