@@ -34,6 +34,9 @@ pub fn Draft.shown(self) -> [Move] { @last.moves }
 
 // The change that the updates make to other data, given what they turn that into.
 pub fn Draft.between(self, before: State, after: State) -> Transition {
+  claim identical(result.before, before) and identical(result.after, after)
+  claim result.circuit == @circuit and result.made == @updates
+
   Transition { before, after, circuit: @circuit, made: @updates }
 }
 
@@ -56,7 +59,7 @@ pub fn Draft.preview(edit self) -> List<Move> {
   tested claim if succeeds { result == preview.moves(@between(@base, @state), :all) }
 
   claim @shown() == if succeeds { result } else { old @shown() }
-  claim @updates == old @updates
+  claim @updates == old @updates and identical(@state, old @state)
 
   moves = long_work.run(
     () => preview.revised_moves(@between(@base, @state), @last.moves, @since_preview())
@@ -78,7 +81,7 @@ pub fn Draft.preview_on(edit self, saved: Frozen<State>) -> List<Move> {
   claim @updates == old @updates
 
   state = @applied_to(saved)
-  moves = long_work.run(() => preview.moves(@between(saved, state), :all))
+  moves = all_moves(@between(saved, state))
   (@base, @last, @state) = (saved, LastPreview.of(moves, state, @updates), state)
   moves
 }
@@ -99,6 +102,12 @@ fn Draft.applied_to(self, saved: State) -> State {
     updates.apply_all(edit state, @circuit, @updates)
     state
   })
+}
+
+fn all_moves(change: Transition) -> List<Move> {
+  claim if succeeds { result == preview.moves(change, :all) }
+
+  long_work.run(() => preview.moves(change, :all))
 }
 
 fn LastPreview.of(moves: [Move], state: State, made: [Update]) -> LastPreview {

@@ -15,7 +15,7 @@ const max_updates = 10_000
 
 pub type Transaction {
   pub readonly official: Official,
-  begun: Frozen<State>,  // what was saved when it began, which is how a conflict is told
+  begun: Frozen<State>,  // what was saved when it began, to find conflicts by
   pub readonly draft: Draft,
   pub readonly is_aborted: Bool = false,
 }
@@ -126,6 +126,14 @@ fn Transaction.rehearse(self, saved: State) -> State {
     updates.apply_all(circuit: @official.circuit, all: @draft.updates) returned _
   }
 
+  claim if succeeds and @has_correction() {
+    preview.moves(@draft.between(saved, result), :all) == @draft.shown()
+  }
+
+  claim if succeeds and @may_need_preview(saved) {
+    preview.has_all_published(@draft.shown(), @draft.between(saved, result))
+  }
+
   long_work.run(() => {
     var after = copy saved
     @apply_checked(edit after, :not_done)
@@ -170,6 +178,15 @@ fn Transaction.save(self, rehearsal: Rehearsal) {
 // refusal, or else with `:conflict` if they'd overwrite another official's change, or else with
 // `:stale` if they need a preview and don't move just the pairs that were last shown.
 fn Transaction.apply_checked(self, edit state: State, rehearsal: Rehearsal) {
+  // `rehearse` repeats these two, since the proof of `commit` can't see into its long work.
+  claim if succeeds and rehearsal is :not_done and @has_correction() {
+    preview.moves(@draft.between(old state, state), :all) == @draft.shown()
+  }
+
+  claim if succeeds and rehearsal is :not_done and @may_need_preview(old state) {
+    preview.has_all_published(@draft.shown(), @draft.between(old state, state))
+  }
+
   before = copy state
   has_conflict = @has_conflict(before)
   is_rehearsed = rehearsal == Rehearsal.passed_at(before.revision(@official.circuit))
