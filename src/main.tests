@@ -49,30 +49,32 @@ fn commit(connection: Str, updates: Str) {
   expect replies.lines().count(line => line.starts_with("OK")) == updates.lines().size + 2
 }
 
-// Starts the server with a circuit whose best two results of a year count. The connections
-// "official" and "colleague" are signed in to it, and "fan" isn't.
-fn with_tour(scenario: fn()) {
+// Starts the server, and saves these updates at the circuit "tour". The connections "official" and
+// "colleague" are signed in to it, and "fan" is a visitor.
+fn with_circuit(updates: Str, scenario: fn()) {
   with_server(() => {
     expect send("official", "USE tour {tour_token}") == "OK"
     expect send("colleague", "USE tour {second_token}") == "OK"
-    commit(
-      "official",
-      """
-        SETTINGS 2 365
-        GRADE open 1:100 2:80 3:60 5:40 9:0
-        PLAYER ana bea cat dee eve fay gia hal
-        """,
-    )
+    commit("official", updates)
     expect send("fan", "USE tour") == "OK"
     scenario()
   })
 }
 
+const eight_players = """
+  SETTINGS 2 365
+  GRADE open 1:100 2:80 3:60 5:40 9:0
+  PLAYER ana bea cat dee eva fay gia hal
+  """
+
+// A circuit with no tournaments, whose best two results of a year count.
+fn with_tour(scenario: fn()) { with_circuit(eight_players, scenario) }
+
 // Adds two tournaments that have been played, and "rome", whose list is then:
 //
 //     main        ana bea 360
 //     main        cat dee 300
-//     qualifying  eve fay 220
+//     qualifying  eva fay 220
 //     reserve     gia hal 80
 fn with_season(scenario: fn()) {
   with_tour(() => {
@@ -81,16 +83,16 @@ fn with_season(scenario: fn()) {
       """
         TOURNAMENT doha open 2026-02-10 2026-03-01 2 1
         FINISH doha ana bea 1
-        FINISH doha cat eve 2
+        FINISH doha cat eva 2
         FINISH doha dee fay 3
         FINISH doha gia hal 5
         TOURNAMENT oslo open 2026-04-10 2026-05-01 2 1
-        FINISH oslo eve fay 5
+        FINISH oslo eva fay 5
         FINISH oslo dee ana 1
         FINISH oslo bea cat 3
         TOURNAMENT rome open 2026-06-10 2026-07-01 2 1
         ENTER rome hal gia
-        ENTER rome eve fay
+        ENTER rome eva fay
         ENTER rome cat dee
         ENTER rome ana bea
         """,
@@ -98,6 +100,34 @@ fn with_season(scenario: fn()) {
     scenario()
   })
 }
+
+// Five pairs are entered at "rome", which has two places in each section, and two of them are tied.
+// Kim and lou have 60 points each and zoe has none, and those three aren't entered.
+//
+//     main        ana bea 200
+//     main        cat dee 120
+//     qualifying  eva fay 120
+//     qualifying  gia hal 80
+//     reserve     ida joy 0
+const five_pairs = """
+  SETTINGS 4 365
+  GRADE open 1:100 2:80 3:60 5:40
+  PLAYER ana bea cat dee eva fay gia hal ida joy kim lou zoe
+  TOURNAMENT doha open 2026-02-10 2026-03-01 16 8
+  FINISH doha ana bea 1
+  FINISH doha cat dee 3
+  FINISH doha eva fay 3
+  FINISH doha kim lou 3
+  FINISH doha gia hal 5
+  TOURNAMENT rome open 2026-06-10 2026-07-01 2 2
+  ENTER rome ana bea
+  ENTER rome cat dee
+  ENTER rome eva fay
+  ENTER rome gia hal
+  ENTER rome ida joy
+  """
+
+fn with_five_pairs(scenario: fn()) { with_circuit(five_pairs, scenario) }
 
 fn player_count() -> Int {
   reply = send("counter", "USE tour\nINFO")
@@ -155,7 +185,7 @@ test "some lines close the connection, and those after them aren't run" {
 }
 
 test "a line that's unfinished after 30 s ends the connection and its transaction, with no message" {
-  with_substitutes(() => {
+  with_five_pairs(() => {
     expect send("official", "BEGIN\nPLAYER ivy") == "OK\nOK"
     early = write_bytes("official", "COMMIT", 29s)
     expect early.bytes().is_empty() and not early.is_closed()
@@ -203,7 +233,8 @@ fn with_places(places: Int, scenario: fn()) {
     },
     settings: [all_tokens, "--listen", "127.0.0.1:8090"],
     () => {
-      add_short_season()
+      expect send("official", "USE tour {tour_token}") == "OK"
+      commit("official", five_pairs)
       expect send("official", "USE league {league_token}") == "OK"
       commit("official", "SETTINGS 1 7")
       leave("official")
@@ -298,7 +329,7 @@ test "a visitor's place is free again when the server ends their connection" {
 
 test "connections with no first line give way to officials, and those admitted don't" {
   with_places(5, () => {
-    expect send("official", "USE tour {tour_token}\nBEGIN\nPLAYER eve") == "OK\nOK\nOK"
+    expect send("official", "USE tour {tour_token}\nBEGIN\nPLAYER ivy") == "OK\nOK\nOK"
     _ = send("fan", "USE tour\nOPEN rome\nTRY ana cat")
     _ = write_bytes("silent", "", 100ms)
     _ = write_bytes("slow", "USE to", 100ms)
@@ -310,7 +341,7 @@ test "connections with no first line give way to officials, and those admitted d
 
     wait(6s)
     expect send("sixth", "USE tour {tour_token}") == "ERR busy"
-    expect send("fan", "LIST main") == "* 1 ana cat 80\nOK total=1"
+    expect send("fan", "LIST main") == "* 1 ana cat 160\n* 2 eva fay 120\nOK total=2"
     expect send("blank", "USE tour") == "OK"
     expect send("official", "COMMIT") == "OK"
   })
@@ -386,7 +417,7 @@ test "tournaments and their finishes can be listed" {
       OK total=3
       * 1 ana dee 100
       * 3 bea cat 60
-      * 5 eve fay 40
+      * 5 eva fay 40
       OK total=3
       ERR no_tournament
       """
@@ -447,7 +478,7 @@ test "the rankings come in pages, and players with the same points share a rank"
       * 1 bea 100
       * 3 cat 80
       OK total=8 next=3
-      * 3 eve 80
+      * 3 eva 80
       * 5 dee 60
       OK total=8 next=5
       * 7 hal 40
@@ -513,7 +544,7 @@ const rome_list = """
   * 1 ana bea 360
   * 2 cat dee 300
   OK total=2
-  * 3 eve fay 220
+  * 3 eva fay 220
   OK total=1
   * 4 gia hal 80
   OK total=1
@@ -544,11 +575,11 @@ test "an entry list is ranked at its deadline, and each section comes in pages" 
 
 test "any pair's points can be listed, whether or not it's entered" {
   with_season(() => {
-    expect send("fan", "OPEN rome\nPAIR fay eve\nPAIR gia hal").ends_with("""
-      * eve doha 2026-03-01 cat 2 80
-      * eve oslo 2026-05-01 fay 5 40
+    expect send("fan", "OPEN rome\nPAIR fay eva\nPAIR gia hal").ends_with("""
+      * eva doha 2026-03-01 cat 2 80
+      * eva oslo 2026-05-01 fay 5 40
       * fay doha 2026-03-01 dee 3 60
-      * fay oslo 2026-05-01 eve 5 40
+      * fay oslo 2026-05-01 eva 5 40
       OK points=220 position=3 section=qualifying
       * gia doha 2026-03-01 hal 5 40
       * hal doha 2026-03-01 gia 5 40
@@ -610,7 +641,7 @@ test "a trial pair takes the place of its players' pairs, and trials build on ea
     _ = send("fan", "OPEN rome")
     expect send("fan", "TRY cat ana\nTRY bea hal\nDROP ana cat\nLIST main") == """
       * ana cat out main
-      * eve fay qualifying main
+      * eva fay qualifying main
       * gia hal reserve qualifying
       * ana bea main out
       * cat dee main out
@@ -621,7 +652,7 @@ test "a trial pair takes the place of its players' pairs, and trials build on ea
       * bea hal qualifying main
       * ana cat main out
       OK total=2
-      * 1 eve fay 220
+      * 1 eva fay 220
       * 2 bea hal 200
       OK total=2
       """
@@ -719,7 +750,7 @@ test "publishing takes an official outside a transaction, and a reissue names wh
 }
 
 test "a reissue goes by the saved data, even if that has changed since its official looked" {
-  with_colleague(() => {
+  with_five_pairs(() => {
     expect send("official", "PUBLISH rome\nCHANGES rome")
       == "OK issue=1\nOK total=0 issue=1 differs=no"
     commit("colleague", "WITHDRAW rome ana bea")
@@ -763,9 +794,9 @@ test "a preview lists the pairs that would cross a cutoff, and where each is pub
       """
         TOURNAMENT lima open 2026-07-10 2026-08-01 1 0
         ENTER lima gia hal
-        ENTER lima eve fay
+        ENTER lima eva fay
         TOURNAMENT year-on open 2027-05-01 2027-06-01 1 0
-        ENTER year-on eve fay
+        ENTER year-on eva fay
         ENTER year-on gia hal
         """,
     )
@@ -775,9 +806,9 @@ test "a preview lists the pairs that would cross a cutoff, and where each is pub
       OK total=0
       OK
       * lima gia hal reserve main unpublished
-      * lima eve fay main reserve unpublished
+      * lima eva fay main reserve unpublished
       * rome gia hal reserve qualifying reserve
-      * rome eve fay qualifying reserve qualifying
+      * rome eva fay qualifying reserve qualifying
       OK total=4
       OK
       """
@@ -787,21 +818,21 @@ test "a preview lists the pairs that would cross a cutoff, and where each is pub
 
 test "a preview of a withdrawal lists those who move up" {
   with_season(() => {
-    expect send("official", "BEGIN\nWITHDRAW rome eve fay\nPREVIEW")
+    expect send("official", "BEGIN\nWITHDRAW rome eva fay\nPREVIEW")
       == "OK\nOK\n* rome gia hal reserve qualifying unpublished\nOK total=1"
   })
 }
 
 test "each kind of correction previews its crossings, and leaves the published list alone" {
   swapped =
-    "* rome eve fay qualifying main qualifying\n* rome cat dee main qualifying main\nOK total=2"
+    "* rome eva fay qualifying main qualifying\n* rome cat dee main qualifying main\nOK total=2"
   (correction, expected) = each(
     ("CORRECT doha gia hal 3", "OK total=0"),
-    ("CORRECT oslo eve fay 1", swapped),
+    ("CORRECT oslo eva fay 1", swapped),
     ("VOID oslo ana dee", swapped),
     (
       "SETTINGS 1 30",
-      "* rome gia hal reserve main reserve\n* rome eve fay qualifying main qualifying\n"
+      "* rome gia hal reserve main reserve\n* rome eva fay qualifying main qualifying\n"
         + "* rome cat dee main qualifying main\n* rome ana bea main reserve main\nOK total=4",
     ),
     ("AMEND oslo open 2026-04-10 2026-06-11 2 1", swapped),
@@ -823,7 +854,7 @@ test "a correction isn't saved if it would now move other pairs than were shown"
     expect send("fan", "FINISHES doha").contains("* 5 gia hal 40")
     expect send("official", "PREVIEW\nCOMMIT") == """
       * rome gia hal reserve qualifying unpublished
-      * rome eve fay qualifying reserve unpublished
+      * rome eva fay qualifying reserve unpublished
       OK total=2
       OK
       """
@@ -856,13 +887,13 @@ test "a correction isn't saved if a list that it showed is being published or re
   is_reissue = each(false, true)
   with_season(() => {
     if is_reissue {
-      commit("colleague", "WITHDRAW rome eve fay")
+      commit("colleague", "WITHDRAW rome eva fay")
       expect send("colleague", "PUBLISH rome") == "OK issue=1"
-      commit("colleague", "ENTER rome eve fay")
+      commit("colleague", "ENTER rome eva fay")
     }
 
-    expect send("official", "BEGIN\nCORRECT oslo eve fay 1")
-      .contains("* rome eve fay qualifying main {if is_reissue { "out" } else { "unpublished" }}\n")
+    expect send("official", "BEGIN\nCORRECT oslo eva fay 1")
+      .contains("* rome eva fay qualifying main {if is_reissue { "out" } else { "unpublished" }}\n")
 
     // The commit is checked while the list is still on its way to the disk.
     set_disk_fault(:slow(2s))
@@ -874,7 +905,7 @@ test "a correction isn't saved if a list that it showed is being published or re
       },
     )
     expect issued.starts_with("OK issue=") and committed == "ERR stale"
-    expect send("official", "PREVIEW").contains("* rome eve fay qualifying main qualifying\n")
+    expect send("official", "PREVIEW").contains("* rome eva fay qualifying main qualifying\n")
     expect send("official", "COMMIT") == "OK"
   })
 }
@@ -882,82 +913,62 @@ test "a correction isn't saved if a list that it showed is being published or re
 test "a correction's preview is sent before it's saved, even if COMMIT has already arrived" {
   with_season(() => {
     set_disk_fault(:slow(2s))
-    reply = write_bytes("official", "BEGIN\nCORRECT oslo eve fay 1\nCOMMIT\n", 1s)
+    reply = write_bytes("official", "BEGIN\nCORRECT oslo eva fay 1\nCOMMIT\n", 1s)
     kill()
     set_disk_fault(:ok)
     start([])
-    expect send("later", "USE tour\nFINISHES oslo").contains("* 1 eve fay 100\n")
-    expect reply.bytes().utf8_lossy().contains("* rome eve fay qualifying main unpublished\n")
+    expect send("later", "USE tour\nFINISHES oslo").contains("* 1 eva fay 100\n")
+    expect reply.bytes().utf8_lossy().contains("* rome eva fay qualifying main unpublished\n")
   })
 }
 
 // ## Late finishes
 
-// Starts the server with a season that leaves out ana and bea's result at doha, so cat and dee have
-// rome's one place in the main draw. Only "official" is connected.
-fn with_missing_finish(scenario: fn()) {
-  with_server(() => {
-    add_short_season()
-    scenario()
-  })
-}
-
-fn add_short_season() {
-  expect send("official", "USE tour {tour_token}") == "OK"
-  commit(
-    "official",
-    """
-      SETTINGS 4 365
-      GRADE open 1:100 2:80 3:60 5:40
-      PLAYER ana bea cat dee
-      TOURNAMENT doha open 2026-02-10 2026-03-01 16 8
-      FINISH doha cat dee 2
-      TOURNAMENT rome open 2026-06-10 2026-07-01 1 1
-      ENTER rome ana bea
-      ENTER rome cat dee
-      """,
-  )
-}
-
-const late_win = "BEGIN\nFINISH doha ana bea 1"
+// Ida and joy's result at doha was left out. A win takes them into rome's main draw, and fifth
+// place only ties them with a pair that entered earlier.
+const late_win = "BEGIN\nFINISH doha ida joy 1"
 
 const late_win_preview = """
-  * rome ana bea qualifying main qualifying
+  * rome ida joy reserve main reserve
   * rome cat dee main qualifying main
-  OK total=2
+  * rome gia hal qualifying reserve qualifying
+  OK total=3
   """
 
 test "a finish that upsets a published list isn't saved until it has been previewed" {
-  with_missing_finish(() => {
+  behind_first = "* 3 cat dee 60\n* 3 eva fay 60\n* 3 kim lou 60\n* 5 gia hal 40"
+  with_five_pairs(() => {
     expect send("official", "PUBLISH rome") == "OK issue=1"
     expect send("official", "{late_win}\nCOMMIT\nCOMMIT") == "OK\nOK\nERR stale\nERR stale"
-    expect send("official", "FINISHES doha") == "* 2 cat dee 80\nOK total=1"
+    expect send("official", "FINISHES doha") == "* 1 ana bea 100\n{behind_first}\nOK total=5"
     expect send("official", "PREVIEW\nCOMMIT") == "{late_win_preview}\nOK"
-    expect send("official", "FINISHES doha") == "* 1 ana bea 100\n* 2 cat dee 80\nOK total=2"
-    expect send("official", "ISSUE rome\nLIST main").ends_with("\n* 1 cat dee 160\nOK total=1")
+    expect send("official", "FINISHES doha")
+      == "* 1 ana bea 100\n* 1 ida joy 100\n{behind_first}\nOK total=6"
+    expect send("official", "ISSUE rome\nLIST main")
+      .ends_with("\n* 1 ana bea 200\n* 2 cat dee 120\nOK total=2")
   })
 }
 
 test "a finish that moves nobody needs no preview, and nor does a withdrawal" {
-  with_missing_finish(() => {
+  with_five_pairs(() => {
     expect send("official", "PUBLISH rome") == "OK issue=1"
-    expect send("official", "BEGIN\nFINISH doha ana bea 3\nCOMMIT") == "OK\nOK\nOK"
+    expect send("official", "BEGIN\nFINISH doha ida joy 5\nCOMMIT") == "OK\nOK\nOK"
     expect send("official", "BEGIN\nWITHDRAW rome cat dee\nCOMMIT") == "OK\nOK\nOK"
   })
 }
 
 test "a finish that only moves pairs on an unpublished list needs no preview" {
   has_other_list = each(false, true)
-  with_missing_finish(() => {
+  with_five_pairs(() => {
     if has_other_list { expect send("official", "PUBLISH doha") == "OK issue=1" }
     expect send("official", "{late_win}\nCOMMIT") == "OK\nOK\nOK"
   })
 }
 
 test "a finish has to be previewed again if the list has been published since" {
-  with_missing_finish(() => {
-    expect send("official", "{late_win}\nPREVIEW").count(" unpublished\n") == 2
-    expect send("colleague", "USE tour {second_token}\nPUBLISH rome") == "OK\nOK issue=1"
+  with_five_pairs(() => {
+    expect send("official", "{late_win}\nPREVIEW").count(" unpublished\n") == 3
+    expect send("colleague", "PUBLISH rome") == "OK issue=1"
     expect send("official", "COMMIT\nPREVIEW\nCOMMIT") == "ERR stale\n{late_win_preview}\nOK"
   })
 }
@@ -977,13 +988,12 @@ fn commit_during(request: Str) -> (Text, Text) {
 
 test "a finish is checked against a list that's published during its commit" {
   has_other_list = each(false, true)
-  (place, expected) = each((1, "ERR stale"), (3, "OK"))
-  with_missing_finish(() => {
-    expect send("colleague", "USE tour {second_token}") == "OK"
+  (place, expected) = each((1, "ERR stale"), (5, "OK"))
+  with_five_pairs(() => {
     if has_other_list { expect send("colleague", "PUBLISH doha") == "OK issue=1" }
-    expect send("official", "BEGIN\nFINISH doha ana bea {place}") == "OK\nOK"
+    expect send("official", "BEGIN\nFINISH doha ida joy {place}") == "OK\nOK"
     expect commit_during("PUBLISH rome") == ("OK issue=1", expected)
-    expect send("colleague", "FINISHES doha").contains("ana bea") == (expected == "OK")
+    expect send("colleague", "FINISHES doha").contains("ida joy") == (expected == "OK")
     if expected != "OK" {
       expect send("official", "PREVIEW\nCOMMIT") == "{late_win_preview}\nOK"
     }
@@ -992,73 +1002,38 @@ test "a finish is checked against a list that's published during its commit" {
 
 test "another commit at the same moment makes a finish stale only if it then needs a new preview" {
   (mine, theirs, expected) = each(
-    ("FINISH doha ana bea 3", "PLAYER eve", "OK"),
-    ("FINISH doha ana bea 3", "CORRECT doha cat dee 1", "OK"),
-    ("FINISH doha ana bea 3", "CORRECT doha cat dee 5", "ERR stale"),
-    ("FINISH doha ana bea 1\nPREVIEW", "PLAYER eve", "OK"),
-    ("FINISH doha ana bea 1\nPREVIEW", "WITHDRAW rome cat dee", "OK"),
-    ("FINISH doha ana bea 1\nPREVIEW", "AMEND rome open 2026-06-10 2026-07-01 1 0", "ERR stale"),
+    ("FINISH doha ida joy 5", "PLAYER ivy", "OK"),
+    ("FINISH doha ida joy 5", "CORRECT doha gia hal 3", "OK"),
+    ("FINISH doha ida joy 5", "VOID doha gia hal", "ERR stale"),
+    ("FINISH doha ida joy 1\nPREVIEW", "PLAYER ivy", "OK"),
+    ("FINISH doha ida joy 1\nPREVIEW", "WITHDRAW rome ida joy", "OK"),
+    ("FINISH doha ida joy 1\nPREVIEW", "AMEND rome open 2026-06-10 2026-07-01 2 1", "ERR stale"),
   )
-  with_missing_finish(() => {
+  with_five_pairs(() => {
     expect not send("official", "PUBLISH rome\nBEGIN\n{mine}").contains("ERR")
-    expect not send("colleague", "USE tour {second_token}\nBEGIN\n{theirs}").contains("ERR")
+    expect not send("colleague", "BEGIN\n{theirs}").contains("ERR")
     expect commit_during("COMMIT") == ("OK", expected)
   })
 }
 
 test "with a finish, it's the whole transaction's preview that has to have been sent" {
-  with_missing_finish(() => {
+  with_five_pairs(() => {
     expect send("official", "PUBLISH rome") == "OK issue=1"
-    expect send("official", "BEGIN\nFINISH doha ana bea 3\nWITHDRAW rome cat dee\nCOMMIT\nROLLBACK")
+    expect send("official", "BEGIN\nFINISH doha ida joy 5\nWITHDRAW rome cat dee\nCOMMIT\nROLLBACK")
       == "OK\nOK\nOK\nERR stale\nOK"
 
     // The preview gains rows at a list that isn't published.
     expect send("official", "{late_win}\nPREVIEW") == "OK\nOK\n{late_win_preview}"
-    expect send("colleague", "USE tour {second_token}") == "OK"
     commit(
       "colleague",
-      "TOURNAMENT lima open 2026-07-10 2026-08-01 1 1\nENTER lima ana bea\nENTER lima cat dee",
+      "TOURNAMENT lima open 2026-07-10 2026-08-01 1 1\nENTER lima ida joy\nENTER lima cat dee",
     )
     expect send("official", "COMMIT") == "ERR stale"
-    expect send("official", "PREVIEW\nCOMMIT").ends_with("\nOK total=4\nOK")
+    expect send("official", "PREVIEW\nCOMMIT").ends_with("\nOK total=5\nOK")
   })
 }
 
 // ## Wild cards
-
-// Starts the server with five pairs entered at "rome", which has two places in each section:
-//
-//     main        ana bea 200
-//     main        cat dee 160
-//     qualifying  eva fay 120
-//     qualifying  gia hal 80
-//     reserve     ida joy 0
-fn with_five_pairs(scenario: fn()) {
-  with_server(() => {
-    expect send("official", "USE tour {tour_token}") == "OK"
-    commit(
-      "official",
-      """
-        SETTINGS 4 365
-        GRADE open 1:100 2:80 3:60 5:40
-        PLAYER ana bea cat dee eva fay gia hal ida joy
-        TOURNAMENT doha open 2026-02-10 2026-03-01 16 8
-        FINISH doha ana bea 1
-        FINISH doha cat dee 2
-        FINISH doha eva fay 3
-        FINISH doha gia hal 5
-        TOURNAMENT rome open 2026-06-10 2026-07-01 2 2
-        ENTER rome ana bea
-        ENTER rome cat dee
-        ENTER rome eva fay
-        ENTER rome gia hal
-        ENTER rome ida joy
-        """,
-    )
-    expect send("fan", "USE tour") == "OK"
-    scenario()
-  })
-}
 
 test "a held place stays empty until it's released" {
   with_five_pairs(() => {
@@ -1071,11 +1046,11 @@ test "a held place stays empty until it's released" {
       """
     expect send("fan", "OPEN rome\nLIST qualifying") == """
       OK date=2026-06-10 main=1 qualifying=2 reserve=2 held=1
-      * 2 cat dee 160
+      * 2 cat dee 120
       * 3 eva fay 120
       OK total=2
       """
-    expect send("fan", "PAIR cat dee").ends_with("\nOK points=160 position=2 section=qualifying")
+    expect send("fan", "PAIR cat dee").ends_with("\nOK points=120 position=2 section=qualifying")
     commit("official", "HOLD rome 0 0")
     expect send("fan", "OPEN rome") == "OK date=2026-06-10 main=2 qualifying=2 reserve=1"
   })
@@ -1100,8 +1075,8 @@ test "a qualifying card doesn't keep a pair out of the main draw, and catches it
     commit("official", "HOLD rome 0 1")
     expect send("official", "BEGIN\nGRANT rome cat dee qualifying\nCOMMIT")
       == "OK\n* rome gia hal reserve qualifying unpublished\nOK total=1\nOK"
-    expect send("fan", "OPEN rome\nLIST main").ends_with("\n* 2 cat dee 160\nOK total=2")
-    expect send("fan", "PAIR cat dee").ends_with("\nOK points=160 position=2 section=main")
+    expect send("fan", "OPEN rome\nLIST main").ends_with("\n* 2 cat dee 120\nOK total=2")
+    expect send("fan", "PAIR cat dee").ends_with("\nOK points=120 position=2 section=main")
     expect_refusals([("GRANT rome ida joy qualifying", "full"), ("HOLD rome 0 0", "bad_hold")])
     expect send("official", "BEGIN\nVOID doha cat dee\nCOMMIT") == """
       OK
@@ -1255,7 +1230,7 @@ test "a late finish needs a preview just when it upsets the list with its wild c
     commit("official", "FINISH doha ida joy 1")
     expect send(
       "official",
-      "BEGIN\nTOURNAMENT baku open 2026-04-10 2026-05-01 16 8\nFINISH baku cat dee 5\nCOMMIT",
+      "BEGIN\nTOURNAMENT baku open 2026-04-10 2026-05-01 16 8\nFINISH baku cat dee 3\nCOMMIT",
     ) == "OK\nOK\nOK\nERR stale"
     expect send("official", "PREVIEW\nCOMMIT") == """
       * rome cat dee qualifying main qualifying
@@ -1279,7 +1254,7 @@ test "when two officials want one held place at once, only one gets it" {
   with_five_pairs(() => {
     commit("official", "HOLD rome 1 0")
     expect not send("official", "BEGIN\nGRANT rome ida joy main").contains("ERR")
-    expect not send("colleague", "USE tour {second_token}\nBEGIN\n{theirs}").contains("ERR")
+    expect not send("colleague", "BEGIN\n{theirs}").contains("ERR")
     replies =
       simulate(only: [], () => tasks.map(["official", "colleague"], who => send(who, "COMMIT")))
     expect replies.count(reply => reply == "OK") == 1
@@ -1296,43 +1271,7 @@ test "when two officials want one held place at once, only one gets it" {
 
 // ## Replacements
 
-// Starts the server with five pairs entered at "rome", of which two are tied. Kim and lou have 60
-// points each and zoe has none, and those three aren't entered.
-//
-//     main        ana bea 200
-//     main        cat dee 120
-//     qualifying  eva fay 120
-//     qualifying  gia hal 80
-//     reserve     ida joy 0
-fn with_substitutes(scenario: fn()) {
-  with_server(() => {
-    expect send("official", "USE tour {tour_token}") == "OK"
-    commit(
-      "official",
-      """
-        SETTINGS 4 365
-        GRADE open 1:100 2:80 3:60 5:40
-        PLAYER ana bea cat dee eva fay gia hal ida joy kim lou zoe
-        TOURNAMENT doha open 2026-02-10 2026-03-01 16 8
-        FINISH doha ana bea 1
-        FINISH doha cat dee 3
-        FINISH doha eva fay 3
-        FINISH doha kim lou 3
-        FINISH doha gia hal 5
-        TOURNAMENT rome open 2026-06-10 2026-07-01 2 2
-        ENTER rome ana bea
-        ENTER rome cat dee
-        ENTER rome eva fay
-        ENTER rome gia hal
-        ENTER rome ida joy
-        """,
-    )
-    expect send("fan", "USE tour") == "OK"
-    scenario()
-  })
-}
-
-// Expects the list of `with_substitutes`, with this pair in the place of cat and dee.
+// Expects the list of `with_five_pairs`, with this pair in the place of cat and dee.
 fn expect_in_second_place(pair: Str) {
   expect send("fan", "OPEN rome\n{whole_list}") == """
     OK date=2026-06-10 main=2 qualifying=2 reserve=1
@@ -1348,7 +1287,7 @@ fn expect_in_second_place(pair: Str) {
 }
 
 test "a pair with a substitute stays ahead of those it's tied with, and results don't move" {
-  with_substitutes(() => {
+  with_five_pairs(() => {
     expect send("official", "BEGIN\nREPLACE rome cat kim\nCOMMIT") == "OK\nOK\nOK"
     expect_in_second_place("dee kim")
     expect send("fan", "PAIR kim dee\nPOINTS cat") == """
@@ -1362,7 +1301,7 @@ test "a pair with a substitute stays ahead of those it's tied with, and results 
 }
 
 test "a replacement after publication needs no preview, and leaves the published list alone" {
-  with_substitutes(() => {
+  with_five_pairs(() => {
     expect send("official", "PUBLISH rome\nBEGIN\nREPLACE rome ana zoe\nCOMMIT")
       == "OK issue=1\nOK\nOK\nOK"
     expect send("fan", "CHANGES rome") == """
@@ -1379,7 +1318,7 @@ test "a replacement after publication needs no preview, and leaves the published
 }
 
 test "a card goes with its entry to the new pair, and survives a restart" {
-  with_substitutes(() => {
+  with_five_pairs(() => {
     commit("official", last_pair_is_wild)
     commit("official", "REPLACE rome ida zoe")
     power_loss()
@@ -1393,7 +1332,7 @@ test "a card goes with its entry to the new pair, and survives a restart" {
 }
 
 test "both players can be replaced, and are then free to enter again" {
-  with_substitutes(() => {
+  with_five_pairs(() => {
     commit("official", "REPLACE rome cat kim\nREPLACE rome dee lou\nENTER rome cat dee")
     expect send("fan", "OPEN rome\nLIST main\nLIST qualifying").ends_with("""
       * 1 ana bea 200
@@ -1416,7 +1355,7 @@ test "a preview follows an entry through its replacements, but not through a wit
     ),
     ("REPLACE rome cat kim\nWITHDRAW rome dee kim\nENTER rome dee kim", "{shifted}\nOK total=1"),
   )
-  with_substitutes(() => {
+  with_five_pairs(() => {
     expect not send("official", "BEGIN\n{updates}").contains("ERR")
     expect send("official", "PREVIEW\nROLLBACK") == "{expected}\nOK"
     expect_in_second_place("cat dee")
@@ -1425,7 +1364,7 @@ test "a preview follows an entry through its replacements, but not through a wit
 
 test "a pair that withdraws and enters again has a row, unless it then takes a substitute" {
   shifted = "* rome eva fay qualifying main qualifying"
-  with_substitutes(() => {
+  with_five_pairs(() => {
     expect send("official", "PUBLISH rome\nBEGIN\nWITHDRAW rome cat dee\nENTER rome cat dee")
       == "OK issue=1\nOK\nOK\nOK"
     expect send("official", "PREVIEW")
@@ -1435,7 +1374,7 @@ test "a pair that withdraws and enters again has a row, unless it then takes a s
 }
 
 test "a correction shows a pair with a substitute that it takes out of the main draw" {
-  with_substitutes(() => {
+  with_five_pairs(() => {
     expect send("official", "PUBLISH rome\nBEGIN\nREPLACE rome cat kim") == "OK issue=1\nOK\nOK"
     expect send("official", "HOLD rome 1 0") == """
       * rome dee kim main qualifying out
@@ -1446,7 +1385,7 @@ test "a correction shows a pair with a substitute that it takes out of the main 
 }
 
 test "a late finish that only moves pairs with substitutes has to be previewed" {
-  with_substitutes(() => {
+  with_five_pairs(() => {
     expect send(
       "official",
       """
@@ -1469,7 +1408,7 @@ test "a late finish that only moves pairs with substitutes has to be previewed" 
 }
 
 test "a replacement takes a transaction, and two registered players of whom the first is entered" {
-  with_substitutes(() => {
+  with_five_pairs(() => {
     expect send("official", "REPLACE rome cat kim") == "ERR no_transaction"
     expect_refusals([
       ("REPLACE rome cat", "arguments"),
@@ -1490,7 +1429,7 @@ test "a replacement takes a transaction, and two registered players of whom the 
 }
 
 test "a replacement puts nobody in two pairs, or twice in one" {
-  with_substitutes(() => {
+  with_five_pairs(() => {
     commit("official", "FINISH rome ana bea 1\nFINISH rome kim lou 2")
     expect_refusals([
       ("REPLACE rome cat dee", "same_player"),
@@ -1504,7 +1443,7 @@ test "a replacement puts nobody in two pairs, or twice in one" {
 }
 
 test "a player can be replaced at a full tournament" {
-  with_substitutes(() => {
+  with_five_pairs(() => {
     entries = List.filled_by(256, n => "PLAYER a{n + 1} b{n + 1}\nENTER oslo a{n + 1} b{n + 1}")
     commit("official", "TOURNAMENT oslo open 2026-06-10 2026-07-01 32 32\n{entries.join("\n")}")
     commit("official", "REPLACE oslo a1 zoe")
@@ -1518,11 +1457,11 @@ const with_kim = "REPLACE rome cat kim"
 // Has the two officials each begin a transaction with one update.
 fn begin_both(mine: Str, theirs: Str) {
   expect send("official", "BEGIN\n{mine}") == "OK\nOK"
-  expect send("colleague", "USE tour {second_token}\nBEGIN\n{theirs}") == "OK\nOK\nOK"
+  expect send("colleague", "BEGIN\n{theirs}") == "OK\nOK"
 }
 
 test "of two officials who replace the same player, the second is refused at the commit" {
-  with_substitutes(() => {
+  with_five_pairs(() => {
     begin_both(with_kim, "REPLACE rome cat lou")
     expect send("official", "COMMIT") == "OK"
     expect send("colleague", "COMMIT") == "ERR no_entry"
@@ -1531,7 +1470,7 @@ test "of two officials who replace the same player, the second is refused at the
 }
 
 test "a replacement goes by the pair that the leaving player is in at the commit" {
-  with_colleague(() => {
+  with_five_pairs(() => {
     expect send("official", "BEGIN\n{with_kim}") == "OK\nOK"
     commit("colleague", "WITHDRAW rome cat dee\nENTER rome cat zoe")
     expect send("official", "COMMIT") == "OK"
@@ -1541,7 +1480,7 @@ test "a replacement goes by the pair that the leaving player is in at the commit
 }
 
 test "two officials can each replace one of a pair's players at once" {
-  with_substitutes(() => {
+  with_five_pairs(() => {
     begin_both(with_kim, "REPLACE rome dee lou")
     replies =
       simulate(only: [], () => tasks.map(["official", "colleague"], who => send(who, "COMMIT")))
@@ -1556,7 +1495,7 @@ test "when two officials want one substitute at once, only one gets them" {
     ("ENTER rome kim lou", "ERR taken"),
     ("REPLACE rome dee kim", "ERR same_player"),
   )
-  with_substitutes(() => {
+  with_five_pairs(() => {
     begin_both(with_kim, theirs)
     replies =
       simulate(only: [], () => tasks.map(["official", "colleague"], who => send(who, "COMMIT")))
@@ -1567,7 +1506,7 @@ test "when two officials want one substitute at once, only one gets them" {
 
 test "beside a correction or a late finish, the pairs that a replacement shifts have to be shown" {
   other = each("CORRECT doha gia hal 6", "FINISH doha ida joy 5")
-  with_substitutes(() => {
+  with_five_pairs(() => {
     expect not send("official", "PUBLISH rome\nBEGIN\n{other}").contains("ERR")
     expect send("official", "REPLACE rome ana zoe\nCOMMIT\nPREVIEW\nCOMMIT") == """
       OK
@@ -1583,14 +1522,14 @@ test "beside a correction or a late finish, the pairs that a replacement shifts 
 // ## Failed commits
 
 test "a script publishes nothing after its commit was refused, until it sends USE again" {
-  with_substitutes(() => {
+  with_five_pairs(() => {
     expect send(
       "official",
       "BEGIN\nWITHDRAW rome ana bea\nENTER rome kim luo\nCOMMIT\nPUBLISH rome\nISSUE rome",
     ) == "OK\nOK\nERR no_player\nERR aborted\nERR commit_failed\nERR no_issue"
     commit("official", "WITHDRAW rome ana bea")
     expect outcome("official", "PUBLISH rome") == "ERR commit_failed"
-    expect send("colleague", "USE tour {second_token}\nPUBLISH rome") == "OK\nOK issue=1"
+    expect send("colleague", "PUBLISH rome") == "OK issue=1"
 
     refusal = write_bytes("official", "REISSUE rome 1 Typo\n", 1s).bytes().utf8_lossy()
     expect refusal.starts_with("ERR commit_failed ") and refusal.contains("send USE again")
@@ -1619,8 +1558,8 @@ test "whatever a client sends, it can publish just if no commit has failed since
     "commit",
     "COMMIT now",
   ]
-  with_substitutes(() => {
-    expect send("colleague", "USE tour {second_token}\nPUBLISH rome") == "OK\nOK issue=1"
+  with_five_pairs(() => {
+    expect send("colleague", "PUBLISH rome") == "OK issue=1"
     var is_official = true, is_open = false, has_failed = false, issue = 1
     for _ in 0..40 {
       if rng.below(8) == 0 { _ = send("colleague", "BEGIN\nENTER rome kim lou\nCOMMIT") }
@@ -1658,7 +1597,7 @@ test "whatever a client sends, it can publish just if no commit has failed since
 }
 
 test "whatever fails, a script's list is published only with its updates" {
-  with_substitutes(() => {
+  with_five_pairs(() => {
     expect send("official", "BEGIN\nWITHDRAW rome ana bea") == "OK\nOK"
     _ = simulate(() => send("official", "COMMIT\nPUBLISH rome"))
     expect not send("later", "USE tour\nISSUE rome\nLIST main").contains("ana bea")
@@ -1666,7 +1605,7 @@ test "whatever fails, a script's list is published only with its updates" {
 }
 
 test "a commit that the disk has no room for stops a script's publication too" {
-  with_substitutes(() => {
+  with_five_pairs(() => {
     set_disk_fault(:full)
     expect send("official", "BEGIN\nWITHDRAW rome ana bea\nCOMMIT") == "OK\nOK\nERR not_saved"
     set_disk_fault(:ok)
@@ -1679,16 +1618,8 @@ test "a commit that the disk has no room for stops a script's publication too" {
 const cut_qualifying = "AMEND rome open 2026-06-10 2026-07-01 2 1"
 const put_off_deadline = "AMEND rome open 2026-06-17 2026-07-01 2 2"
 
-// Starts the server as `with_substitutes` does, with "colleague" signed in too.
-fn with_colleague(scenario: fn()) {
-  with_substitutes(() => {
-    expect send("colleague", "USE tour {second_token}") == "OK"
-    scenario()
-  })
-}
-
 test "an amendment doesn't undo another official's, even after a preview" {
-  with_colleague(() => {
+  with_five_pairs(() => {
     expect not send("official", "BEGIN\n{cut_qualifying}").contains("ERR")
     commit("colleague", put_off_deadline)
     expect send("official", "PREVIEW\nCOMMIT\nROLLBACK\nPUBLISH rome") == """
@@ -1708,7 +1639,7 @@ test "holds and settings don't undo another official's either" {
     ("SETTINGS 5 365", "SETTINGS 4 400", "INFO", " best=4 days=400 players=13"),
   )
   previews_again = each(true, false)
-  with_colleague(() => {
+  with_five_pairs(() => {
     expect not send("official", "BEGIN\n{mine}").contains("ERR")
     commit("colleague", theirs)
     if previews_again { expect not send("official", "PREVIEW").contains("ERR") }
@@ -1718,7 +1649,7 @@ test "holds and settings don't undo another official's either" {
 }
 
 test "it's a conflict to write the very value that another official has saved since BEGIN" {
-  with_colleague(() => {
+  with_five_pairs(() => {
     expect not send("official", "BEGIN\nHOLD rome 1 0").contains("ERR")
     commit("colleague", "HOLD rome 1 0")
     expect send("official", "COMMIT\nWILDCARDS rome")
@@ -1727,7 +1658,7 @@ test "it's a conflict to write the very value that another official has saved si
 }
 
 test "a value that was changed and then changed back is no conflict" {
-  with_colleague(() => {
+  with_five_pairs(() => {
     expect not send("official", "BEGIN\nHOLD rome 1 0").contains("ERR")
     commit("colleague", "HOLD rome 0 1")
     commit("colleague", "HOLD rome 0 0")
@@ -1736,7 +1667,7 @@ test "a value that was changed and then changed back is no conflict" {
 }
 
 test "changes to values that an amendment doesn't write are no conflict" {
-  with_colleague(() => {
+  with_five_pairs(() => {
     expect send("official", "BEGIN\n{put_off_deadline}") == "OK\nOK total=0"
     commit(
       "colleague",
@@ -1752,7 +1683,7 @@ test "changes to values that an amendment doesn't write are no conflict" {
 }
 
 test "what didn't exist at BEGIN has changed, unless the transaction adds it itself" {
-  with_colleague(() => {
+  with_five_pairs(() => {
     lima = "lima open 2026-08-10 2026-09-01 2"
     expect send("official", "BEGIN") == "OK"
     commit("colleague", "TOURNAMENT {lima} 2\nAMEND {lima} 1\nHOLD lima 1 0")
@@ -1776,7 +1707,7 @@ test "a change that's saved during a commit is a conflict too, after the updates
     ("SETTINGS 5 365\nPLAYER ivy", "SETTINGS 4 400\nPLAYER ivy", "ERR exists"),
     (cut_qualifying, "SETTINGS 4 400", "ERR stale"),
   )
-  with_colleague(() => {
+  with_five_pairs(() => {
     expect not send("official", "BEGIN\n{mine}").contains("ERR")
     expect not send("colleague", "BEGIN\n{theirs}").contains("ERR")
     expect commit_during("COMMIT") == ("OK", expected)
@@ -1784,7 +1715,7 @@ test "a change that's saved during a commit is a conflict too, after the updates
 }
 
 test "without a conflict, a change during a correction's commit makes it stale, even if they clash" {
-  with_colleague(() => {
+  with_five_pairs(() => {
     expect not send("official", "BEGIN\n{cut_qualifying}\nPLAYER ivy").contains("ERR")
     expect send("colleague", "BEGIN\nPLAYER ivy") == "OK\nOK"
     expect commit_during("COMMIT") == ("OK", "ERR stale")
@@ -1816,7 +1747,7 @@ test "a correction costs no more for the lists that only earlier updates affect,
     "WITHDRAW t# a9 b9",
     "REPLACE t# a9 zoe",
   )
-  with_substitutes(() => {
+  with_five_pairs(() => {
     var season: List<Text> = ["TOURNAMENT old open 2020-01-01 2020-01-02 8 8"]
     for k in 0..10 { season.push("PLAYER a{k} b{k}") }
     for k in 0..9 { season.push("FINISH old a{k} b{k} 5") }
@@ -1841,7 +1772,7 @@ test "a correction costs no more for the lists that only earlier updates affect,
 }
 
 test "a correction keeps earlier rows in order, and has none for a tournament that's new" {
-  with_substitutes(() => {
+  with_five_pairs(() => {
     lists = ["rome-b", "rom", "rome0", "new"].map(name => """
       TOURNAMENT {name} open 2026-06-10 2026-07-01 1 0
       ENTER {name} ana bea
@@ -1864,22 +1795,16 @@ test "a correction keeps earlier rows in order, and has none for a tournament th
 
 // Starts the server with a random season, in which enough has happened for pairs to cross cutoffs.
 fn with_random_season(seed: u64, scenario: fn(edit Model, edit random.Rng)) {
-  with_server(() => {
-    var rng = random.new(seed)
-    var model = Model(edit rng)
-    var lines = model.setup()
-    for _ in 0..100 {
-      change = model.random_change(edit rng)
-      model = model.after(change) else continue
-      lines.push(change.line())
-    }
+  var rng = random.new(seed)
+  var model = Model(edit rng)
+  var lines = model.setup()
+  for _ in 0..100 {
+    change = model.random_change(edit rng)
+    model = model.after(change) else continue
+    lines.push(change.line())
+  }
 
-    expect send("official", "USE tour {tour_token}") == "OK"
-    expect send("colleague", "USE tour {second_token}") == "OK"
-    commit("official", lines.join("\n"))
-    expect send("fan", "USE tour") == "OK"
-    scenario(edit model, edit rng)
-  })
+  with_circuit(lines.join("\n"), () => scenario(edit model, edit rng))
 }
 
 // What an official's open transaction should hold.

@@ -1,8 +1,8 @@
 #!/usr/bin/env python3
 """Opens data from before there were wild cards, and checks that its issue reads as it did then.
 
-The archive is the data folder that commit e67defb saved, for the season of `with_five_pairs` in
-src/main.tests with rome published. The replies about that issue are the ones that it gave.
+The archive is the data folder that commit e67defb saved, with five pairs on rome's published list.
+The replies about that issue are the ones that it gave.
 """
 import os
 import sys
