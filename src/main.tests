@@ -43,6 +43,14 @@ fn without_message(line: Str) -> Text {
   if line.words().list() is ["ERR", code, ..] { "ERR {code}" } else { line }
 }
 
+// Sends lines, and expects none of them to be refused.
+fn send_valid(connection: Str, lines: Str) { expect not send(connection, lines).contains("ERR") }
+
+// Has the two officials commit at once, in any order, and returns their replies.
+fn commit_both() -> List<Text> {
+  simulate(only: [], () => tasks.map(["official", "colleague"], who => send(who, "COMMIT")))
+}
+
 // Saves the updates in one transaction.
 fn commit(connection: Str, updates: Str) {
   replies = send(connection, "BEGIN\n{updates}\nCOMMIT")
@@ -458,8 +466,7 @@ test "when two officials enter one player with different partners at once, only 
   with_season(() => {
     expect send("official", "BEGIN\nENTER oslo gia hal") == "OK\nOK"
     expect send("colleague", "BEGIN\nPLAYER ivy\nENTER oslo gia ivy") == "OK\nOK\nOK"
-    replies =
-      simulate(only: [], () => tasks.map(["official", "colleague"], who => send(who, "COMMIT")))
+    replies = commit_both()
     expect replies.sorted() == ["ERR taken", "OK"]
   })
 }
@@ -877,8 +884,7 @@ test "of two corrections that only move a pair together, the second has to be pr
     commit("official", "FINISH oslo gia hal 9")
     expect send("official", "BEGIN\nCORRECT doha gia hal 1") == "OK\nOK total=0"
     expect send("colleague", "BEGIN\nCORRECT oslo gia hal 3") == "OK\nOK total=0"
-    replies =
-      simulate(only: [], () => tasks.map(["official", "colleague"], who => send(who, "COMMIT")))
+    replies = commit_both()
     expect replies.sorted() == ["ERR stale", "OK"]
   })
 }
@@ -895,15 +901,8 @@ test "a correction isn't saved if a list that it showed is being published or re
     expect send("official", "BEGIN\nCORRECT oslo eva fay 1")
       .contains("* rome eva fay qualifying main {if is_reissue { "out" } else { "unpublished" }}\n")
 
-    // The commit is checked while the list is still on its way to the disk.
-    set_disk_fault(:slow(2s))
-    (issued, committed) = tasks.all(
-      () => send("colleague", if is_reissue { "REISSUE rome 1 why" } else { "PUBLISH rome" }),
-      () => {
-        wait(1s)
-        send("official", "COMMIT")
-      },
-    )
+    (issued, committed) =
+      commit_during(if is_reissue { "REISSUE rome 1 why" } else { "PUBLISH rome" })
     expect issued.starts_with("OK issue=") and committed == "ERR stale"
     expect send("official", "PREVIEW").contains("* rome eva fay qualifying main qualifying\n")
     expect send("official", "COMMIT") == "OK"
@@ -1010,8 +1009,8 @@ test "another commit at the same moment makes a finish stale only if it then nee
     ("FINISH doha ida joy 1\nPREVIEW", "AMEND rome open 2026-06-10 2026-07-01 2 1", "ERR stale"),
   )
   with_five_pairs(() => {
-    expect not send("official", "PUBLISH rome\nBEGIN\n{mine}").contains("ERR")
-    expect not send("colleague", "BEGIN\n{theirs}").contains("ERR")
+    send_valid("official", "PUBLISH rome\nBEGIN\n{mine}")
+    send_valid("colleague", "BEGIN\n{theirs}")
     expect commit_during("COMMIT") == ("OK", expected)
   })
 }
@@ -1108,9 +1107,10 @@ fn expect_refusals(refusals: [(Str, Str)]) {
   }
 }
 
-test "a section can't hold more places than it has" {
+test "a section can't hold more places than it has, with or without a card" {
+  held = each("HOLD rome 1 2", "HOLD rome 1 2\nGRANT rome ida joy main")
   with_five_pairs(() => {
-    commit("official", "HOLD rome 1 2")
+    commit("official", held)
     expect_refusals([
       ("HOLD rome 3 0", "bad_hold"),
       ("HOLD rome 0 3", "bad_hold"),
@@ -1129,10 +1129,7 @@ test "a card takes an entry and a held place, and can be taken back" {
   with_five_pairs(() => {
     commit("official", "HOLD rome 1 0\nGRANT rome ida joy MAIN")
     expect_refusals([
-      ("HOLD rome 3 0", "bad_hold"),
       ("HOLD rome 0 0", "bad_hold"),
-      ("AMEND rome open 2026-06-10 2026-07-01 0 2", "bad_hold"),
-      ("HOLD rome 257 0", "bad_number"),
       ("GRANT rome gia hal reserve", "arguments"),
       ("GRANT rome gia hal", "arguments"),
       ("GRANT rome ana cat main", "no_entry"),
@@ -1253,10 +1250,9 @@ test "when two officials want one held place at once, only one gets it" {
   theirs = each("GRANT rome gia hal main", "HOLD rome 0 0")
   with_five_pairs(() => {
     commit("official", "HOLD rome 1 0")
-    expect not send("official", "BEGIN\nGRANT rome ida joy main").contains("ERR")
-    expect not send("colleague", "BEGIN\n{theirs}").contains("ERR")
-    replies =
-      simulate(only: [], () => tasks.map(["official", "colleague"], who => send(who, "COMMIT")))
+    send_valid("official", "BEGIN\nGRANT rome ida joy main")
+    send_valid("colleague", "BEGIN\n{theirs}")
+    replies = commit_both()
     expect replies.count(reply => reply == "OK") == 1
     expect send("fan", "WILDCARDS rome")
       == if replies[0] == "OK" {
@@ -1356,7 +1352,7 @@ test "a preview follows an entry through its replacements, but not through a wit
     ("REPLACE rome cat kim\nWITHDRAW rome dee kim\nENTER rome dee kim", "{shifted}\nOK total=1"),
   )
   with_five_pairs(() => {
-    expect not send("official", "BEGIN\n{updates}").contains("ERR")
+    send_valid("official", "BEGIN\n{updates}")
     expect send("official", "PREVIEW\nROLLBACK") == "{expected}\nOK"
     expect_in_second_place("cat dee")
   })
@@ -1482,8 +1478,7 @@ test "a replacement goes by the pair that the leaving player is in at the commit
 test "two officials can each replace one of a pair's players at once" {
   with_five_pairs(() => {
     begin_both(with_kim, "REPLACE rome dee lou")
-    replies =
-      simulate(only: [], () => tasks.map(["official", "colleague"], who => send(who, "COMMIT")))
+    replies = commit_both()
     expect replies == ["OK", "OK"]
     expect_in_second_place("kim lou")
   })
@@ -1497,8 +1492,7 @@ test "when two officials want one substitute at once, only one gets them" {
   )
   with_five_pairs(() => {
     begin_both(with_kim, theirs)
-    replies =
-      simulate(only: [], () => tasks.map(["official", "colleague"], who => send(who, "COMMIT")))
+    replies = commit_both()
     expect replies.sorted() == [refusal, "OK"]
     expect send("fan", "OPEN rome\n{whole_list}").count("kim") == 1
   })
@@ -1507,7 +1501,7 @@ test "when two officials want one substitute at once, only one gets them" {
 test "beside a correction or a late finish, the pairs that a replacement shifts have to be shown" {
   other = each("CORRECT doha gia hal 6", "FINISH doha ida joy 5")
   with_five_pairs(() => {
-    expect not send("official", "PUBLISH rome\nBEGIN\n{other}").contains("ERR")
+    send_valid("official", "PUBLISH rome\nBEGIN\n{other}")
     expect send("official", "REPLACE rome ana zoe\nCOMMIT\nPREVIEW\nCOMMIT") == """
       OK
       ERR stale
@@ -1620,7 +1614,7 @@ const put_off_deadline = "AMEND rome open 2026-06-17 2026-07-01 2 2"
 
 test "an amendment doesn't undo another official's, even after a preview" {
   with_five_pairs(() => {
-    expect not send("official", "BEGIN\n{cut_qualifying}").contains("ERR")
+    send_valid("official", "BEGIN\n{cut_qualifying}")
     commit("colleague", put_off_deadline)
     expect send("official", "PREVIEW\nCOMMIT\nROLLBACK\nPUBLISH rome") == """
       * rome gia hal qualifying reserve unpublished
@@ -1640,9 +1634,9 @@ test "holds and settings don't undo another official's either" {
   )
   previews_again = each(true, false)
   with_five_pairs(() => {
-    expect not send("official", "BEGIN\n{mine}").contains("ERR")
+    send_valid("official", "BEGIN\n{mine}")
     commit("colleague", theirs)
-    if previews_again { expect not send("official", "PREVIEW").contains("ERR") }
+    if previews_again { send_valid("official", "PREVIEW") }
     expect send("official", "COMMIT") == "ERR conflict"
     expect send("fan", query).ends_with(saved)
   })
@@ -1650,7 +1644,7 @@ test "holds and settings don't undo another official's either" {
 
 test "it's a conflict to write the very value that another official has saved since BEGIN" {
   with_five_pairs(() => {
-    expect not send("official", "BEGIN\nHOLD rome 1 0").contains("ERR")
+    send_valid("official", "BEGIN\nHOLD rome 1 0")
     commit("colleague", "HOLD rome 1 0")
     expect send("official", "COMMIT\nWILDCARDS rome")
       == "ERR conflict\nOK total=0 main=1 qualifying=0"
@@ -1659,7 +1653,7 @@ test "it's a conflict to write the very value that another official has saved si
 
 test "a value that was changed and then changed back is no conflict" {
   with_five_pairs(() => {
-    expect not send("official", "BEGIN\nHOLD rome 1 0").contains("ERR")
+    send_valid("official", "BEGIN\nHOLD rome 1 0")
     commit("colleague", "HOLD rome 0 1")
     commit("colleague", "HOLD rome 0 0")
     expect send("official", "COMMIT\nWILDCARDS rome") == "OK\nOK total=0 main=1 qualifying=0"
@@ -1708,15 +1702,15 @@ test "a change that's saved during a commit is a conflict too, after the updates
     (cut_qualifying, "SETTINGS 4 400", "ERR stale"),
   )
   with_five_pairs(() => {
-    expect not send("official", "BEGIN\n{mine}").contains("ERR")
-    expect not send("colleague", "BEGIN\n{theirs}").contains("ERR")
+    send_valid("official", "BEGIN\n{mine}")
+    send_valid("colleague", "BEGIN\n{theirs}")
     expect commit_during("COMMIT") == ("OK", expected)
   })
 }
 
 test "without a conflict, a change during a correction's commit makes it stale, even if they clash" {
   with_five_pairs(() => {
-    expect not send("official", "BEGIN\n{cut_qualifying}\nPLAYER ivy").contains("ERR")
+    send_valid("official", "BEGIN\n{cut_qualifying}\nPLAYER ivy")
     expect send("colleague", "BEGIN\nPLAYER ivy") == "OK\nOK"
     expect commit_during("COMMIT") == ("OK", "ERR stale")
     expect send("official", "COMMIT") == "ERR exists"
@@ -1729,7 +1723,7 @@ test "without a conflict, a change during a correction's commit makes it stale, 
 // Returns the rows of that reply, and the bytes allocated for it, which stand in for its time.
 fn cost_after(updates: [Text], correction: Str) -> (Int, Int) {
   // The first correction also previews any updates before it that had no preview of their own.
-  expect not send("official", "BEGIN\n{updates.join("\n")}\nCORRECT doha gia hal 6").contains("ERR")
+  send_valid("official", "BEGIN\n{updates.join("\n")}\nCORRECT doha gia hal 6")
   var reply = ""
   bytes = sim.bytes_allocated(() => reply = send("official", correction))
   expect not reply.contains("ERR") and send("official", "ROLLBACK") == "OK"
@@ -1779,7 +1773,7 @@ test "a correction keeps earlier rows in order, and has none for a tournament th
       """)
     commit("official", lists[..3].join("\n"))
     holds = ["rome0", "new", "rom", "rome-b"].map(name => "HOLD {name} 1 0").join("\n")
-    expect not send("official", "BEGIN\n{lists[3]}\n{holds}").contains("ERR")
+    send_valid("official", "BEGIN\n{lists[3]}\n{holds}")
     expect send("official", "HOLD rome 0 1\nCOMMIT") == """
       * rom ana bea main reserve unpublished
       * rome gia hal qualifying reserve unpublished
@@ -1912,7 +1906,8 @@ test "however two officials take turns, a commit is stale just when it needs a n
   })
 }
 
-// Above, transactions are short. Here each preview is worked out from a long line of earlier ones.
+// Officials who take turns have short transactions. Here each preview is worked out from a long
+// line of earlier ones.
 test "however long a transaction is, each correction replies with its whole preview" (seed: u64) {
   set_time_limit(120s)
   with_random_season(seed, (edit saved, edit rng) => {
@@ -1922,7 +1917,7 @@ test "however long a transaction is, each correction replies with its whole prev
   })
 }
 
-// Above, two officials seldom write the same value. Here they do little else.
+// Random changes seldom write the same value, so here the two officials do little else.
 test "however two officials take turns, neither overwrites a value that has changed since BEGIN" (
   seed: u64,
 ) {
@@ -1946,7 +1941,8 @@ test "however two officials take turns, neither overwrites a value that has chan
   })
 }
 
-// Above, most transactions that have a finish need a preview for a correction anyway.
+// Most random transactions with a finish need a preview for a correction anyway, so these have
+// none.
 test "without a correction, a commit is stale just when a finish would upset a published list unseen" (
   seed: u64,
 ) {
@@ -1997,8 +1993,7 @@ fn seen_by_others(seed: u64, secret: u64?) -> List<Text> {
       for _ in 0..3 {
         pair = "p{secret_rng.below(5)} p{5 + secret_rng.below(5)}"
         trial = if secret_rng.below(3) == 0 { "TRY {pair}\nDROP {pair}" } else { "TRY {pair}" }
-        expect not send("official", if secret is none { "LIST main" } else { trial })
-          .contains("ERR")
+        send_valid("official", if secret is none { "LIST main" } else { trial })
 
         change = saved.random_change(edit rng)
         saved = saved.after(change) else continue
