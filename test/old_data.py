@@ -11,6 +11,7 @@ import tarfile
 SUPPORT = os.path.join(os.path.dirname(__file__), "support")
 sys.path.insert(0, SUPPORT)
 from client import TOKEN, Client, Server
+from scenario import run
 
 
 def rows(*lines):
@@ -29,20 +30,27 @@ def check_first_issue(client, request):
     )
 
 
-with tarfile.open(os.path.join(SUPPORT, "before_wild_cards.tar.gz")) as archive:
-    archive.extractall()
+def old_data_opens_and_takes_a_wild_card():
+    with tarfile.open(os.path.join(SUPPORT, "before_wild_cards.tar.gz")) as archive:
+        archive.extractall()
 
-with Server() as server:
-    official = Client(f"tour {TOKEN}")
-    assert official.ask("WILDCARDS rome") == ([], "OK total=0 main=0 qualifying=0")
-    assert official.ask("CHANGES rome") == ([], "OK total=0 issue=1 differs=no")
-    check_first_issue(official, "ISSUE rome")
-    official.commit(["HOLD rome 1 0", "GRANT rome ida joy main"])
-    official.ok("REISSUE rome 1 A wild card")
+    with Server():
+        official = Client(f"tour {TOKEN}")
+        assert official.ask("WILDCARDS rome") == ([], "OK total=0 main=0 qualifying=0")
+        assert official.ask("CHANGES rome") == ([], "OK total=0 issue=1 differs=no")
+        check_first_issue(official, "ISSUE rome")
+        official.commit(["HOLD rome 1 0", "GRANT rome ida joy main"])
+        official.ok("REISSUE rome 1 A wild card")
 
-with Server() as server:
-    fan = Client("tour")
-    check_first_issue(fan, "ISSUE rome 1")
-    fan.ok("ISSUE rome")
-    assert fan.ok("LIST main") == rows("1 ana bea 200", "2 ida joy 0 wild")
-    server.stop()
+
+def the_old_issue_is_kept_beside_the_new_one():
+    with Server() as server:
+        fan = Client("tour")
+        check_first_issue(fan, "ISSUE rome 1")
+        fan.ok("ISSUE rome")
+        assert fan.ok("LIST main") == rows("1 ana bea 200", "2 ida joy 0 wild")
+        server.stop()
+
+
+run(old_data_opens_and_takes_a_wild_card)
+run(the_old_issue_is_kept_beside_the_new_one)
