@@ -15,27 +15,20 @@
 12. No `AMEND`, `HOLD` or `SETTINGS` overwrites a value that has changed since its `BEGIN`.
 
 ## Other rules
-- A result is dated by its tournament's last day, and counts on that day and the `days` - 1 after it. So one that ends on an entry deadline counts for that list.
+- A result counts on its tournament's last day and the `days` - 1 after it. So one that ends on an entry deadline counts for that list.
 - A deadline is before its tournament's last day, so a tournament never counts toward its own list.
 - Of a player's results with equal points, the later one counts first. On one day it's the lower finish, and then the partner and the tournament whose names sort last.
 - Players with equal points share a rank. The rankings include registered players who have none.
-- A tie between pairs goes to the earlier entry, unless a card puts the later one in a better section. A pair that withdraws and enters again goes behind those it's tied with, and so does a trial pair.
+- A pair that withdraws and enters again goes behind those it's tied with, and so does a trial pair.
 - A pair can finish without having entered, and pairs can share a place. To finish with another partner than the one entered, a player has to withdraw first, or have that partner replaced.
-- `REPLACE` goes by the pair that the leaving player is in at the commit, even if another official has changed their partner since it was sent.
 - `GRANT` and `REVOKE` don't ask whether the players are registered, so a misspelled name gets `ERR no_entry` or `ERR no_card`. The section may be in either case.
 - A qualifying card that its pair doesn't need still counts as granted, so `GRANT` can't give its place to another pair, and `HOLD` can't release it.
 - `CHANGES` compares the marks, and each section's size and empty places. So it says `differs=yes` if an empty place has gone to the other section, even where no row or `held=` would change. Holds and cards that leave all of those as they were make no difference.
-- No clock closes entries. Dates are only data, so an official can record a late entry or withdrawal, load past seasons, and publish before the deadline.
-- `SETTINGS best days` applies to every date. Published lists keep what they had.
-- A preview compares each list as it would be derived without the transaction and with it, at every tournament, even one that has been played.
-- A preview needn't be acknowledged. It's sent before its transaction is saved, but a script can send `COMMIT` without reading it.
-- A preview leaves out a pair that the transaction only enters or only withdraws, but lists those that it shifts. A pair that's listed both before and after is compared with itself, even if it withdrew and entered again, or is now in another entry. One that withdraws, enters again and then takes a substitute has no row, since it's a new entry.
+- A preview leaves out a pair that the transaction only enters or only withdraws, but lists those that it shifts. A pair that's listed both before and after is compared with itself, even if it withdrew and entered again, or is now in another entry.
 - A preview is out of date if any of its columns would now differ, even just the published section.
-- A commit with a correction also gets `ERR stale` if another of the circuit's transactions is saved, or any of its lists is published or reissued, while it's being checked. One with a finish and no correction is checked again instead, on the data that it would be saved on.
-- A value that was changed and then changed back since `BEGIN` is no conflict. One that differs is a conflict even if the update writes that very value. So is one that didn't exist at `BEGIN` and has been saved since, such as a new circuit's settings or a new tournament's holds.
+- A value that was changed and then changed back since `BEGIN` is no conflict. One that didn't exist at `BEGIN` and has been saved since is, such as a new circuit's settings or a new tournament's holds.
 - Reads don't see the session's own open transaction.
-- A list is published from the saved data as it is then, and not from the official's snapshot.
 - A grade's scale can't be changed. Add a new grade, and amend tournaments to use it.
-- Players, grades and tournaments can't be renamed or removed. Each circuit has its own.
+- Players, grades and tournaments can't be renamed or removed.
 - Commands may be in either case. A blank line gets no reply, unless it makes one visitor too many.
 - With the visitors' places full, `ERR busy` also replaces the reply to a first `QUIT`, a malformed `USE`, or a short token that wasn't checked because of too many wrong ones. A line that's too long still gets `ERR too_long`.

@@ -1,19 +1,33 @@
 # Beach Pair Entry Rankings
 
-A TCP server that derives beach volleyball entry lists from players' best recent results. Officials
-enter finishes in transactions, and see who would cross a cutoff before they correct one. Anyone can
-open the rankings at a deadline, try new partnerships in private, and page through the lists.
+This is a TCP server that decides which pairs get into a beach volleyball tournament. Players change
+partners, so each carries their own ranking points, and pairs are listed by the sum of the two. Officials
+record results and publish the lists, and see who would gain or lose a place before they correct an old
+result. Anyone can read the rankings and the lists, and try out new partnerships in private.
+
+## The sport's terms
+- A **circuit** is a series of tournaments with its own players, rules and rankings. Its **officials** sign in
+  with a token, and can change it. Everyone else is a **visitor**.
+- A **finish** is the place that a pair took at a tournament. The tournament's **grade** has a **scale** of
+  points for each place, and both players earn those points as a **result**, dated by the tournament's last day.
+- A player's **counted results** are their best few within a rolling period, such as the best four of the last
+  365 days. A pair's points are the sum of its two players' counted results.
+- An **entry** is a pair's request to play. A tournament's **entry list** ranks its entries by their points on
+  the day of its **deadline**, and a tie goes to the earlier entry.
+- The list has three **sections**. The best pairs go straight into the **main draw**, the next play a
+  **qualifying** round for a way in, and the rest are **reserves**. A **cutoff** is the line between two sections.
+- A **wild card** gives a pair a place in a section whatever its points. Officials **hold** places for these.
+- An **issue** is a published copy of a list. It never changes, but a **reissue** can follow it with a new one.
 
 ## Running it
+Build the server, and start it with a token for an official of the circuit `tour`:
 
     stet build
     TOKENS=tour:change-this-secret-token tmp/main --listen 127.0.0.1:7300
 
-`TOKENS` is a comma-separated list of `circuit:token`, with one for each official. Use random ones.
-The protocol isn't encrypted, so tunnel it over any network that you don't trust. The data is kept in
-the folder that `DATA` names, or in ./data.
-
-Connect with any line-based client, such as `nc 127.0.0.1 7300`. The lines that you send are marked `>`.
+Then connect with any line-based client, such as `nc 127.0.0.1 7300`, and type the lines that are marked `>`,
+without the mark. This session records a tournament at Doha, and publishes the list for one at Rome. It then tries
+a new partnership, corrects a result, and reissues the list.
 
     > USE tour change-this-secret-token
     OK
@@ -66,10 +80,20 @@ Connect with any line-based client, such as `nc 127.0.0.1 7300`. The lines that 
     > REISSUE rome 1 Doha's result was corrected
     OK issue=2
 
+`TOKENS` is a comma-separated list of `circuit:token`, with one for each official. Use random tokens. A token
+can't have a space: the server starts with one, but signing in with it gets `ERR bad_use`. If a circuit's name
+there isn't valid, the server exits with code 2. The protocol isn't encrypted, so tunnel it over any network
+that you don't trust.
+
+The data is kept in the folder that `DATA` names, or in ./data. Data from earlier builds still opens, but a build
+from before wild cards won't start on data that uses them.
+
 ## The protocol
 A request is one line of words. A reply is any number of rows that start with `* `, and then either
 `OK …` or `ERR code message`. A name has 1 to 40 of `a-z`, `0-9` and `-`. A pair is two players'
 names, in either order. A section is `main`, `qualifying` or `reserve`, or `out` for a pair that isn't listed.
+Dates are only data, and no clock closes entries. So an official can record a late entry or withdrawal,
+load past seasons, and publish before the deadline.
 
 Begin with `USE circuit`, or as an official with `USE circuit token`. It drops whatever the session
 had open, including a transaction. `QUIT` closes the connection.
@@ -109,7 +133,7 @@ that a script can't save all but its bad line. A commit is confirmed once it's o
 
 | Request | Meaning |
 |-|-|
-| `SETTINGS best days` † | Count each player's `best` results of the last `days` days. A new circuit starts with this |
+| `SETTINGS best days` † | Count each player's `best` results of the last `days` days. This applies to every date, though published lists keep what they had. A new circuit starts with it |
 | `GRADE name place:points…` | Each player earns these points for that place, and for those after it up to the next step |
 | `PLAYER name…` | Register players |
 | `TOURNAMENT name grade deadline last-day main qualifying` | Add a tournament, with its numbers of pairs |
@@ -122,20 +146,29 @@ that a script can't save all but its bad line. A commit is confirmed once it's o
 | `GRANT tournament pair section` †, `REVOKE tournament pair` † | Give an entered pair a card for `main` or `qualifying`, or take it back |
 | `PREVIEW` | List every pair that the transaction would take across a cutoff, at any tournament |
 
-† These are corrections, and reply with a preview. Its rows are: tournament, pair, from, to, and the
-pair's section on the published list, or `unpublished`. If a transaction with a correction would no
-longer do what was last shown, `COMMIT` replies `ERR stale` and leaves it open. Send `PREVIEW`, and commit again.
+### Previews and commits
+The updates marked † are corrections, and reply with a preview. A preview compares every tournament's list,
+even one that has been played, as it would be derived without the transaction and with it. Each row gives a
+tournament, a pair, the sections that it moves from and to, and its section on the published list, or `unpublished`.
+
+If a transaction with a correction would no longer do what was last shown, `COMMIT` replies `ERR stale` and leaves
+it open. Send `PREVIEW`, and commit again. The same happens if the circuit changes, or one of its lists is published
+or reissued, while the commit is being checked. A preview needn't be acknowledged, so a script can commit without
+reading it.
 
 `FINISH` replies just `OK`, but its transaction needs a preview too if, at the commit, the whole
 transaction's preview has a row at a tournament with a published list. Unless that preview is the last
-one that it was sent, `COMMIT` replies `ERR stale` in the same way.
+one that it was sent, `COMMIT` replies `ERR stale` in the same way. If the circuit changes while a commit with
+no correction is being checked, it's checked again on the new data.
 
 `COMMIT` replies `ERR conflict` if an `AMEND`, `HOLD` or `SETTINGS` would overwrite any saved value that differs
-from what it was at `BEGIN`. Each of them writes all the values on its line. That saves nothing, and ends the
-transaction. `PREVIEW` neither reports nor clears it. It comes after the updates' own refusals, and before `stale`.
+from what it was at `BEGIN`, even with that very value. Each of them writes all the values on its line. A conflict
+saves nothing, and ends the transaction. `PREVIEW` neither reports nor clears it. It comes after the updates' own
+refusals, and before `stale`.
 
-Outside a transaction, `PUBLISH tournament` saves its list as issue 1, and
-`REISSUE tournament number reason…` follows that issue with the next.
+### Publishing
+Outside a transaction, `PUBLISH tournament` saves its list as issue 1, and `REISSUE tournament number reason…`
+follows that issue with the next. Both go by the saved data as it is then, whatever the official last looked at.
 
 Once a `COMMIT` gets any `ERR` but `stale`, even for being malformed or having no transaction, those two get
 `ERR commit_failed` on that connection. Only `USE` lifts this, and a later good commit doesn't. A malformed
@@ -145,15 +178,18 @@ request, `in_transaction` and `not_official` are reported first.
 After `REPLACE`, the new pair is the same entry. It keeps the old one's order of entry and its card, but has
 its own two players' points, so it may land in another section. It works at a full tournament, and after
 publication, though the published list waits for a reissue. Either player can be replaced, any number of times,
-and whoever left may enter again.
+and whoever left may enter again. It goes by the pair that the leaving player is in at the commit, even if another
+official has changed their partner since it was sent.
 
 A preview follows the entry. If its final pair wasn't listed before the transaction, that's compared with the
 pair that the entry had then. The row names the final pair, and ends with that pair's own published section.
 `REPLACE` alone needs no preview. `CHANGES` treats it as one pair leaving and another joining.
+A pair that withdraws, enters again and then takes a substitute has no row, since it's a new entry.
 
 It's refused with `same_player` for the same name twice, then `no_tournament`, `no_player`, and `no_entry` if
 the leaving player isn't entered there. After those it gets `same_player` if the substitute is that player's
 partner, and `taken` if the substitute has another entry or a finish there, or the old pair has a finish there.
+To change a pair that has finished, void its finish first.
 
 ### Wild cards
 A held place stays empty until it's granted, or released by `HOLD`. The other places are filled in the
@@ -173,14 +209,52 @@ it or `HOLD` gets `ERR bad_hold` if a section would hold more places than it has
 A card belongs to one entry. A pair that withdraws loses it for good, and its place is ungranted again. A
 trial starts with the saved holds and cards, and a pair that it takes out loses its card until `RESET`.
 
-### Errors and limits
-src/rejection.stet lists the refusals. After `ERR not_saved` nothing was saved. After `ERR unconfirmed`
-or no reply, a write may have been, so look before you repeat it. The server hangs up after
-`unconfirmed`, `unknown`, `denied`, `bad_use`, `too_long` and `busy`, and after 15 silent minutes.
+## Refusals
+A refusal has one of these codes, and then a message that explains it.
 
+| What went wrong | Codes |
+|-|-|
+| The line is malformed. | `unknown`, `too_long`, `arguments`, `bad_use`, `bad_name`, `bad_number`, `bad_date`, `bad_deadline`, `bad_scale`, `bad_reason` |
+| The client hasn't chosen a circuit, or isn't its official. | `no_session`, `denied`, `not_official` |
+| The session hasn't opened what the request needs. | `no_view`, `no_list`, `no_trial`, `no_snapshot` |
+| The request names something that isn't there. | `no_circuit`, `no_grade`, `no_player`, `no_tournament`, `no_entry`, `no_finish`, `no_card`, `no_issue`, `not_listed` |
+| The change would break a rule or a quota. | `exists`, `taken`, `same_player`, `bad_hold`, `full`, `published`, `not_latest` |
+| A transaction is missing, is in the way or can't be saved. | `no_transaction`, `in_transaction`, `aborted`, `stale`, `conflict`, `commit_failed` |
+| The server has no room just now. | `busy`, `try_later` |
+| A write failed. | `not_saved`, `unconfirmed` |
+
+After `ERR not_saved` nothing was saved. After `ERR unconfirmed` or no reply, a write may have been, so look before
+you repeat it. The server hangs up after `unconfirmed`, `unknown`, `denied`, `bad_use`, `too_long` and `busy`.
+
+## Limits
+### Quotas
+A circuit may have 50,000 players, 5,000 tournaments and 1,000 grades, and count up to 30 results over
+3,660 days. A tournament may have 256 entries, 256 finishes and 1,000 issues. Places go up to 1,000
+and points to 1,000,000. A line may have 4,096 bytes.
+
+A transaction may have 10,000 updates, as long as the tournaments that it changes come to under 64 MB,
+or about 1,000 full ones (900 if every pair has a card). A larger one may get `ERR not_saved`, so split it.
+
+### Timeouts
+A line that's unfinished after 30 s ends the connection and its transaction, with no message. So do 15 silent
+minutes between lines. A snapshot or an issue stays open for four hours.
+
+### Connections
 As many connections fit as half of the memory limit (`STET_MEMORY`) holds at 4 MB each, if there are file
 descriptors for them. At a circuit's quotas a client can hold 8 MB, or 13 MB with a reply unread.
 
+Of the connections that fit, visitors may hold all but eight, counting all circuits together. Where fewer
+than sixteen fit, they may hold half, rounded up. Officials may use any free place. A connection is a
+visitor from its first line until it ends, except while it's signed in as an official. A line that would
+make one visitor too many gets `ERR busy`, though a wrong token still gets `ERR denied`. On a full server,
+connections that haven't finished a first line give way to newcomers within five seconds, and no others do.
+A crowd can still slow everyone's answers.
+
+An official who shares a public address with a crowd may still get `ERR busy`, since the server also limits each
+address before it knows who is calling. Once three quarters of the places are taken, a public address may hold
+only half of them, and the last eighth are for addresses that hold fewer than eight.
+
+### Memory
 So that officials can still save, a visitor's request gets `ERR try_later` once three fifths of the memory limit is in
 use, and waits its turn as that comes near. A first `RANKINGS` of a snapshot is refused a little sooner. This never
 applies to officials, or to `DATE`, `LIST`, `POINTS`, `PAIR` and later pages of rankings. If the data alone takes over
@@ -193,23 +267,14 @@ about 190 MB of data in 512 MB, some 27 visitors at a time can hold the rankings
 - Visitors keep what they already hold. A full crowd leaves officials about 15% of the limit, for their work and for
   new data. That was enough to change 1,000 tournaments at once in 512 MB. A write that needs more may be reset or refused.
 
-Of the connections that fit, visitors may hold all but eight, counting all circuits together. Where fewer
-than sixteen fit, they may hold half, rounded up. Officials may use any free place. A connection is a
-visitor from its first line until it ends, except while it's signed in as an official. A line that would
-make one visitor too many gets `ERR busy`, though a wrong token still gets `ERR denied`. On a full server,
-connections that haven't finished a first line give way to newcomers within five seconds, and no others do.
-A crowd can still slow everyone's answers.
+Officials are trusted with the server's memory. Their quotas don't keep one circuit from filling it, since
+an issue can take 3 MB, and an open transaction keeps up to two old versions of the data.
 
-A circuit may have 50,000 players, 5,000 tournaments and 1,000 grades, and count up to 30 results over
-3,660 days. A tournament may have 256 entries, 256 finishes and 1,000 issues. Places go up to 1,000
-and points to 1,000,000. A line may have 4,096 bytes. A snapshot or an issue stays open for four hours.
-
-A transaction may have 10,000 updates, as long as the tournaments that it changes come to under 64 MB,
-or about 1,000 full ones (900 if every pair has a card). A larger one may get `ERR not_saved`, so split it.
-Saving that much, or publishing a list whose players each have thousands of results, holds up other writes
-for a few seconds.
-Committing a finish ranks each published list that it could count for. If the circuit changes meanwhile,
-that's done again while other writes wait: 13 s for 20 full lists whose players each have 700 results.
+### Speed
+Saving the largest transaction, or publishing a list whose players each have thousands of results, holds up other
+writes for a few seconds. Committing a finish ranks each published list that it could count for. If the circuit
+changes meanwhile, that's done again while other writes wait, which takes 13 s for 20 full lists whose players each
+have 700 results.
 
 A correction ranks, twice each, the lists that it could change, and keeps the last preview's rows for the others.
 Those are its own tournament's, and any whose players' results it changes within the period, or all for a new `SETTINGS`.
@@ -219,18 +284,23 @@ a `CORRECT` 25 ms, an `AMEND` of a grade 40 ms and `SETTINGS` 2 s. So amending 3
 is ranked again for each amendment that reaches it, and the replies come to two million rows. `PREVIEW` and `COMMIT`
 each rank every list that the whole transaction could change.
 
-Officials are trusted with the server's memory. Their quotas don't keep one circuit from filling it, since
-an issue can take 3 MB, and an open transaction keeps up to two old versions of the data.
-
 ## What's proved
-The numbers are those of the rules in NOTES.md. The proofs trust the store and the other libraries, and are
-about requests that finish without a panic. They don't cover reading a request, choosing its refusal, or putting
-its reply together. Where a rule below always allows something, that the whole request then gets `OK` is only tested.
+`stet prove` shows that these hold for every input. The numbers are those of the rules in NOTES.md.
+- A pair's points are the sum of its players' counted results, and each of those is a real, recent finish (1, 2).
+- Nobody is in two pairs at one tournament (3).
+- A list has every entered pair, in order of points apart from wild cards, and a card always gets its section (4, 9).
+- An issue is never changed or removed, and only `PUBLISH` and `REISSUE` add one (5).
+- A correction is saved only if the preview that its official was last sent equals a fresh one (6).
+- Only a circuit's officials change its data, and a trial is never saved or shared (7).
+- A commit never overwrites settings, details or holds that differ from those that its transaction began with (12).
+
+The proofs trust the store and the other libraries, and are about requests that finish without a panic. They don't
+cover reading a request, choosing its refusal, or putting its reply together. The rest of this section says exactly
+what they show, and "What's only tested" says where each one stops.
 
 - **Counting (1).** Each counted result is one of that player's saved finishes at that circuit, is within the
   period, and is worth what its grade gives for its place. A better finish at one grade never earns less. Of the
-  results that were found, the best count, as many as the circuit allows, and the later of two equal ones goes
-  first. That each of a player's results is found, and just once, is only tested.
+  results that were found, the best count, as many as the circuit allows, and the later of two equal ones goes first.
 - **Points (2).** A pair's points are the sum of its two players' counted results. A list, a trial and an
   issue count those at the deadline, under the circuit's settings, so no tournament counts toward its own
   list. The results that a snapshot or an issue gives for a player are the ones behind those points.
@@ -242,48 +312,42 @@ its reply together. Where a rule below always allows something, that the whole r
   that a wild pair may be above those in a worse section. Its cutoffs are the tournament's own, less the
   held places that are still empty. Paging through the three sections, at any one page size, reaches each
   position once.
-- **Wild cards (9).** A pair with a card is listed in that section or a better one, and is marked wild just
-  if it's in the card's own section. No section has more pairs than places, even counting its empty ones.
-  Granting a card moves no pair to a worse section. Each card belongs to an entered pair, no pair has two, and
-  no section has more cards than held places. Only `HOLD` changes a tournament's holds, and only `GRANT`,
-  `REVOKE`, `WITHDRAW` and `REPLACE` change its cards. A pair that withdraws loses its card. What `WILDCARDS`
-  and `CHANGES` say is only tested.
-- **Replacements (10).** The new pair has the old one's place in the order of entry, and its card if it had
-  one. Every other entry keeps its pair, its place in that order and its card. No other tournament changes, and
-  nobody gains or loses a result. The player who left is in no pair there. The rule always allows a replacement,
-  even at a full tournament, if the leaving player is entered, the substitute isn't, and neither has a finish there.
 - **Published lists (5).** No change alters or removes an issue, and only `PUBLISH` and `REISSUE` add one.
   The rule always allows a first publication, and a reissue that names the latest issue while there's room.
   The new issue is the list derived from the saved data, and publishing it changes no entry, result or setting.
   Unless it's given a number, `ISSUE` opens the latest issue.
-- **Previews (6).** Each row is a real crossing, with the pair's section on the published list. A preview has
-  every pair that's listed both before and after the transaction, in different sections, and every new pair whose
-  entry is traced back to a pair in another section. An entry is traced rightly through one replacement. That it is
-  through a whole transaction is only tested. A preview may skip a tournament if that, the settings and its players'
-  finishes in the period are all unchanged. That such a list stays the same is only tested.
-  A correction's reply is the same, except that it keeps a list's rows from the last preview if none of those things has
-  changed since. That it then equals a fresh preview is only tested, but a commit makes a fresh one to compare it with.
-- **Corrections (6).** A transaction with a correction is saved only if the last preview that it replied with is
-  still exactly right. Any update that takes a result away, or changes its worth or the settings, counts as a
-  correction. That `HOLD`, `GRANT` and `REVOKE` count too is only tested. Each reply is sent off before the next
-  request is run, though nothing shows that it was read.
+- **Previews (6).** Each row of a fresh preview is a real crossing, with the pair's section on the published list.
+  It has every pair that's listed both before and after the transaction, in different sections, and every new pair
+  whose entry is traced back to a pair in another section. An entry is traced rightly through one replacement.
+  A preview may skip a tournament only if it's new, or if it, the settings and its players' finishes in the period
+  are all unchanged. A correction's reply is the same, except that it keeps a list's rows from the last preview if
+  none of those things has changed since.
+- **Corrections (6).** A transaction with a correction is saved only if the last preview that it replied with equals
+  a fresh one. Any update that takes a result away, or changes its worth or the settings, counts as a correction.
+  Each reply is sent off before the next request is run, though nothing shows that it was read.
 - **Late finishes (6).** A transaction with a finish is saved only if its official has been sent every crossing
   that its preview should have at tournaments with a published list. That goes by the data that it's saved on.
-- **Conflicts (12).** A transaction keeps the data that it began with. If the settings, a tournament's details or its
-  holds differ from that in the data that it's saved on, its commit leaves them as they are. That it begins with what's
-  saved at `BEGIN`, that nothing else is a conflict, and which refusal comes first, are only tested.
-- **Failed commits (11).** Once a `COMMIT` has been refused for anything but `stale`, that connection publishes and
-  reissues nothing until it sends `USE`. No other request has that effect.
 - **Who may write (7).** Signing in takes a token of that circuit. Only its officials save anything, and
   they change no other circuit's data. A transaction makes just the updates that were sent for it, in order
   and all at once, and saves nothing after a refusal has aborted it.
 - **Trials and snapshots (7).** A trial can't save anything or reach another connection, and no command that
   saves is given anything from one. It starts with the tournament's saved entries, holds and cards, and never
-  changes its snapshot. A refused `TRY` or `DROP` leaves the trial as it was. That an accepted one keeps the other
-  pairs and their cards, and that a lost card stays lost until `RESET`, is only tested.
+  changes its snapshot. A refused `TRY` or `DROP` leaves the trial as it was.
 - **Room for officials (8).** The count of visitors never passes its limit, and below it another is always let
-  in. After its first line, a connection is read only while it's signed in or has a visitor's place. That it keeps
-  the place until it ends, and no longer, is only tested. So is that the limit goes by how many connections really fit.
+  in. After its first line, a connection is read only while it's signed in or has a visitor's place.
+- **Wild cards (9).** A pair with a card is listed in that section or a better one, and is marked wild just
+  if it's in the card's own section. No section has more pairs than places, even counting its empty ones.
+  Granting a card moves no pair to a worse section. Each card belongs to an entered pair, no pair has two, and
+  no section has more cards than held places. Only `HOLD` changes a tournament's holds, and only `GRANT`,
+  `REVOKE`, `WITHDRAW` and `REPLACE` change its cards. A pair that withdraws loses its card.
+- **Replacements (10).** The new pair has the old one's place in the order of entry, and its card if it had
+  one. Every other entry keeps its pair, its place in that order and its card. No other tournament changes, and
+  nobody gains or loses a result. The player who left is in no pair there. The rule always allows a replacement,
+  even at a full tournament, if the leaving player is entered, the substitute isn't, and neither has a finish there.
+- **Failed commits (11).** Once a `COMMIT` has been refused for anything but `stale`, that connection publishes and
+  reissues nothing until it sends `USE`. No other request has that effect.
+- **Conflicts (12).** A transaction keeps the data that it began with. If the settings, a tournament's details or its
+  holds differ from that in the data that it's saved on, its commit leaves them as they are.
 
 ## What's checked as it runs
 - The store checks each change against two of the proved rules: that issues stay as they are, and that any change
@@ -293,28 +357,39 @@ its reply together. Where a rule below always allows something, that the whole r
 - No tournament holds more places than it has. `HOLD` and `AMEND` refuse that, and its type checks it again.
 
 ## What's only tested
-- That each of a player's results is found once, against a plain search of the saved finishes. Whole lists
-  and previews are also compared with a plain model, on random seasons.
-- That valid updates and commits are accepted, and that a commit is stale only when it should be. Two
-  officials take random turns on the real server, against the same model. Fixed cases have them act at once,
-  including a publication during a commit.
-- That a correction costs no more for lists that only earlier updates affect. test/corrections.py times that on
-  ten seasons.
-- That just the right lines get `ERR busy`, as clients come, sign in and go at random. test/crowd.py fills
-  the built server with visitors, and then signs officials in.
-- That visitors leave officials enough memory (8). test/memory.py has a full crowd send each kind of large request.
-- That transactions and reissues are whole, and survive crashes and disk faults.
-- That other clients get the same replies whether or not an official has tried pairings. Timing isn't compared.
-- That the rankings have every player, with shared ranks, and that a view closes after four hours, or when
-  a request to open another is refused.
-- That data from before there were wild cards opens with its issues intact, by test/old_data.py.
-- Parsing, and the text of replies and their sending. test/largest.py runs the built server at its quotas.
+`stet test --scripts` tries these on examples and on random input, and nothing proves them. Lists, previews and
+commits are compared with a plain model on random seasons, with two officials taking turns on the real server.
+Fixed cases have them act at once, including a publication during a commit.
+- **Requests.** Parsing, the text of replies and their sending are only tested, including what `WILDCARDS` and
+  `CHANGES` say. So is that a request gets `OK` wherever a proved rule allows it, and which refusal comes first.
+- **Counting (1).** Tests compare a player's results with a plain search, to show that each is found just once.
+  They also show that the rankings have every player, with shared ranks.
+- **Previews (6).** Tests show that an entry is traced rightly through a whole transaction, and that a list which a
+  preview skips does stay the same. They show that a correction's reply equals a fresh preview, that `HOLD`, `GRANT`
+  and `REVOKE` count as corrections, and that a commit is stale only when it should be.
+- **Crashes (7).** Simulated crashes and disk faults show that transactions and reissues are saved whole, and kept.
+- **Trials and snapshots (7).** Tests show that an accepted `TRY` or `DROP` keeps the other pairs and their cards,
+  and that a lost card stays lost until `RESET`. Other clients get the same replies whether or not an official has
+  tried pairings, though timing isn't compared. A view closes after four hours, or when a request to open another
+  is refused.
+- **Room for officials (8).** Tests show that a visitor keeps its place until it ends and no longer, and that just
+  the right lines get `ERR busy`. test/crowd.py shows that the limit goes by how many connections really fit, and
+  test/memory.py that a full crowd leaves officials enough memory. The limit on one address isn't tested.
+- **Conflicts (12).** Tests show that a transaction begins with what's saved at `BEGIN`, and that nothing else
+  is a conflict.
+- **Size and speed.** test/largest.py runs the built server at its quotas. test/corrections.py shows that a
+  correction costs no more for lists that only earlier updates affect.
+- **Old data.** test/old_data.py opens data from before there were wild cards, and finds its issues intact.
 
 ## The code
-- **The rules,** which do no input or output: scoring, roster, entry_list with its part placing, and paging.
-- **Saved data:** state and issues are the tables, updates changes them, and rankings and preview derive from them.
-- **A session:** transaction, publishing and access for officials, and view, snapshot and trial for anyone.
-- **The wire:** talk runs a connection, protocol parses its lines, and replies words the answers.
-  visitors counts the connections that aren't signed in, and headroom keeps them from taking officials' memory.
-- **Checks:** claims sit on the functions that they're about, and preview_terms defines those of a preview.
-  season_model.tests is the plain model.
+- **The rules** do no input or output. They're in scoring, roster, entry_list with its part placing, and paging.
+- **The saved data** is in the tables of state and issues. updates changes it, and rankings derives lists from it.
+- **A preview** looks at a transition, which is the data before and after some updates. reach finds the lists that
+  could change, preview compares them, and tracing follows an entry through its replacements.
+- **A session** runs one client's commands. Officials use access, publishing and transaction, which keeps its
+  updates in a draft. Anyone uses view, snapshot and trial.
+- **A connection** is run by talk. protocol parses its lines, and replies and rejection word the answers. visitors
+  counts the connections that aren't signed in, and headroom keeps them from taking officials' memory.
+- **The claims** sit on the functions that they're about, and preview_terms defines those of a preview.
+- **The tests** in src/scenes/ run the whole server on a simulated network and disk, and season_model.tests is the
+  plain model. The scripts in test/ and slow/ run the built server, and test/readme.py runs the example above.

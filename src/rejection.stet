@@ -1,4 +1,5 @@
-// Why a request was refused. The client gets "ERR", the case's name and its message.
+// Why a request was refused. The client gets "ERR", the case's name and its message. talk.stet
+// words the four refusals that come from the store and the listener, and README.md lists them all.
 pub table Rejection | message: Str {
   unknown           | "that isn't a command"
   arguments         | "that command takes other arguments"
