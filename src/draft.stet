@@ -87,6 +87,9 @@ pub fn Draft.preview_on(edit self, saved: Frozen<State>) -> List<Move> {
 }
 
 fn Draft.since_preview(self) -> Transition {
+  claim identical(result.before, @last.state) and identical(result.after, @state)
+  claim result.circuit == @circuit
+
   made = @updates[@last.update_count..]
   Transition { before: @last.state, after: @state, circuit: @circuit, made }
 }
